@@ -1,0 +1,57 @@
+// A spine label in the style of the Library of Congress, such as QA76.73 .P98 L88 2013 v.2.
+
+pub type Reading = letters | whole | decimal
+
+// The segments are in the order in which they're compared. A label's mark is what it has in one
+// segment, and `prefix` is printed before that.
+pub table Segment | title: Str             | reading: Reading | prefix: Str | longest: Int {
+  class_letters   | "class letters"        | :letters         | ""          | 3
+  class_number    | "class number"         | :whole           | ""          | 4
+  class_decimal   | "class decimal"        | :decimal         | "."         | 6
+  first_letter    | "first Cutter letter"  | :letters         | " ."        | 1
+  first_digits    | "first Cutter digits"  | :decimal         | ""          | 6
+  second_letter   | "second Cutter letter" | :letters         | " "         | 1
+  second_digits   | "second Cutter digits" | :decimal         | ""          | 6
+  year            | "year"                 | :whole           | " "         | 4
+  volume          | "volume"               | :whole           | " v."       | 4
+}
+
+pub const segment_count = Segment.all.size
+
+// There's a mark for every segment, which is empty where the label has nothing.
+pub data Label { marks: List<Text> } where marks.size == segment_count and is_well_formed(marks)
+
+pub fn Label.mark(self, segment: Segment) -> Str { @marks[Int(segment)] }
+
+// Returns the mark with the spacing and punctuation that go before it.
+pub fn Label.printed(self, segment: Segment) -> Text {
+  if @mark(segment).is_empty() { "" } else { "{segment.prefix}{@mark(segment)}" }
+}
+
+pub fn Label.text(self) -> Text { Segment.all.map(segment => @printed(segment)).join("") }
+
+// A zero that adds nothing to a number isn't allowed, so each number has just one spelling.
+pub fn Reading.allows(self, mark: [u8]) -> Bool {
+  match self {
+    :letters => mark.all(c => c is 'A'..='Z')
+    :whole => mark.all(c => c.is_digit()) and mark.first() != '0'
+    :decimal => mark.all(c => c.is_digit()) and mark.last() != '0'
+  }
+}
+
+pub fn Segment.allows(self, mark: Str) -> Bool { mark.size <= @longest and @reading.allows(mark) }
+
+// Every label has a class. A Cutter has both its letter and its digits, and there's no second
+// Cutter without a first.
+fn is_well_formed(marks: [Text]) -> Bool {
+  require marks.size == segment_count
+
+  Segment.all.all(segment => segment.allows(marks[Int(segment)]))
+    and has(marks, :class_letters)
+    and has(marks, :class_number)
+    and has(marks, :first_letter) == has(marks, :first_digits)
+    and has(marks, :second_letter) == has(marks, :second_digits)
+    and (has(marks, :first_letter) or not has(marks, :second_letter))
+}
+
+fn has(marks: [Text], segment: Segment) -> Bool { not marks[Int(segment)].is_empty() }

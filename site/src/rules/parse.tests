@@ -1,0 +1,45 @@
+test "a full call number has a mark in every segment" {
+  full = parse("QA76.73 .P98 L88 2013 v.2")
+  expect full.marks == ["QA", "76", "73", "P", "98", "L", "88", "2013", "2"]
+  expect full.text() == "QA76.73 .P98 L88 2013 v.2"
+}
+
+test "a segment that's left out is empty" {
+  expect parse("Q9").marks == ["Q", "9", "", "", "", "", "", "", ""]
+  expect parse("Q9 .B3 v.12").marks == ["Q", "9", "", "B", "3", "", "", "", "12"]
+  expect parse("Q9 1999").text() == "Q9 1999"
+}
+
+test "case, spaces and a Cutter's point don't matter" {
+  typed = each("qa76.73p98l88 2013V.2", "  QA 76 .73 .P98 .L88  2013 v. 2 ")
+  expect parse(typed).text() == "QA76.73 .P98 L88 2013 v.2"
+}
+
+test "a Cutter that starts with V isn't a volume" {
+  expect parse("Q9 V2 v.2").marks == ["Q", "9", "", "V", "2", "", "", "", "2"]
+}
+
+fn advice_for(text: Str) -> Text {
+  parse(text).text() catch e { e.advice() }
+}
+
+test "what can't be read gets advice" {
+  expect advice_for("") == "This needs its class letters."
+  expect advice_for("823.914") == "This needs its class letters."
+  expect advice_for("QA") == "This needs its class number."
+  expect advice_for("QA76 .P") == "This needs its first Cutter digits."
+  expect advice_for("QA76543") == "That's too long for the class number."
+  expect advice_for("QA076") == "The class number can't start with 0."
+  expect advice_for("QA76.50") == "The class decimal can't end in 0."
+  expect advice_for("QA76 .P9 201") == "These rules don't cover “201” there."
+  expect advice_for("QA76 .P9 2013 c.2") == "These rules don't cover “c.2” there."
+  expect advice_for("QA76é") == "These rules don't cover “é” there."
+}
+
+const pieces: List<Text> = ["Q", "a", "V", "v.", ".", " ", "0", "7", "25", "1999", "é", ".B3"]
+
+test "whatever is typed is refused, or reads back as it's printed" (choices: List<u8>) {
+  typed = "Q7" + choices.map(choice => pieces[Int(choice) % pieces.size]).join("")
+  found = parse(typed) catch _ { return }
+  expect parse(found.text()) == found
+}
