@@ -33,7 +33,7 @@ pub fn parse(text: Str) -> Label {
   Label { marks: scanner.marks }
 }
 
-type Scanner { rest: Text, marks: List<Text> = List.filled(label.segment_count, "") }
+type Scanner { rest: Str, marks: List<Text> = List.filled(label.segment_count, "") }
 
 fn Scanner.read_class(edit self) {
   @read_mark(:class_letters)

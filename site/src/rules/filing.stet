@@ -1,0 +1,62 @@
+// The filing rules, which say which of two labels comes first, and why.
+import ./label { Label, Reading, Segment }
+
+pub type Rule =
+  | class_letters
+  | class_number
+  | class_decimal
+  | cutter_letter
+  | cutter_digits
+  | year
+  | volume
+  | nothing_first
+
+// The rule that applies when both labels have a mark in this segment.
+pub table rule_for(segment: Segment) -> Rule {
+  :class_letters                  => :class_letters
+  :class_number                   => :class_number
+  :class_decimal                  => :class_decimal
+  :first_letter or :second_letter => :cutter_letter
+  :first_digits or :second_digits => :cutter_digits
+  :year                           => :year
+  :volume                         => :volume
+}
+
+// Where two labels first differ, and the rule that settles it.
+pub data Difference { segment: Segment, rule: Rule }
+
+pub fn first_difference(a: Label, b: Label) -> Difference? {
+  claim (result is none) == (a == b)
+  claim if result is some(difference) { is_first_difference(a, b, difference) }
+
+  segment = try Segment.all.first_where(it => a.mark(it) != b.mark(it))
+  is_missing = a.mark(segment).is_empty() or b.mark(segment).is_empty()
+  Difference { segment, rule: if is_missing { :nothing_first } else { rule_for(segment) } }
+}
+
+pub spec fn is_first_difference(a: Label, b: Label, difference: Difference) -> Bool {
+  at = Int(difference.segment)
+  both_have_it = a.marks[at] != "" and b.marks[at] != ""
+  (every earlier in 0..at { a.marks[earlier] == b.marks[earlier] })
+    and a.marks[at] != b.marks[at]
+    and difference.rule
+      == (if both_have_it { rule_for(difference.segment) } else { Rule.nothing_first })
+}
+
+// Of two identical labels, neither files before the other.
+pub fn files_before(a: Label, b: Label) -> Bool {
+  segment = first_difference(a, b)?.segment else return false
+  reads_lower(segment.reading, a.mark(segment), b.mark(segment))
+}
+
+// Decimals are compared a place at a time from the left, just as words are. So are whole numbers,
+// unless one has fewer digits. An empty mark is the lowest in every reading.
+pub fn reads_lower(reading: Reading, a: [u8], b: [u8]) -> Bool {
+  if reading == :whole and a.size != b.size { a.size < b.size } else { a < b }
+}
+
+// Whether these marks are digits that have one order as whole numbers, and the other as decimals.
+pub fn is_trap(a: Str, b: Str) -> Bool {
+  (some(whole_a), some(whole_b)) = (a.to_int(), b.to_int()) else return false
+  whole_a != whole_b and (whole_a < whole_b) != reads_lower(:decimal, a, b)
+}

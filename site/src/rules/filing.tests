@@ -1,0 +1,46 @@
+import ./parse { parse }
+
+// These were put in order by hand.
+const in_order: List<Text> = [
+  "Q999 .Z9", "QA9", "QA76", "QA76 1999", "QA76 .B7", "QA76 .P125", "QA76 .P2", "QA76 .P2 v.3",
+  "QA76 .P2 1999", "QA76 .P2 2013", "QA76 .P2 2013 v.2", "QA76 .P2 2013 v.10", "QA76 .P2 A9 1950",
+  "QA76 .P2 L88", "QA76 .P2 L9", "QA76 .P21", "QA76.05", "QA76.73", "QA76.9", "QA100", "QB1", "R1",
+]
+
+test "labels file in the order that was worked out by hand" {
+  labels = in_order.map(text => parse(text))
+  for i, a in labels {
+    for j, b in labels { expect files_before(a, b) == (i < j) }
+  }
+}
+
+fn named(a: Str, b: Str) -> Text {
+  found = first_difference(parse(a), parse(b)) else return "identical"
+  "{found.segment.name} by {found.rule.name}"
+}
+
+test "the first segment that differs is named, with its rule" {
+  expect named("Q9", "QA1") == "class_letters by class_letters"
+  expect named("QA9 .Z9", "QA76 .A1") == "class_number by class_number"
+  expect named("QA76.73 .Z9", "QA76.9") == "class_decimal by class_decimal"
+  expect named("QA76 .B7", "QA76 .P2") == "first_letter by cutter_letter"
+  expect named("QA76 .P125 2001", "QA76 .P2 1999") == "first_digits by cutter_digits"
+  expect named("QA76 .P2 A9", "QA76 .P2 L8") == "second_letter by cutter_letter"
+  expect named("QA76 .P2 L88", "QA76 .P2 L9") == "second_digits by cutter_digits"
+  expect named("QA76 1999 v.9", "QA76 2013 v.1") == "year by year"
+  expect named("QA76 v.2", "QA76 v.10") == "volume by volume"
+  expect named("QA76 .P2 1999", "qa76p2 1999") == "identical"
+}
+
+test "a segment that one label lacks is settled by nothing before something" {
+  expect named("QA76.1 .A1", "QA76 .Z9") == "class_decimal by nothing_first"
+  expect named("QA76 .P2 2013", "QA76 .P2 A9 1950") == "second_letter by nothing_first"
+  expect named("QA76 2013", "QA76 2013 v.1") == "volume by nothing_first"
+}
+
+test "a trap is a pair that the wrong reading would swap" {
+  expect is_trap("9", "76") and is_trap("73", "9")
+  expect not is_trap("7", "76") and not is_trap("2", "73")
+  expect not is_trap("QA", "R") and not is_trap("", "5")
+  expect not is_trap("05", "9") and is_trap("09", "5")
+}

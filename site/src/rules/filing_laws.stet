@@ -1,0 +1,50 @@
+// What's proved about the filing order as a whole. Nothing here runs.
+import ./filing { files_before, reads_lower }
+import ./label { Label, Reading }
+
+// Two labels have exactly one right order, unless they're identical, and then either will do.
+pub proof fn one_right_order(a: Label, b: Label) {
+  claim if a == b { not files_before(a, b) } else { files_before(a, b) != files_before(b, a) }
+}
+
+// The rules never go round in a circle, so every shelf can be put in order.
+pub proof fn no_circles(a: Label, b: Label, c: Label) {
+  claim if files_before(a, b) and files_before(b, c) { files_before(a, c) }
+}
+
+pub proof fn nothing_comes_first(reading: Reading, mark: [u8]) {
+  claim if mark.size > 0 { reads_lower(reading, [], mark) }
+}
+
+spec fn digit(mark: [u8], at: Int) -> Int {
+  if 0 <= at < mark.size { Int(mark[at]) - Int('0') } else { 0 }
+}
+
+spec fn whole_value(mark: [u8]) -> Int {
+  units = mark.size - 1
+  digit(mark, units)
+    + 10 * digit(mark, units - 1)
+    + 100 * digit(mark, units - 2)
+    + 1000 * digit(mark, units - 3)
+}
+
+spec fn millionths(mark: [u8]) -> Int {
+  100_000 * digit(mark, 0)
+    + 10_000 * digit(mark, 1)
+    + 1000 * digit(mark, 2)
+    + 100 * digit(mark, 3)
+    + 10 * digit(mark, 4)
+    + digit(mark, 5)
+}
+
+// The code never works out a number, and yet it orders whole numbers by their value.
+pub proof fn whole_numbers_go_by_value(a: [u8], b: [u8]) {
+  require Reading.whole.allows(a), Reading.whole.allows(b), a.size <= 4, b.size <= 4
+  claim reads_lower(:whole, a, b) == (whole_value(a) < whole_value(b))
+}
+
+// The same goes for decimals.
+pub proof fn decimals_go_by_value(a: [u8], b: [u8]) {
+  require Reading.decimal.allows(a), Reading.decimal.allows(b), a.size <= 6, b.size <= 6
+  claim reads_lower(:decimal, a, b) == (millionths(a) < millionths(b))
+}
