@@ -28,6 +28,7 @@ pub data Difference { segment: Segment, rule: Rule }
 pub fn first_difference(a: Label, b: Label) -> Difference? {
   claim (result is none) == (a == b)
   claim if result is some(difference) { is_first_difference(a, b, difference) }
+  claim never panics
 
   segment = try Segment.all.first_where(it => a.mark(it) != b.mark(it))
   is_missing = a.mark(segment).is_empty() or b.mark(segment).is_empty()

@@ -1,0 +1,50 @@
+import ./parse { parse }
+
+// Each correction reads "place/other segment rule".
+fn marked(texts: [Str], suspects: [Int] = []) -> List<Text> {
+  corrections_for(texts.map(text => parse(text)), suspects)
+    .map(it => "{it.place}/{it.other} {it.difference.segment.name} {it.difference.rule.name}")
+}
+
+test "a book that shifts all the others is one error" {
+  expect marked(["R1", "Q1", "Q2", "Q3", "Q4"]) == ["0/1 class_letters class_letters"]
+  expect marked(["Q2", "Q3", "Q4", "Q5", "Q1"]) == ["4/3 class_number class_number"]
+}
+
+test "identical labels are in order, and still count one each when they stray" {
+  expect marked([]) == [] and marked(["Q1", "Q2", "Q2", "Q3"]) == []
+  expect marked(["Q9", "Q9", "Q1", "Q2", "Q3"])
+    == ["0/2 class_number class_number", "1/2 class_number class_number"]
+}
+
+test "a book is compared with its neighbor where it stands, and not where it belongs" {
+  expect marked(["Q9 .A1", "Q76", "Q800", "Q9 .B1"]) == ["3/2 class_number class_number"]
+}
+
+test "either of two swapped neighbors may be the one to move" {
+  swapped = ["Q1", "Q1 .B9", "Q1 .B73", "Q2"]
+  expect marked(swapped, [1]) == ["1/2 first_digits cutter_digits"]
+  expect marked(swapped, [2]) == ["2/1 first_digits cutter_digits"]
+}
+
+// Tries every set of books that could stay.
+fn fewest_by_brute_force(numbers: [Int]) -> Int {
+  var most = 0
+  for choice in 0..(1 << numbers.size) {
+    var kept = List<Int>()
+    for i, number in numbers {
+      if (choice >> i) % 2 == 1 { kept.push(number) }
+    }
+
+    if kept == kept.sorted() { most = max(most, kept.size) }
+  }
+
+  numbers.size - most
+}
+
+test "the count is the fewest that brute force finds" (drawn: [u8; 8], suspect: u8) {
+  numbers = drawn.map(it => 1 + Int(it) % 12)
+  found = corrections_for(numbers.map(number => parse("Q{number}")), [Int(suspect) % 8])
+  expect found.size == fewest_by_brute_force(numbers)
+  expect found.all(correction => not found.any(it => it.place == correction.other))
+}
