@@ -23,7 +23,14 @@ pub table rule_for(segment: Segment) -> Rule {
 }
 
 // Where two labels first differ, and the rule that settles it.
-pub data Difference { segment: Segment, rule: Rule }
+pub data Difference { segment: Segment, rule: Rule } where can_decide(rule, segment)
+
+// Every label has its class, and one that lacks a Cutter's digits already differs at its letter.
+fn can_decide(rule: Rule, segment: Segment) -> Bool {
+  rule == rule_for(segment)
+    or (rule == :nothing_first
+      and segment is :class_decimal | :first_letter | :second_letter | :year | :volume)
+}
 
 pub fn first_difference(a: Label, b: Label) -> Difference? {
   claim (result is none) == (a == b)

@@ -1,0 +1,75 @@
+// Builds the labels for a shelf on which one segment and its rule decide the order.
+import random { Rng }
+import ../rules/filing { Difference, is_first_difference }
+import ../rules/label { Label, Segment }
+import ./invent { agree_up_to, full_label, relative, without }
+import ./lookalikes { lookalikes }
+
+pub type ShelfSize = Int where 2 <= it <= lookalikes.lookalike_count and it % 2 == 0
+
+pub fn drill_labels(focus: Difference, size: ShelfSize, edit rng: Rng) -> List<Label> {
+  claim result.size == size
+  claim every a in result {
+    every b in result { agree_up_to(a, b, focus.segment) }
+  }
+
+  // The rule decides between every two books. “Nothing before something” can't, so there it decides
+  // between each book of one half and each of the other.
+  claim every j in 0..size {
+    every i in 0..j {
+      (focus.rule == :nothing_first and i % 2 == j % 2)
+        or is_first_difference(result[i], result[j], focus)
+    }
+  }
+
+  stem = full_label(edit rng)
+  if focus.rule == :nothing_first { return half_lacking(stem, focus.segment, size, edit rng) }
+
+  marks = lookalikes(focus.segment, edit rng)
+  var labels = List<Label>()
+  for at in 0..size {
+    invariant labels.size == at and at <= marks.size and every i in 0..at {
+      agree_up_to(labels[i], stem, focus.segment) and labels[i].mark(focus.segment) == marks[i]
+    }
+
+    labels.push(relative(stem, focus.segment, marks[at], edit rng))
+  }
+
+  labels
+}
+
+// Returns pairs of labels, of which one has the segment and the other lacks it. The pairs differ in
+// which later segments they lack, so that the same rule decides there too. Only when those choices
+// run out do they get different marks.
+fn half_lacking(stem: Label, segment: Segment, size: ShelfSize, edit rng: Rng) -> List<Label> {
+  claim result.size == size and is_half_lacking(result, stem, segment)
+
+  marks = lookalikes(segment, edit rng)
+  var endings = every_ending(stem, segment)
+  rng.shuffle(edit endings)
+  var labels = List<Label>()
+  for pair in 0..size / 2 {
+    invariant labels.size == 2 * pair and is_half_lacking(labels, stem, segment)
+
+    having = invent.splice(stem, segment, marks[pair / endings.size], endings[pair % endings.size])
+    labels.push(having)
+    labels.push(without(having, segment))
+  }
+
+  labels
+}
+
+spec fn is_half_lacking(labels: [Label], stem: Label, segment: Segment) -> Bool {
+  every i in 0..labels.size {
+    agree_up_to(labels[i], stem, segment) and (labels[i].mark(segment) == "") == (i % 2 == 1)
+  }
+}
+
+fn every_ending(stem: Label, segment: Segment) -> List<Label> {
+  var endings: List<Label> = [stem]
+  for later in invent.optional_segments {
+    if Int(later) > Int(segment) { endings += endings.map(ending => without(ending, later)) }
+  }
+
+  endings
+}

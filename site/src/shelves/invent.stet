@@ -1,0 +1,67 @@
+// Invents labels, from scratch or as relatives of another label.
+import random { Rng }
+import ../rules/label { Label, Segment }
+import ./lookalikes { lookalikes }
+
+// The segments that an invented label may go without. It keeps its first Cutter, as most books do.
+pub const optional_segments: List<Segment> = [:class_decimal, :second_letter, :year, :volume]
+
+// Returns a label that has a mark in every segment.
+pub fn full_label(edit rng: Rng) -> Label {
+  var marks = List<Text>()
+  for segment in Segment.all { marks.push(pick(lookalikes(segment, edit rng), edit rng)) }
+  Label { marks }
+}
+
+// Returns a label that agrees with `parent` up to `segment`, and has `mark` there. The rest is
+// random, so that it misleads anyone who reads past the first difference.
+pub fn relative(parent: Label, segment: Segment, mark: Str, edit rng: Rng) -> Label {
+  claim agree_up_to(result, parent, segment) and result.mark(segment) == mark
+
+  var child = splice(parent, segment, mark, full_label(edit rng))
+  for later in optional_segments {
+    invariant agree_up_to(child, parent, segment) and child.mark(segment) == mark
+
+    if Int(later) > Int(segment) and rng.chance(chance_of_lacking(later)) {
+      child = without(child, later)
+    }
+  }
+
+  child
+}
+
+table chance_of_lacking(segment: Segment) -> F64 {
+  :year   => 0.1
+  :volume => 0.75
+  else    => 0.5
+}
+
+// Joins what `start` has before the segment to what `ending` has after it, with `mark` between.
+pub fn splice(start: Label, segment: Segment, mark: Str, ending: Label) -> Label {
+  claim agree_up_to(result, start, segment) and result.mark(segment) == mark
+
+  at = Int(segment)
+  var marks = start.marks[..at] + ending.marks[at..]
+  marks[at] = mark
+  Label { marks }
+}
+
+// Leaves out a segment, along with any later ones that make no sense without it.
+pub fn without(whole: Label, segment: Segment) -> Label {
+  claim agree_up_to(result, whole, segment) and result.mark(segment) == ""
+
+  last = if segment is :first_letter | :second_letter { Segment.second_digits } else { segment }
+  Label {
+    marks: List.filled_by(label.segment_count, at => if Int(segment) <= at <= Int(last) {
+      ""
+    } else {
+      whole.marks[at]
+    }),
+  }
+}
+
+pub spec fn agree_up_to(a: Label, b: Label, segment: Segment) -> Bool {
+  every earlier in 0..Int(segment) { a.marks[earlier] == b.marks[earlier] }
+}
+
+pub fn pick<T: Copy>(items: [T], edit rng: Rng) -> T { items[rng.below(items.size)] }
