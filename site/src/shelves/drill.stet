@@ -5,7 +5,7 @@ import ../rules/label { Label, Segment }
 import ./invent { agree_up_to, full_label, relative, without }
 import ./lookalikes { lookalikes }
 
-pub type ShelfSize = Int where 2 <= it <= lookalikes.lookalike_count and it % 2 == 0
+pub type ShelfSize = Int where 8 <= it <= lookalikes.lookalike_count and it % 2 == 0
 
 pub fn drill_labels(focus: Difference, size: ShelfSize, edit rng: Rng) -> List<Label> {
   claim result.size == size

@@ -1,0 +1,28 @@
+// Deals a new shelf for either kind of exercise.
+import random
+import ../rules/filing { Difference }
+import ../rules/label { Label }
+import ./disorder
+import ./drill { ShelfSize, drill_labels }
+import ./mixed { mixed_labels }
+
+pub table Exercise | shelf_size: ShelfSize {
+  arrange          | 8
+  inspect          | 12
+}
+
+// With a focus, the shelf is a drill on that segment and rule. Without one, it mixes the rules.
+pub fn deal(exercise: Exercise, focus: Difference?, seed: Int) -> List<Label> {
+  var rng = random.new(seed)
+  var labels = match focus {
+    some(difference) => drill_labels(difference, exercise.shelf_size, edit rng)
+    none => mixed_labels(exercise.shelf_size, edit rng)
+  }
+
+  match exercise {
+    :arrange => disorder.jumble(edit labels, edit rng)
+    :inspect => disorder.nearly_sort(edit labels, focus, edit rng)
+  }
+
+  labels
+}

@@ -1,0 +1,49 @@
+import ../rules/corrections { corrections_for }
+import ../rules/filing { Rule, files_before, first_difference }
+
+test "a shelf to arrange has at least three books to move" (focus: Difference?, seed: Int) {
+  shelf = deal(:arrange, focus, seed)
+  expect shelf.size == 8 and corrections_for(shelf).size >= 3
+}
+
+test "a shelf to inspect has one to three strays, which break the drill's rule" (
+  focus: Difference?,
+  seed: Int,
+) {
+  set_time_limit(120s)
+  shelf = deal(:inspect, focus, seed)
+  found = corrections_for(shelf)
+  expect shelf.size == 12 and 1 <= found.size <= 3
+  if focus is some(difference) { expect found.all(it => it.difference == difference) }
+}
+
+test "putting a drill out of order neither adds nor loses a book" (
+  exercise: Exercise,
+  focus: Difference,
+  seed: Int,
+) {
+  set_time_limit(120s)
+  var rng = random.new(seed)
+  built = drill_labels(focus, exercise.shelf_size, edit rng)
+  expect deal(exercise, focus, seed).map(it => it.text()).sorted()
+    == built.map(it => it.text()).sorted()
+}
+
+fn rules_between_neighbors(take shelf: List<Label>) -> Set<Rule> {
+  shelf.sort_with(files_before)
+  var rules = Set<Rule>()
+  for i in 1..shelf.size {
+    if first_difference(shelf[i - 1], shelf[i]) is some(difference) { rules.add(difference.rule) }
+  }
+
+  rules
+}
+
+test "a mixed shelf tries most of the rules" (seed: Int) {
+  expect rules_between_neighbors(deal(:arrange, none, seed)).size >= 5
+}
+
+test "some mixed shelves have identical labels, and some don't" {
+  sizes = List.filled_by(20, seed => Set.of(deal(:arrange, none, seed)).size)
+  expect sizes.has(7) and sizes.has(8)
+}

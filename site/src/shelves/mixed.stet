@@ -1,0 +1,55 @@
+// Builds the labels for a shelf that tries many rules at once, to find which need practice.
+import random { Rng }
+import ../rules/filing { Rule, is_trap, rule_for }
+import ../rules/label { Label, Segment }
+import ./drill { ShelfSize }
+import ./invent { full_label, pick, relative, without }
+import ./lookalikes { lookalikes }
+
+const chance_of_twins = 0.4
+
+// Each new label branches from an earlier one, at a segment where the next rule applies.
+pub fn mixed_labels(size: ShelfSize, edit rng: Rng) -> List<Label> {
+  rules = rng.sample(Rule.all, Rule.all.size)
+  has_twins = rng.chance(chance_of_twins)
+  var labels: List<Label> = [full_label(edit rng)]
+  for at in 1..size {
+    is_twin = has_twins and at == size - 1
+    next = if is_twin {
+      pick(labels, edit rng)
+    } else {
+      branch(labels, rules[at % rules.size], edit rng)
+    }
+
+    labels.push(next)
+  }
+
+  labels
+}
+
+fn branch(labels: [Label], rule: Rule, edit rng: Rng) -> Label {
+  segment = pick(segments_for(rule), edit rng)
+  parent = pick(labels.filter(it => not it.mark(segment).is_empty()), edit rng)
+  mark = parent.mark(segment)
+  if rule == :nothing_first {
+    return without(relative(parent, segment, mark, edit rng), segment)
+  }
+
+  rivals = lookalikes(segment, edit rng).filter(it => it != mark)
+  relative(parent, segment, closest_rival(segment, mark, rivals), edit rng)
+}
+
+// The segments at which a rule is drilled.
+pub fn segments_for(rule: Rule) -> List<Segment> {
+  if rule == :nothing_first { return invent.optional_segments }
+  Segment.all.filter(segment => rule_for(segment) == rule)
+}
+
+fn closest_rival(segment: Segment, mark: Str, rivals: [Text]) -> Text {
+  found = match segment.reading {
+    :letters => rivals.first_where(rival => rival[0] == mark[0])
+    else => rivals.first_where(rival => is_trap(mark, rival))
+  }
+
+  found else rivals[0]
+}
