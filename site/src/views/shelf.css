@@ -1,0 +1,84 @@
+.bookcase {
+  --columns: 8;
+  --book-height: 20rem;
+  --headroom: 2.75rem;
+  --plank: 1.1rem;
+  --row: calc(var(--headroom) + var(--book-height) + var(--plank));
+  padding-inline: 0.5rem;
+  overflow-x: clip;
+  border: 0.7rem solid #7a5030;
+  border-bottom: 0;
+  border-top-color: #8d5f3a;
+  border-radius: 8px 8px 3px 3px;
+  /* The plank repeats, so that there's one under each row when the books wrap. */
+  background:
+    linear-gradient(0deg, #6b4426, #a3734a calc(var(--plank) - 2px), #c8996b var(--plank), #0000 0) 0 0 / 100% var(--row),
+    radial-gradient(70% 24rem at 50% 0, #ffcf8730, #0000),
+    repeating-linear-gradient(90deg, #2c1c11 0 5.5rem, #21140b 5.5rem 5.6rem);
+  box-shadow: inset 0 10px 18px #0008, 0 10px 18px -10px #000a;
+}
+
+.shelf {
+  position: relative;
+  display: grid;
+  grid-template-columns: repeat(var(--columns), minmax(0, 1fr));
+  gap: calc(var(--headroom) + var(--plank)) 0;
+  max-width: calc(var(--columns) * 6.25rem);
+  margin: 0 auto;
+  padding: var(--headroom) 0 var(--plank);
+  list-style: none;
+}
+
+.shelf > :global(li) {
+  position: relative;
+  display: flex;
+  align-items: end;
+  height: var(--book-height);
+  margin: 0;
+  padding: 0 1px;
+  border: 0;
+  background: none;
+}
+
+/* These are the brass bookends. */
+.shelf::before, .shelf::after {
+  content: "";
+  position: absolute;
+  bottom: var(--plank);
+  width: 4.5rem;
+  height: 8.5rem;
+}
+
+.shelf::before {
+  right: 100%;
+  border-top-left-radius: 100%;
+  background: repeating-radial-gradient(ellipse at 100% 100%, #c9a352 0 18%, #8a6a2a 20%);
+}
+
+.shelf::after {
+  left: 100%;
+  border-top-right-radius: 100%;
+  background: repeating-radial-gradient(ellipse at 0 100%, #c9a352 0 18%, #8a6a2a 20%);
+}
+
+/* The handle lies over the whole book. */
+.shelf :global(.sortable-handle) {
+  position: absolute;
+  z-index: 1;
+  inset: 0;
+  width: auto;
+  height: auto;
+  margin: 0;
+  padding: 0;
+  background: none;
+  outline-color: var(--highlighter);
+}
+
+.shelf :global(.spine) { transition: translate 150ms }
+.shelf :global(.sortable-handle:hover + .spine) { translate: 0 -0.25rem }
+.shelf :global(.sortable-handle[aria-pressed="true"] + .spine) { translate: 0 -1.5rem }
+
+/* A finger takes a book by its label, which leaves the rest of the spine to scroll by. */
+@media (pointer: coarse) {
+  .shelf :global(.sortable-handle) { top: 48% }
+}
