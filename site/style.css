@@ -33,3 +33,21 @@ h3 { font-size: 1.15rem }
   justify-content: space-between;
   gap: 0.5rem 2rem;
 }
+
+/* Rules and corrections are written on catalog cards, which have a red line under the heading. */
+.index-card {
+  display: flex;
+  flex-direction: column;
+  gap: 0.55rem;
+  padding: 0.8rem 1rem 1rem;
+  border: 1px solid var(--border);
+  border-radius: 5px;
+  background: var(--paper);
+  box-shadow: 0 2px 5px -2px #0003;
+}
+
+.index-card > h3 {
+  margin-inline: -1rem;
+  padding: 0 1rem 0.55rem;
+  border-bottom: 1px solid light-dark(#e5a79c, #7a4238);
+}

@@ -1,4 +1,5 @@
 import site
+import ./views/handbook { Handbook }
 import ./views/shelf { ShelfToArrange }
 
 const config = site.Config { base: "./" }
@@ -12,5 +13,6 @@ view Page() {
       </hgroup>
     </header>
     <ShelfToArrange/>
+    <Handbook/>
   </main>
 }

@@ -1,0 +1,31 @@
+.handbook { display: grid; gap: 1rem; margin-top: 1.25rem; scroll-margin: 1rem }
+.handbook > p { max-width: 50rem }
+
+ol { display: grid; margin: 0; padding: 0; list-style: none }
+li { margin: 0 }
+
+.anatomy { grid-template-columns: repeat(9, minmax(0, 1fr)); gap: 0.75rem 0.4rem; text-align: center }
+.anatomy li { display: grid; align-content: start; color: light-dark(oklch(42% 0.11 var(--hue)), oklch(82% 0.1 var(--hue))) }
+.anatomy span { margin-top: 0.25rem; font-weight: 600 }
+.anatomy small { color: var(--muted-foreground); font-size: 0.78rem }
+
+.anatomy b {
+  padding-block: 0.4rem;
+  border-bottom: 3px solid;
+  border-radius: 6px 6px 0 0;
+  background: oklch(70% 0.11 var(--hue) / 16%);
+  font: 600 1.6rem var(--font-label);
+}
+
+.read-letters { --hue: 160 }
+.read-whole { --hue: 255 }
+.read-decimal { --hue: 35 }
+
+.rules { grid-template-columns: repeat(auto-fill, minmax(16rem, 1fr)); gap: 0.9rem }
+.rules h3 { font-size: 1.03rem }
+.rules p { font-size: 0.9rem }
+.examples { display: grid; flex: 1; align-content: start }
+
+@media (max-width: 44rem) {
+  .anatomy { grid-template-columns: repeat(3, minmax(0, 1fr)) }
+}

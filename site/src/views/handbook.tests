@@ -1,0 +1,11 @@
+import test_tabs { css, open_tab }
+
+test "the page states all eight rules, and highlights what decides each example" with test_tabs {
+  tab = open_tab("/")
+  expect tab.count(css(".rules h3")) == 8 and tab.is_visible("5. Cutter digits are decimals")
+  expect tab.texts(css(".rules li:nth-child(5) code")) == ["QA76 .P125", "QA76 .P2", "QA76 .P98"]
+  expect tab.texts(css(".rules li:nth-child(5) mark")) == ["125", "2", "98"]
+  expect tab.texts(css(".rules li:nth-child(8) mark")) == ["none", "A"]
+  expect tab.texts(css(".read-decimal b")) == [".73", "98", "88"]
+  expect tab.texts(css(".read-whole b")) == ["76", "2013", "v.2"]
+}
