@@ -1,6 +1,7 @@
 import site
+import widgets/toasts
 import ./views/handbook { Handbook }
-import ./views/shelf { ShelfToArrange }
+import ./views/workbench { Workbench }
 
 const config = site.Config { base: "./" }
 
@@ -12,7 +13,8 @@ view Page() {
         <p>"A call number drill that finds the rule behind each misplaced book"</p>
       </hgroup>
     </header>
-    <ShelfToArrange/>
+    <Workbench/>
     <Handbook/>
+    <toasts.ToastList/>
   </main>
 }

@@ -1,7 +1,38 @@
 // The page's state, and everything that changes it.
+import router
+import widgets/toasts
 import ./practice/round { Round }
-import ./shelves/deal { deal }
+import ./rules/filing { Difference }
+import ./shelves/deal { Exercise, deal }
+import ./shelves/links
 
-pub var current = Round(:arrange, none, deal(:arrange, none, Random.below(1 << 48)))
+pub var current = linked_round() else new_round(:arrange, none)
+
+// Views start over when this changes, so that no half-made move carries over to a new shelf.
+pub var shelves_dealt = 0
+
+task report_broken_link {
+  if router.query("shelf") is not none and linked_round() is none {
+    toasts.show("That link’s shelf couldn’t be read, so here’s a new one.", kind: :warning)
+  }
+}
+
+fn linked_round() -> Round? {
+  Round(:arrange, none, try links.read_shelf(try router.query("shelf")))
+}
+
+fn new_round(exercise: Exercise, focus: Difference?) -> Round {
+  Round(exercise, focus, deal(exercise, focus, Random.below(1 << 48)))
+}
+
+pub fn deal_shelf(focus: Difference?) { show(new_round(@current.exercise, focus)) }
+
+fn show(take next: Round) {
+  @current = next
+  @shelves_dealt += 1
+
+  // Otherwise a reload would bring the linked shelf back.
+  if router.query("shelf") is not none { router.replace("?") }
+}
 
 pub fn move_book(from: Int, to: Int) { @current.move_book(from, to) }

@@ -26,3 +26,7 @@ pub fn Round.move_book(edit self, from: Int, to: Int) {
   book = @books.remove(from)
   @books.insert(to, book)
 }
+
+pub fn Round.labels_as_dealt(self) -> List<Label> {
+  @books.sorted_by(book => book.id).map(book => book.label)
+}

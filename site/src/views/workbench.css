@@ -1,0 +1,1 @@
+.workbench { display: grid; grid-template-columns: minmax(0, 1fr); gap: 0.9rem }

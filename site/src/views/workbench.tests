@@ -1,0 +1,29 @@
+import test_tabs { open_tab }
+import ../helpers { move_book, shelf }
+
+with test_tabs
+
+test "a copied link gives the shelf as it was dealt" {
+  tab = open_tab("/")
+  dealt = shelf(tab)
+  move_book(tab, 0, 3)
+  tab.click("Copy link")
+  link = tab.copied() else ""
+  expect link.starts_with("http")
+  expect shelf(open_tab("/?{link.cut('?').1 else ""}", browser: "friend")) == dealt
+}
+
+test "a new shelf takes the linked one out of the address" {
+  tab = open_tab("/?shelf=q2,q1")
+  expect shelf(tab) == ["Q2", "Q1"]
+  tab.click("New mixed shelf")
+  expect shelf(tab).size == 8
+  tab.reload()
+  expect shelf(tab).size == 8
+}
+
+test "a broken link says so, and deals a shelf anyway" {
+  tab = open_tab("/?shelf=Q2,what")
+  expect tab.is_visible("That link’s shelf couldn’t be read, so here’s a new one.")
+  expect shelf(tab).size == 8
+}
