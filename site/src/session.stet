@@ -7,6 +7,7 @@ import ./shelves/deal { Exercise, deal }
 import ./shelves/links
 
 pub var current = linked_round() else new_round(:arrange, none)
+pub live corrections = @current.corrections()
 
 // Views start over when this changes, so that no half-made move carries over to a new shelf.
 pub var shelves_dealt = 0
@@ -30,9 +31,15 @@ pub fn deal_shelf(focus: Difference?) { show(new_round(@current.exercise, focus)
 fn show(take next: Round) {
   @current = next
   @shelves_dealt += 1
+  Window.focus("heading")
 
   // Otherwise a reload would bring the linked shelf back.
   if router.query("shelf") is not none { router.replace("?") }
 }
 
 pub fn move_book(from: Int, to: Int) { @current.move_book(from, to) }
+
+pub fn check() {
+  @current.check()
+  Window.focus("heading")
+}

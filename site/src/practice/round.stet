@@ -1,4 +1,5 @@
 // One shelf, from when it's dealt until it has been checked.
+import ../rules/corrections { Correction, corrections_for }
 import ../rules/filing { Difference }
 import ../rules/label { Label }
 import ../shelves/deal { Exercise }
@@ -10,6 +11,7 @@ pub type Round {
   pub readonly exercise: Exercise,
   pub readonly focus: Difference?,
   pub readonly books: List<Book>,
+  pub readonly is_checked: Bool = false,
 }
 
 pub fn Round.new(exercise: Exercise, focus: Difference?, labels: [Label]) -> Round {
@@ -22,7 +24,9 @@ pub fn Round.new(exercise: Exercise, focus: Difference?, labels: [Label]) -> Rou
 
 pub fn Round.move_book(edit self, from: Int, to: Int) {
   claim is_permutation(@books, old @books)
+  claim if old @is_checked { identical(self, old self) }
 
+  if @is_checked { return }
   book = @books.remove(from)
   @books.insert(to, book)
 }
@@ -30,3 +34,9 @@ pub fn Round.move_book(edit self, from: Int, to: Int) {
 pub fn Round.labels_as_dealt(self) -> List<Label> {
   @books.sorted_by(book => book.id).map(book => book.label)
 }
+
+pub fn Round.check(edit self) { @is_checked = true }
+
+pub fn Round.labels(self) -> List<Label> { @books.map(book => book.label) }
+
+pub fn Round.corrections(self) -> List<Correction> { corrections_for(@labels()) }

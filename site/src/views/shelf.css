@@ -1,8 +1,8 @@
 .bookcase {
-  --columns: 8;
+  --columns: var(--books);
   --book-height: 20rem;
   --headroom: 2.75rem;
-  --plank: 1.1rem;
+  --plank: 1.3rem;
   --row: calc(var(--headroom) + var(--book-height) + var(--plank));
   padding-inline: 0.5rem;
   overflow-x: clip;
@@ -82,3 +82,19 @@
 @media (pointer: coarse) {
   .shelf :global(.sortable-handle) { top: 48% }
 }
+
+.misplaced :global(.spine) { translate: 0 -0.9rem; outline: 2px solid #ff8f78; outline-offset: -1px }
+
+.place {
+  position: absolute;
+  top: calc(100% + 2px);
+  left: calc(50% - 1rem);
+  width: 2rem;
+  border-radius: 2px;
+  background: #ecd9a8;
+  color: #2c1c11;
+  font: 700 0.78rem / calc(var(--plank) - 4px) var(--font-sans);
+  text-align: center;
+}
+
+.misplaced .place { background: #b3301f; color: white }

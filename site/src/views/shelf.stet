@@ -3,7 +3,7 @@ import ../session
 import ./spine { Spine }
 
 pub view ShelfToArrange() {
-  <div class="bookcase">
+  <Bookcase>
     <Sortable
       class="shelf"
       label="Shelf"
@@ -15,5 +15,24 @@ pub view ShelfToArrange() {
     >
       view row(book) { <Spine label={book.label}/> }
     </Sortable>
-  </div>
+  </Bookcase>
+}
+
+// The books that have to move are pulled out, with their deciding segments highlighted.
+pub view MarkedShelf() {
+  <Bookcase>
+    <ol class="shelf" aria-label="Shelf">
+      for place, book in session.current.books {
+        correction = session.corrections.first_where(it => it.place == place)
+        <li class.misplaced={correction is not none}>
+          <Spine label={book.label} highlight={correction?.difference.segment}/>
+          <span class="place">"{place + 1}"</span>
+        </li>
+      }
+    </ol>
+  </Bookcase>
+}
+
+view Bookcase(children: view()) {
+  <div class="bookcase" style.--books={session.current.books.size}>children()</div>
 }

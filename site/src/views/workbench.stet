@@ -3,28 +3,42 @@ import browser
 import icons { Icon }
 import url
 import widgets/toasts
+import ../practice/captions
 import ../session
 import ../shelves/links
-import ./shelf { ShelfToArrange }
+import ./report { Report }
+import ./shelf { MarkedShelf, ShelfToArrange }
 
 pub view Workbench() {
   <section class="workbench">
     <hgroup>
-      <h2>"Put these books in order"</h2>
-      <p>
-        "Drag a book, or tap its label and then its new place. With keys, use Space and the arrows."
-      </p>
+      <h2 id="heading" tabindex="-1">{captions.heading(session.current)}</h2>
+      <p>{captions.advice(session.current)}</p>
     </hgroup>
-    <ShelfToArrange key={session.shelves_dealt}/>
-    <div class="row">
-      <button on.click={session.deal_shelf(none)}>
-        <Icon name={icons.shuffle}/>"New mixed shelf"
-      </button>
-      <button class="ghost end" on.click={await copy_link()}>
-        <Icon name={icons.link}/>"Copy link"
-      </button>
-    </div>
+    if session.current.is_checked {
+      <MarkedShelf/>
+    } else {
+      <ShelfToArrange key={session.shelves_dealt}/>
+    }
+    <Buttons/>
+    if session.current.is_checked { <Report/> }
   </section>
+}
+
+view Buttons() {
+  <div class="row">
+    if not session.current.is_checked {
+      <button class="primary" on.click={session.check()}>
+        <Icon name={icons.check}/>"Check the shelf"
+      </button>
+    }
+    <button on.click={session.deal_shelf(none)}>
+      <Icon name={icons.shuffle}/>"New mixed shelf"
+    </button>
+    <button class="ghost end" on.click={await copy_link()}>
+      <Icon name={icons.link}/>"Copy link"
+    </button>
+  </div>
 }
 
 fn copy_link() {

@@ -1,0 +1,48 @@
+import test_tabs { css, open_tab }
+import ../helpers { book_at, move_book, shelf }
+
+with test_tabs
+
+const two_strays = "/?shelf=QA100,QA9,QA76 .P2 1999,QA76 .P9,QA76 .P95,QA76 .P73,QA76.5"
+
+test "each correction names its books, its segment and its rule" {
+  tab = open_tab(two_strays)
+  expect tab.count(css(".corrections li")) == 0
+  tab.click("Check the shelf")
+  expect tab.is_visible("2 books need moving") and tab.is_focused(css("#heading"))
+  expect tab.texts(css(".misplaced .place")) == ["1", "6"]
+  expect tab.texts(css(".deciding")) == ["100", "73"]
+  expect tab.texts(css(".corrections h3"))
+    == ["Book 1 belongs after book 2", "Book 6 belongs before book 5"]
+  expect tab.texts(css(".corrections dt")) == ["Book 2", "Book 1", "Book 6", "Book 5"]
+  expect tab.texts(css(".corrections code")) == ["QA9", "QA100", "QA76 .P73", "QA76 .P95"]
+  expect tab.texts(css(".corrections mark")) == ["9", "100", "73", "95"]
+  expect tab.texts(css(".corrections .reason")) == [
+    "They first differ at the class number. As whole numbers, 9 is less than 100. Don’t go digit by digit here.",
+    "They first differ at the first Cutter digits. As decimals, .73 is less than .95.",
+  ]
+  expect tab.texts(css(".corrections .citation"))
+    == ["Rule 2: The class number is whole", "Rule 5: Cutter digits are decimals"]
+}
+
+test "one book at the wrong end is one error" {
+  tab = open_tab("/?shelf=Q2,Q3,Q4,Q5,Q6,Q1")
+  tab.click("Check the shelf")
+  expect tab.is_visible("1 book needs moving") and tab.count(css(".corrections li")) == 1
+}
+
+test "identical labels may change places" {
+  tab = open_tab("/?shelf=Q2,Q2,Q1")
+  move_book(tab, 2, 0)
+  move_book(tab, 1, 2)
+  tab.click("Check the shelf")
+  expect tab.is_visible("Every book is in its place") and tab.count(css(".misplaced")) == 0
+}
+
+test "a book that's still in the hand is checked where it was" {
+  tab = open_tab("/?shelf=Q1,Q2,Q3")
+  tab.press_in(book_at(0, "button"), "space")
+  tab.press("right")
+  tab.click("Check the shelf")
+  expect shelf(tab) == ["Q1", "Q2", "Q3"] and tab.is_visible("Every book is in its place")
+}
