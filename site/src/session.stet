@@ -9,6 +9,9 @@ import ./shelves/links
 pub var current = linked_round() else new_round(:arrange, none)
 pub live corrections = @current.corrections()
 
+// Once a shelf has been checked, it can be shown in the right order or as it was left.
+pub var shows_right_order = false
+
 // Views start over when this changes, so that no half-made move carries over to a new shelf.
 pub var shelves_dealt = 0
 
@@ -30,6 +33,7 @@ pub fn deal_shelf(focus: Difference?) { show(new_round(@current.exercise, focus)
 
 fn show(take next: Round) {
   @current = next
+  @shows_right_order = false
   @shelves_dealt += 1
   Window.focus("heading")
 
@@ -41,5 +45,8 @@ pub fn move_book(from: Int, to: Int) { @current.move_book(from, to) }
 
 pub fn check() {
   @current.check()
+  @shows_right_order = @corrections.is_empty()
   Window.focus("heading")
 }
+
+pub fn show_right_order(is_on: Bool) { @shows_right_order = is_on }

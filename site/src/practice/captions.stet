@@ -10,11 +10,14 @@ pub fn heading(round: Round) -> Text {
   }
 }
 
-pub fn advice(round: Round) -> Text {
+pub fn advice(round: Round, shows_right_order: Bool) -> Text {
   if not round.is_checked {
     return "Drag a book, or tap its label and then its new place. With keys, use Space and the arrows."
   }
 
-  if round.corrections().is_empty() { return "There’s nothing to correct." }
+  if shows_right_order {
+    return "On each label, the highlighted segment puts it after the one before."
+  }
+
   "That’s the fewest that will put the shelf right. The rest can stay as they are."
 }

@@ -46,3 +46,34 @@ test "a book that's still in the hand is checked where it was" {
   tab.click("Check the shelf")
   expect shelf(tab) == ["Q1", "Q2", "Q3"] and tab.is_visible("Every book is in its place")
 }
+
+test "an arrow leads from each misplaced book to its gap" {
+  tab = open_tab(two_strays)
+  tab.resize(1280, 800)
+  tab.click("Check the shelf")
+  books = tab.bounding_boxes(css(".shelf > li"))
+  spans = tab.bounding_boxes(css(".arrows .shaft")).map(arrow => {
+    left = (arrow.x - books[0].x) / books[0].width
+    "{left.to_fixed(1)} to {(left + arrow.width / books[0].width).to_fixed(1)}"
+  })
+
+  expect spans == ["0.5 to 7.0", "3.0 to 5.5"]
+  expect tab.attribute(css(".arrows .head:last-child"), "d") == "M 300 58 l -7 -12 h 14 z"
+}
+
+test "the right order can be shown, without changing the marking" {
+  tab = open_tab(two_strays)
+  dealt = shelf(tab)
+  tab.click("Check the shelf")
+  tab.click("Show the right order")
+  expect shelf(tab)
+    == ["QA9", "QA76 .P2 1999", "QA76 .P73", "QA76 .P9", "QA76 .P95", "QA76.5", "QA100"]
+  expect tab.texts(css(".place")) == ["2", "3", "6", "4", "5", "7", "1"]
+  expect tab.texts(css(".deciding")) == ["76", "73", "9", "95", ".5", "100"]
+  expect tab.is_visible("2 books need moving")
+  tab.click("Show the right order")
+  expect shelf(tab) == dealt
+  tab.click("Show the right order")
+  tab.click("New mixed shelf")
+  expect tab.count(css(".deciding")) == 0 and tab.is_visible("Check the shelf")
+}

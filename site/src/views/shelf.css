@@ -1,9 +1,11 @@
 .bookcase {
   --columns: var(--books);
   --book-height: 20rem;
-  --headroom: 2.75rem;
+  --shelf-width: calc(var(--columns) * 6.25rem);
+  --headroom: 3.5rem;
   --plank: 1.3rem;
   --row: calc(var(--headroom) + var(--book-height) + var(--plank));
+  position: relative;
   padding-inline: 0.5rem;
   overflow-x: clip;
   border: 0.7rem solid #7a5030;
@@ -23,7 +25,7 @@
   display: grid;
   grid-template-columns: repeat(var(--columns), minmax(0, 1fr));
   gap: calc(var(--headroom) + var(--plank)) 0;
-  max-width: calc(var(--columns) * 6.25rem);
+  max-width: var(--shelf-width);
   margin: 0 auto;
   padding: var(--headroom) 0 var(--plank);
   list-style: none;
@@ -98,3 +100,20 @@
 }
 
 .misplaced .place { background: #b3301f; color: white }
+
+/* Each book slides from the place where it stood, which may be in another row. */
+.sliding { animation: slide 900ms ease-in-out }
+.sliding.misplaced { z-index: 1 }
+.sliding.misplaced :global(.spine) { translate: none }
+
+@keyframes slide {
+  from {
+    translate:
+      calc((mod(var(--from), var(--columns)) - mod(var(--to), var(--columns))) * 100%)
+      calc((round(down, var(--from) / var(--columns), 1) - round(down, var(--to) / var(--columns), 1)) * var(--row));
+  }
+}
+
+@media (prefers-reduced-motion: reduce) {
+  .sliding { animation: none }
+}

@@ -1,5 +1,8 @@
 import extra/sortable { Sortable }
+import ../rules/filing { first_difference }
+import ../rules/reshelving { right_order }
 import ../session
+import ./arrows { Arrows }
 import ./spine { Spine }
 
 pub view ShelfToArrange() {
@@ -21,11 +24,35 @@ pub view ShelfToArrange() {
 // The books that have to move are pulled out, with their deciding segments highlighted.
 pub view MarkedShelf() {
   <Bookcase>
+    <Arrows/>
     <ol class="shelf" aria-label="Shelf">
       for place, book in session.current.books {
         correction = session.corrections.first_where(it => it.place == place)
         <li class.misplaced={correction is not none}>
           <Spine label={book.label} highlight={correction?.difference.segment}/>
+          <span class="place">"{place + 1}"</span>
+        </li>
+      }
+    </ol>
+  </Bookcase>
+}
+
+// The books keep their numbers, and each highlights what puts it after the one before.
+pub view ShelfInOrder() {
+  live shelf = session.current.labels()
+  live order = right_order(@shelf)
+
+  <Bookcase>
+    <ol class="shelf" aria-label="Shelf">
+      for rank, place in @order key place {
+        difference = first_difference(@shelf[@order[max(0, rank - 1)]], @shelf[place])
+        <li
+          class="sliding"
+          class.misplaced={session.corrections.any(it => it.place == place)}
+          style.--from={place}
+          style.--to={rank}
+        >
+          <Spine label={@shelf[place]} highlight={difference?.segment}/>
           <span class="place">"{place + 1}"</span>
         </li>
       }

@@ -7,15 +7,17 @@ import ../practice/captions
 import ../session
 import ../shelves/links
 import ./report { Report }
-import ./shelf { MarkedShelf, ShelfToArrange }
+import ./shelf { MarkedShelf, ShelfInOrder, ShelfToArrange }
 
 pub view Workbench() {
   <section class="workbench">
     <hgroup>
       <h2 id="heading" tabindex="-1">{captions.heading(session.current)}</h2>
-      <p>{captions.advice(session.current)}</p>
+      <p>{captions.advice(session.current, session.shows_right_order)}</p>
     </hgroup>
-    if session.current.is_checked {
+    if session.shows_right_order {
+      <ShelfInOrder/>
+    } else if session.current.is_checked {
       <MarkedShelf/>
     } else {
       <ShelfToArrange key={session.shelves_dealt}/>
@@ -35,6 +37,17 @@ view Buttons() {
     <button on.click={session.deal_shelf(none)}>
       <Icon name={icons.shuffle}/>"New mixed shelf"
     </button>
+    if session.current.is_checked and not session.corrections.is_empty() {
+      <label>
+        <input
+          type="checkbox"
+          role="switch"
+          checked={session.shows_right_order}
+          on.change={session.show_right_order(checked)}
+        />
+        "Show the right order"
+      </label>
+    }
     <button class="ghost end" on.click={await copy_link()}>
       <Icon name={icons.link}/>"Copy link"
     </button>
