@@ -32,7 +32,13 @@ h3 { font-size: 1.15rem }
   align-items: end;
   justify-content: space-between;
   gap: 0.5rem 2rem;
+  border-bottom: 1px solid light-dark(#d9cdb4, #3a342c);
 }
+
+[role="tablist"] { margin: 0; border: 0; box-shadow: none }
+[role="tab"] { height: auto; padding: 0.6rem 0.9rem; font: 600 1.2rem var(--font-heading) }
+[role="tabpanel"] { margin: 0; padding: 0 }
+.masthead hgroup { padding-bottom: 0.6rem }
 
 /* Rules and corrections are written on catalog cards, which have a red line under the heading. */
 .index-card {

@@ -1,5 +1,8 @@
 import site
+import widgets/tabs
 import widgets/toasts
+import ./session
+import ./shelves/deal { Exercise }
 import ./views/handbook { Handbook }
 import ./views/workbench { Workbench }
 
@@ -12,8 +15,17 @@ view Page() {
         <h1>"Putting the Shelf in Order"</h1>
         <p>"A call number drill that finds the rule behind each misplaced book"</p>
       </hgroup>
+      <tabs.Tabs
+        id="exercise"
+        aria-label="Exercise"
+        items={Exercise.all}
+        selected={session.current.exercise}
+        on.select={session.switch_to(value)}
+      >
+        view label(exercise) { {exercise.title} }
+      </tabs.Tabs>
     </header>
-    <Workbench/>
+    <tabs.Panel id="exercise"><Workbench/></tabs.Panel>
     <Handbook/>
     <toasts.ToastList/>
   </main>

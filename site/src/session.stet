@@ -9,6 +9,9 @@ import ./shelves/links
 pub var current = linked_round() else new_round(:arrange, none)
 pub live corrections = @current.corrections()
 
+// An unfinished shelf waits here while the other exercise is open.
+var set_aside: Round? = none
+
 // Once a shelf has been checked, it can be shown in the right order or as it was left.
 pub var shows_right_order = false
 
@@ -22,26 +25,38 @@ task report_broken_link {
 }
 
 fn linked_round() -> Round? {
-  Round(:arrange, none, try links.read_shelf(try router.query("shelf")))
+  exercise = try Exercise.from_name(router.query("exercise") else "arrange")
+  Round(exercise, none, try links.read_shelf(try router.query("shelf")))
 }
 
 fn new_round(exercise: Exercise, focus: Difference?) -> Round {
   Round(exercise, focus, deal(exercise, focus, Random.below(1 << 48)))
 }
 
-pub fn deal_shelf(focus: Difference?) { show(new_round(@current.exercise, focus)) }
+pub fn deal_shelf(focus: Difference?) {
+  show(new_round(@current.exercise, focus))
+  Window.focus("heading")
+}
+
+pub fn switch_to(exercise: Exercise) {
+  if exercise == @current.exercise { return }
+  next = @set_aside.take() else new_round(exercise, @current.focus)
+  if @current.is_under_way() { @set_aside = @current }
+  show(next)
+}
 
 fn show(take next: Round) {
   @current = next
   @shows_right_order = false
   @shelves_dealt += 1
-  Window.focus("heading")
 
   // Otherwise a reload would bring the linked shelf back.
   if router.query("shelf") is not none { router.replace("?") }
 }
 
 pub fn move_book(from: Int, to: Int) { @current.move_book(from, to) }
+
+pub fn toggle_flag(place: Int) { @current.toggle_flag(place) }
 
 pub fn check() {
   @current.check()

@@ -6,9 +6,9 @@ import ./disorder
 import ./drill { ShelfSize, drill_labels }
 import ./mixed { mixed_labels }
 
-pub table Exercise | shelf_size: ShelfSize {
-  arrange          | 8
-  inspect          | 12
+pub table Exercise | title: Str | shelf_size: ShelfSize {
+  arrange          | "Arrange"  | 8
+  inspect          | "Inspect"  | 12
 }
 
 // With a focus, the shelf is a drill on that segment and rule. Without one, it mixes the rules.

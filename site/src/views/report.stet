@@ -1,9 +1,11 @@
 // The corrections for a shelf that has been checked.
+import ../practice/captions
 import ../rules/corrections { Correction }
 import ../session
 import ./explanation { Explanation }
 
 pub view Report() {
+  if captions.needless_flags(session.current) is some(note) { <p class="alert warning">{note}</p> }
   <ol class="corrections" aria-label="Corrections">
     for correction in session.corrections { <CorrectionCard correction={correction}/> }
   </ol>

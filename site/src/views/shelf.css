@@ -85,6 +85,38 @@
   .shelf :global(.sortable-handle) { top: 48% }
 }
 
+button.plain {
+  position: relative;
+  display: flex;
+  align-items: end;
+  width: 100%;
+  height: 100%;
+  padding: 0;
+  background: none;
+  outline-color: var(--highlighter);
+  cursor: pointer;
+}
+
+button.plain:hover :global(.spine) { translate: 0 -0.25rem }
+
+.slip {
+  position: absolute;
+  top: -2.7rem;
+  left: 8%;
+  width: 1.7rem;
+  height: 6rem;
+  padding-top: 0.2rem;
+  background: var(--highlighter);
+  color: #8c2416;
+  text-align: center;
+  rotate: -3deg;
+  animation: rise 150ms ease-out;
+}
+
+@keyframes rise {
+  from { translate: 0 2.5rem }
+}
+
 .misplaced :global(.spine) { translate: 0 -0.9rem; outline: 2px solid #ff8f78; outline-offset: -1px }
 
 .place {
@@ -115,5 +147,5 @@
 }
 
 @media (prefers-reduced-motion: reduce) {
-  .sliding { animation: none }
+  .sliding, .slip { animation: none }
 }

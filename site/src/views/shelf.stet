@@ -1,3 +1,4 @@
+import icons { Icon }
 import extra/sortable { Sortable }
 import ../rules/filing { first_difference }
 import ../rules/reshelving { right_order }
@@ -21,6 +22,27 @@ pub view ShelfToArrange() {
   </Bookcase>
 }
 
+pub view ShelfToInspect() {
+  <Bookcase>
+    <ol class="shelf" aria-label="Shelf">
+      for place, book in session.current.books {
+        is_flagged = session.current.flagged.has(place)
+        <li>
+          if is_flagged { <Slip/> }
+          <button
+            class="plain"
+            aria-label="Flag {book.label.text()}"
+            aria-pressed={is_flagged}
+            on.click={session.toggle_flag(place)}
+          >
+            <Spine label={book.label}/>
+          </button>
+        </li>
+      }
+    </ol>
+  </Bookcase>
+}
+
 // The books that have to move are pulled out, with their deciding segments highlighted.
 pub view MarkedShelf() {
   <Bookcase>
@@ -29,6 +51,7 @@ pub view MarkedShelf() {
       for place, book in session.current.books {
         correction = session.corrections.first_where(it => it.place == place)
         <li class.misplaced={correction is not none}>
+          if session.current.flagged.has(place) { <Slip/> }
           <Spine label={book.label} highlight={correction?.difference.segment}/>
           <span class="place">"{place + 1}"</span>
         </li>
@@ -58,6 +81,11 @@ pub view ShelfInOrder() {
       }
     </ol>
   </Bookcase>
+}
+
+// A slip of paper that sticks out of a flagged book.
+view Slip() {
+  <span class="slip" role="img" aria-label="Flagged"><Icon name={icons.flag}/></span>
 }
 
 view Bookcase(children: view()) {

@@ -1,5 +1,6 @@
 .spine {
   --gilt: #f3dfae;
+  position: relative;
   display: flex;
   flex-direction: column;
   gap: 0.5rem;

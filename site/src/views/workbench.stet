@@ -7,7 +7,7 @@ import ../practice/captions
 import ../session
 import ../shelves/links
 import ./report { Report }
-import ./shelf { MarkedShelf, ShelfInOrder, ShelfToArrange }
+import ./shelf { MarkedShelf, ShelfInOrder, ShelfToArrange, ShelfToInspect }
 
 pub view Workbench() {
   <section class="workbench">
@@ -19,6 +19,8 @@ pub view Workbench() {
       <ShelfInOrder/>
     } else if session.current.is_checked {
       <MarkedShelf/>
+    } else if session.current.exercise == :inspect {
+      <ShelfToInspect/>
     } else {
       <ShelfToArrange key={session.shelves_dealt}/>
     }
@@ -56,7 +58,7 @@ view Buttons() {
 
 fn copy_link() {
   here = browser.window.location
-  var query = ""
+  var query = "exercise={session.current.exercise.name}"
   url.add_param(edit query, "shelf", links.write_shelf(session.current.labels_as_dealt()))
   if await Clipboard.write("{here.origin}{here.pathname}?{query}") {
     toasts.show("Copied a link to this shelf, as it was dealt.", kind: :success)

@@ -1,0 +1,56 @@
+import test_tabs { BrowserTab, css, open_tab }
+import ../helpers { book_at, move_book, shelf }
+
+with test_tabs
+
+// Book 1 belongs fourth, and books 5 and 6 are swapped.
+const to_inspect = "/?exercise=inspect&shelf=Q40,Q5,Q6,Q7,R1 .B9,R1 .B73,S1"
+
+fn inspected(places: [Int]) -> BrowserTab {
+  tab = open_tab(to_inspect)
+  for place in places { tab.click(book_at(place, "button")) }
+  tab.click("Check the shelf")
+  tab
+}
+
+test "either of two swapped books may be flagged" {
+  choice = each(4, 5)
+  tab = inspected([0, choice])
+  expect tab.is_visible("You found 2 of the 2 misplaced books")
+  expect tab.texts(css(".misplaced .place")) == ["1", "{choice + 1}"]
+  expect tab.count(css(".slip")) == 2 and tab.count(css(".alert")) == 0
+}
+
+test "flagging the books that a stray has shifted misses just that one" {
+  tab = inspected([3, 1, 2, 4])
+  expect tab.is_visible("You found 1 of the 2 misplaced books, with 3 needless flags")
+  expect tab.texts(css(".alert"))
+    == ["You flagged books 2, 3 and 4, but they can stay where they are."]
+}
+
+test "a second tap takes a flag off" {
+  tab = inspected([0, 6, 0])
+  expect tab.is_visible("You found 0 of the 2 misplaced books, with 1 needless flag")
+  expect tab.texts(css(".alert")) == ["You flagged book 7, but it can stay where it is."]
+}
+
+test "half-done work is still there after a look at the other exercise" {
+  tab = open_tab("/?shelf=Q3,Q2,Q1")
+  move_book(tab, 0, 2)
+  tab.click("Inspect")
+  inspecting = shelf(tab)
+  expect inspecting.size == 12
+  tab.click(book_at(3, "button"))
+  tab.click("Inspect")
+  tab.click("Arrange")
+  expect shelf(tab) == ["Q2", "Q1", "Q3"]
+  tab.click("Inspect")
+  expect shelf(tab) == inspecting and tab.attribute(book_at(3, "button"), "aria-pressed") == "true"
+}
+
+test "a link to an inspection opens as one" {
+  tab = open_tab(to_inspect)
+  tab.click("Copy link")
+  link = tab.copied() else ""
+  expect open_tab("/?{link.cut('?').1 else ""}").is_visible("Find the misplaced books")
+}
