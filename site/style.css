@@ -57,3 +57,7 @@ h3 { font-size: 1.15rem }
   padding: 0 1rem 0.55rem;
   border-bottom: 1px solid light-dark(#e5a79c, #7a4238);
 }
+
+.index-card > p { margin: 0 }
+.index-card > footer { display: flex; align-items: center; justify-content: space-between; gap: 0.5rem }
+.index-card > footer button { flex: none }

@@ -1,12 +1,17 @@
 // The page's state, and everything that changes it.
 import router
+import storage
 import widgets/toasts
+import ./practice/progress { Progress }
 import ./practice/round { Round }
 import ./rules/filing { Difference }
 import ./shelves/deal { Exercise, deal }
 import ./shelves/links
 
-pub var current = linked_round() else new_round(:arrange, none)
+live saved = storage.slot("progress", Progress())
+pub live progress = @saved.value
+
+pub var current = linked_round() else new_round(:arrange, @progress.to_drill.first())
 pub live corrections = @current.corrections()
 
 // An unfinished shelf waits here while the other exercise is open.
@@ -59,7 +64,10 @@ pub fn move_book(from: Int, to: Int) { @current.move_book(from, to) }
 pub fn toggle_flag(place: Int) { @current.toggle_flag(place) }
 
 pub fn check() {
+  if @current.is_checked { return }
   @current.check()
+  checked = @current
+  @saved.change(it => it.record(checked))
   @shows_right_order = @corrections.is_empty()
   Window.focus("heading")
 }

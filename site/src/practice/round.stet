@@ -64,3 +64,5 @@ pub fn Round.needless_flags(self) -> List<Int> {
   found = @corrections()
   @flagged.filter(place => not found.any(it => it.place == place)).sorted()
 }
+
+pub fn Round.is_perfect(self) -> Bool { @errors().is_empty() and @needless_flags().is_empty() }

@@ -1,4 +1,5 @@
 // The filing rules, which say which of two labels comes first, and why.
+import json { Json }
 import ./label { Label, Reading, Segment }
 
 pub type Rule =
@@ -24,6 +25,8 @@ pub table rule_for(segment: Segment) -> Rule {
 
 // Where two labels first differ, and the rule that settles it.
 pub data Difference { segment: Segment, rule: Rule } where can_decide(rule, segment)
+pub Difference is Json
+pub Rule is Json
 
 // Every label has its class, and one that lacks a Cutter's digits already differs at its letter.
 fn can_decide(rule: Rule, segment: Segment) -> Bool {

@@ -1,4 +1,5 @@
 // A spine label in the style of the Library of Congress, such as QA76.73 .P98 L88 2013 v.2.
+import json { Json }
 
 pub type Reading = letters | whole | decimal
 
@@ -15,6 +16,8 @@ pub table Segment | title: Str             | reading: Reading | prefix: Str | lo
   year            | "year"                 | :whole           | " "         | 4
   volume          | "volume"               | :whole           | " v."       | 4
 }
+
+pub Segment is Json
 
 pub const segment_count = Segment.all.size
 

@@ -17,6 +17,10 @@ pub table title_of(rule: Rule) -> Str {
 
 pub fn citation(rule: Rule) -> Text { "Rule {number_of(rule)}: {title_of(rule)}" }
 
+pub fn drill_name(focus: Difference) -> Text {
+  if focus.rule == :nothing_first { "missing {focus.segment.title}" } else { focus.segment.title }
+}
+
 pub table statement_of(rule: Rule) -> Str {
   :class_letters => "Go letter by letter. A lone letter comes before the pairs that start with it."
   :class_number  => "Read it as you would count: nine, seventy-six, one hundred."

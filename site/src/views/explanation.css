@@ -2,4 +2,4 @@
 dt { color: var(--muted-foreground); font-size: 0.8em; white-space: nowrap }
 dd { margin: 0; font-size: 0.9em }
 .reason { flex: 1 }
-.citation { color: var(--primary-text); font-weight: 600 }
+.citation { color: var(--primary-text); font-size: 0.9rem; font-weight: 600 }

@@ -2,6 +2,7 @@ import ../rules/filing { Difference }
 import ../rules/label { Label }
 import ../rules/wording
 import ./call_number { CallNumber }
+import ./drills { DrillButton }
 
 // Lines up two labels in their right order, and names the segment and the rule that decide it.
 pub view Explanation(first: Label, second: Label, names: (Text, Text), difference: Difference) {
@@ -15,5 +16,8 @@ pub view Explanation(first: Label, second: Label, names: (Text, Text), differenc
     "They first differ at the " <strong>{difference.segment.title}</strong>
     ". {wording.reason(first, second, difference)}"
   </p>
-  <p class="citation">{wording.citation(difference.rule)}</p>
+  <footer>
+    <span class="citation">{wording.citation(difference.rule)}</span>
+    <DrillButton focus={difference}/>
+  </footer>
 }

@@ -4,17 +4,16 @@ import icons { Icon }
 import url
 import widgets/toasts
 import ../practice/captions
+import ../rules/wording
 import ../session
 import ../shelves/links
+import ./drills { DrillQueue, NextButton }
 import ./report { Report }
 import ./shelf { MarkedShelf, ShelfInOrder, ShelfToArrange, ShelfToInspect }
 
 pub view Workbench() {
   <section class="workbench">
-    <hgroup>
-      <h2 id="heading" tabindex="-1">{captions.heading(session.current)}</h2>
-      <p>{captions.advice(session.current, session.shows_right_order)}</p>
-    </hgroup>
+    <Heading/>
     if session.shows_right_order {
       <ShelfInOrder/>
     } else if session.current.is_checked {
@@ -26,16 +25,44 @@ pub view Workbench() {
     }
     <Buttons/>
     if session.current.is_checked { <Report/> }
+    <DrillQueue/>
   </section>
+}
+
+view Heading() {
+  <header>
+    <hgroup>
+      <h2
+        id="heading"
+        tabindex="-1"
+        class.success={session.current.is_checked and session.current.is_perfect()}
+      >
+        {captions.heading(session.current)}
+      </h2>
+      <p>{captions.advice(session.current, session.shows_right_order)}</p>
+    </hgroup>
+    if session.current.focus is some(focus) {
+      <p class="focus">
+        "These labels agree up to the {focus.segment.title}. "
+        <strong>{wording.citation(focus.rule)}</strong>
+      </p>
+    } else {
+      <a href="#rules">"Read the filing rules"</a>
+    }
+  </header>
 }
 
 view Buttons() {
   <div class="row">
-    if not session.current.is_checked {
-      <button class="primary" on.click={session.check()}>
-        <Icon name={icons.check}/>"Check the shelf"
-      </button>
-    }
+    // This stays in its place, so that a double click can't land on the next button.
+    <button
+      class.primary={not session.current.is_checked}
+      disabled={session.current.is_checked}
+      on.click={session.check()}
+    >
+      <Icon name={icons.check}/>"Check the shelf"
+    </button>
+    if session.current.is_checked { <NextButton/> }
     <button on.click={session.deal_shelf(none)}>
       <Icon name={icons.shuffle}/>"New mixed shelf"
     </button>

@@ -1,0 +1,30 @@
+import ../rules/parse { parse }
+import ../shelves/deal { Exercise }
+
+const whole_numbers = Difference { segment: :class_number, rule: :class_number }
+const years = Difference { segment: :year, rule: :year }
+
+fn played(texts: [Str], focus: Difference? = none, flags: [Int] = []) -> Round {
+  exercise = if flags.is_empty() { Exercise.arrange } else { Exercise.inspect }
+  var round = Round(exercise, focus, texts.map(text => parse(text)))
+  for place in flags { round.toggle_flag(place) }
+  round.check()
+  round
+}
+
+test "each kind of mistake is queued once, with the newest first" {
+  var progress = Progress()
+  progress.record(played(["Q10", "Q9", "R10", "R9"]))
+  expect progress.to_drill == [whole_numbers]
+  progress.record(played(["Q1 2001", "Q1 1999"]))
+  expect progress.to_drill == [years, whole_numbers]
+}
+
+test "only a perfect drill takes a mistake off the queue" {
+  var progress = Progress { to_drill: [years, whole_numbers] }
+  progress.record(played(["Q9", "Q10"]))
+  progress.record(played(["Q10", "Q8", "Q9"], whole_numbers, [0, 1, 2]))
+  expect progress.to_drill == [years, whole_numbers]
+  progress.record(played(["Q10", "Q8", "Q9"], whole_numbers, [0]))
+  expect progress.to_drill == [years]
+}

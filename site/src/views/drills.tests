@@ -1,0 +1,70 @@
+import test_tabs { BrowserTab, css, open_tab }
+import ../helpers { move_book, shelf }
+import ../rules/parse { parse }
+
+with test_tabs
+
+fn after_two_mistakes() -> BrowserTab {
+  tab = open_tab("/?shelf=Q1 .B9,Q1 .B73,R1 1999,R1")
+  tab.click("Check the shelf")
+  tab
+}
+
+fn marks_on_shelf(tab: BrowserTab) -> List<List<Text>> { shelf(tab).map(text => parse(text).marks) }
+
+// Sorts by the value of the first Cutter's digits, without the page's own rules.
+fn sort_by_cutter(tab: BrowserTab) {
+  for place in 0..8 {
+    values = marks_on_shelf(tab).map(marks => marks[4].pad_end(3, '0').to_int() else 0)
+    move_book(tab, values.find(values.sorted()[place]) else place, place)
+  }
+}
+
+test "a mistake leads to a drill on its segment, and a perfect drill clears it" {
+  set_time_limit(120s)
+  tab = after_two_mistakes()
+  expect tab.texts(css(".queue button")) == ["first Cutter digits", "missing year"]
+  tab.click("Drill the first Cutter digits")
+  expect tab.texts(css(".focus"))
+    == ["These labels agree up to the first Cutter digits. Rule 5: Cutter digits are decimals"]
+  labels = marks_on_shelf(tab)
+  expect labels.all(marks => marks[..4] == labels[0][..4])
+  expect Set.of(labels.map(marks => marks[4])).size == 8
+
+  sort_by_cutter(tab)
+  tab.click("Check the shelf")
+  expect tab.is_visible("Every book is in its place")
+  expect tab.texts(css(".queue button")) == ["missing year"]
+  expect tab.is_visible("Drill the missing year")
+}
+
+test "each correction starts its own drill, which carries over to inspecting" {
+  tab = after_two_mistakes()
+  tab.click("Drill this: missing year")
+  tab.click("Inspect")
+  labels = marks_on_shelf(tab)
+  expect labels.all(marks => marks[..7] == labels[0][..7])
+  expect labels.count(marks => marks[7] == "") == 6
+}
+
+test "the queue outlasts a reload, and the page opens on its first drill" {
+  tab = after_two_mistakes()
+  tab.visit("/")
+  expect tab.texts(css(".queue button")) == ["first Cutter digits", "missing year"]
+  expect tab.has_text(css(".focus"), "first Cutter digits")
+}
+
+test "a double click checks the shelf, and doesn't skip the corrections" {
+  tab = open_tab("/?shelf=Q2,Q1")
+  tab.double_click("Check the shelf")
+  expect tab.is_visible("1 book needs moving") and shelf(tab) == ["Q2", "Q1"]
+}
+
+test "a saved drill that makes no sense is ignored" {
+  tab = after_two_mistakes()
+  saved = tab.stored(:local, "progress") else ""
+  expect saved.contains("first_digits")
+  tab.store(:local, "progress", saved.replace("first_digits", "volume"))
+  tab.visit("/")
+  expect shelf(tab).size == 8 and tab.count(css(".focus")) == 0
+}
