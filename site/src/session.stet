@@ -4,9 +4,10 @@ import storage
 import widgets/toasts
 import ./practice/progress { Progress }
 import ./practice/round { Round }
-import ./rules/filing { Difference }
+import ./rules/filing { Difference, Rule }
 import ./shelves/deal { Exercise, deal }
 import ./shelves/links
+import ./shelves/mixed { segments_for }
 
 live saved = storage.slot("progress", Progress())
 pub live progress = @saved.value
@@ -43,6 +44,11 @@ pub fn deal_shelf(focus: Difference?) {
   Window.focus("heading")
 }
 
+pub fn drill_rule(rule: Rule) {
+  segments = segments_for(rule)
+  deal_shelf(Difference { segment: segments[Random.below(segments.size)], rule })
+}
+
 pub fn switch_to(exercise: Exercise) {
   if exercise == @current.exercise { return }
   next = @set_aside.take() else new_round(exercise, @current.focus)
@@ -73,3 +79,5 @@ pub fn check() {
 }
 
 pub fn show_right_order(is_on: Bool) { @shows_right_order = is_on }
+
+pub fn forget_progress() { @saved.set(Progress()) }

@@ -28,3 +28,23 @@ test "only a perfect drill takes a mistake off the queue" {
   progress.record(played(["Q10", "Q8", "Q9"], whole_numbers, [0]))
   expect progress.to_drill == [years]
 }
+
+test "a rule remembers its last five outcomes" {
+  var progress = Progress()
+  progress.record(played(["Q10", "Q9", "R1"]))
+  for _ in 0..4 { progress.record(played(["Q9", "Q10"])) }
+  progress.record(played(["Q10", "Q9"]))
+  expect progress.recent(:class_number) == [:right, :right, :right, :right, :wrong]
+  expect progress.recent(:class_letters) == [:right] and progress.recent(:year) == []
+}
+
+test "a rule that's broken earns nothing, even if no correction names it" {
+  round = played(["R1 2001", "R1 1999", "Q1", "Q2", "Q3"])
+  expect outcome_for(round, :class_letters) == :wrong and outcome_for(round, :year) is none
+}
+
+test "an inspector is credited for a stray, unless they flagged more than it" {
+  expect outcome_for(played(["Q10", "Q8", "Q9"], flags: [0]), :class_number) == :right
+  expect outcome_for(played(["Q10", "Q8", "Q9"], flags: [0, 1, 2]), :class_number) is none
+  expect outcome_for(played(["Q10", "Q8", "Q9"], flags: [1, 2]), :class_number) == :wrong
+}

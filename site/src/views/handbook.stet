@@ -3,7 +3,9 @@ import ../rules/filing { Rule, first_difference }
 import ../rules/label { Label, Reading, Segment }
 import ../rules/parse { parse }
 import ../rules/wording
+import ../session
 import ./call_number { CallNumber }
+import ./record { RecentOutcomes, RecordNote }
 
 const specimen = example("QA76.73 .P98 L88 2013 v.2")
 
@@ -29,6 +31,7 @@ pub view Handbook() {
     <ol class="rules">
       for rule in Rule.all { <RuleCard rule={rule}/> }
     </ol>
+    <RecordNote/>
   </section>
 }
 
@@ -54,5 +57,11 @@ view RuleCard(rule: Rule) {
     <div class="examples">
       for at, shown in @examples key at { <CallNumber label={shown} deciding={@deciding}/> }
     </div>
+    <footer>
+      <RecentOutcomes rule={rule}/>
+      <button class="small" on.click={session.drill_rule(rule)}>
+        "Drill rule {wording.number_of(rule)}"
+      </button>
+    </footer>
   </li>
 }

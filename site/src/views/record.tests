@@ -1,0 +1,42 @@
+import test_tabs { BrowserTab, css, open_tab }
+
+with test_tabs
+
+// Returns each rule's record, as in "+-" for one right and one wrong.
+fn tallies(tab: BrowserTab) -> List<Text> {
+  List.filled_by(8, at => {
+    card = ".rules > li:nth-child({at + 1})"
+    "+".repeat(tab.count(css("{card} .right"))) + "-".repeat(tab.count(css("{card} .wrong")))
+  })
+}
+
+test "each rule keeps a record, to which two tabs both add" {
+  tab = open_tab("/?shelf=Q10,Q9,R1 1999,R1 2001")
+  other = open_tab("/?shelf=Q9,Q10")
+  tab.double_click("Check the shelf")
+  other.click("Check the shelf")
+  expect tallies(tab) == ["+", "+-", "", "", "", "+", "", ""]
+  expect tab.name_of(css(".rules > li:nth-child(2) .outcomes"))
+    == "Your latest shelves: wrong, right"
+}
+
+test "the record is cleared only after a yes" {
+  tab = open_tab("/?shelf=Q10,Q9")
+  expect tab.is_disabled("Clear my record")
+  tab.click("Check the shelf")
+  tab.click("Clear my record")
+  tab.press("escape")
+  expect tallies(tab).join("") == "-" and tab.count(css(".queue")) == 1
+  tab.click("Clear my record")
+  tab.click("Clear")
+  expect tallies(tab).join("") == "" and tab.count(css(".queue")) == 0
+  expect tab.is_visible("Next shelf")
+}
+
+test "each rule's card starts a drill on that rule" {
+  tab = open_tab("/")
+  for number in 1..=8 {
+    tab.click("Drill rule {number}")
+    expect tab.has_text(css(".focus"), "Rule {number}:") and tab.is_focused(css("#heading"))
+  }
+}
