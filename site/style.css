@@ -22,9 +22,10 @@ main {
   padding: 1.25rem clamp(0.75rem, 3vw, 2rem) 3rem;
 }
 
+h1, h2, h3 { font-family: var(--font-heading) }
 h1 { font-size: clamp(1.7rem, 4vw, 2.3rem) }
-h2 { font-size: 1.45rem }
-h3 { font-size: 1.15rem }
+h2 { font-size: 1.6rem }
+h3 { font-size: 1.25rem }
 
 .masthead {
   display: flex;

@@ -3,6 +3,7 @@ import widgets/tabs
 import widgets/toasts
 import ./session
 import ./shelves/deal { Exercise }
+import ./views/compare { Compare }
 import ./views/handbook { Handbook }
 import ./views/workbench { Workbench }
 
@@ -27,6 +28,7 @@ view Page() {
     </header>
     <tabs.Panel id="exercise"><Workbench/></tabs.Panel>
     <Handbook/>
+    <Compare/>
     <toasts.ToastList/>
   </main>
 }

@@ -41,3 +41,16 @@ test "a book can be dragged, or clicked and then given a place" {
   tab.click(book_at(0, "button"))
   expect shelf(tab) == reordered(dealt, [7, 0, 1, 3, 4, 5, 2, 6])
 }
+
+test "the page fits a phone or a tablet, and no sticker is cut off" {
+  set_time_limit(120s)
+  tab = open_tab("/")
+  tab.resize(each(340, 700, 980), 800)
+  for step in ["Check the shelf", "Inspect", "Check the shelf"] {
+    tab.click(step)
+    expect not tab.overflows_horizontally(css("html"))
+    for place in 0..8 {
+      expect not tab.overflows_horizontally(book_at(place, ".sticker"))
+    }
+  }
+}

@@ -1,5 +1,5 @@
 .handbook { display: grid; gap: 1rem; margin-top: 1.25rem; scroll-margin: 1rem }
-.handbook > p { max-width: 50rem }
+.handbook > p { max-width: 50rem; margin: -0.5rem 0 0 }
 
 ol { display: grid; margin: 0; padding: 0; list-style: none }
 li { margin: 0 }
@@ -22,9 +22,10 @@ li { margin: 0 }
 .read-decimal { --hue: 35 }
 
 .rules { grid-template-columns: repeat(auto-fill, minmax(16rem, 1fr)); gap: 0.9rem }
-.rules h3 { font-size: 1.03rem }
+.rules > li { display: grid; grid-row: span 4; grid-template-rows: subgrid }
+.rules h3 { font-size: 1.05rem }
 .rules p { font-size: 0.9rem }
-.examples { display: grid; flex: 1; align-content: start }
+.examples { display: grid; align-content: start }
 
 @media (max-width: 44rem) {
   .anatomy { grid-template-columns: repeat(3, minmax(0, 1fr)) }

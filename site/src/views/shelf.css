@@ -146,6 +146,18 @@ button.plain:hover :global(.spine) { translate: 0 -0.25rem }
   }
 }
 
+/* On a narrow screen the books wrap onto more shelves, where arrows and bookends make no sense. */
+@media (max-width: 60rem) {
+  .long { --columns: 6 }
+  .long :global(.arrows), .long .shelf::before, .long .shelf::after { display: none }
+}
+
+@media (max-width: 42rem) {
+  .bookcase { --columns: 4; --book-height: 14rem; --headroom: 1.9rem; border-width: 0.4rem 0.4rem 0 }
+  .bookcase :global(.arrows), .shelf::before, .shelf::after { display: none }
+  .slip { top: -1.8rem }
+}
+
 @media (prefers-reduced-motion: reduce) {
   .sliding, .slip { animation: none }
 }

@@ -89,5 +89,11 @@ view Slip() {
 }
 
 view Bookcase(children: view()) {
-  <div class="bookcase" style.--books={session.current.books.size}>children()</div>
+  <div
+    class="bookcase"
+    class.long={session.current.books.size > 8}
+    style.--books={session.current.books.size}
+  >
+    children()
+  </div>
 }

@@ -66,3 +66,10 @@
   background: var(--highlighter);
   box-shadow: 0 0 0 1px #b07d00;
 }
+
+@media (max-width: 42rem) {
+  .spine { gap: 0.3rem; padding-block: 0.4rem }
+  .title { padding: 0; font-size: 0.7rem; writing-mode: horizontal-tb }
+  .trim-frame .title { margin: 0 5% }
+  .sticker { font-size: 0.875rem }
+}

@@ -1,0 +1,30 @@
+import test_tabs { css, open_tab }
+
+with test_tabs
+
+test "either book can come first, or neither" {
+  tab = open_tab("/")
+  expect tab.is_visible("Book B comes first") and tab.texts(css(".compare mark")) == ["158", "16"]
+  tab.type("Book B", "ps3545.1")
+  expect tab.is_visible("Book A comes first") and tab.texts(css(".compare mark")) == ["none", "1"]
+  expect tab.texts(css(".compare dt")) == ["Book A", "Book B"]
+  tab.type("Book B", "ps 3545 h16 1920")
+  expect tab.is_visible("Either may come first")
+}
+
+test "a half-typed call number gets advice, and no ruling" {
+  tab = open_tab("/")
+  tab.type("Book A", "PS3545 .H")
+  tab.type("Book B", "")
+  expect tab.is_visible("This needs its first Cutter digits.")
+  expect tab.count(css("[aria-invalid=true]")) == 1
+    and tab.is_visible("Waiting for two call numbers")
+}
+
+test "a ruling can be drilled" {
+  tab = open_tab("/")
+  tab.type("Book A", "PS3545")
+  tab.click("Drill this: missing first Cutter letter")
+  expect tab.texts(css(".focus"))
+    == ["These labels agree up to the first Cutter letter. Rule 8: Nothing before something"]
+}
