@@ -32,7 +32,7 @@ pub fn advice(round: Round, shows_right_order: Bool) -> Str {
   }
 
   if round.is_checked {
-    return "The books that are pulled out are the fewest that have to move. The rest can stay."
+    return "The books numbered in red are the fewest that have to move. The rest can stay."
   }
 
   match round.exercise {

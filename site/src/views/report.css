@@ -10,3 +10,5 @@
 .corrections:empty { display: none }
 li { margin: 0 }
 .stray { color: var(--red-ink) }
+.badge { float: right; font-family: var(--font-sans) }
+.alert { margin: 0 }

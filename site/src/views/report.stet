@@ -18,7 +18,14 @@ view CorrectionCard(correction: Correction) {
 
   // The two are the wrong way round, so the one on the right files first.
   <li class="index-card">
-    <h3><span class="stray">"Book {place + 1}"</span>" belongs {side} book {other + 1}"</h3>
+    <h3>
+      <span class="stray">"Book {place + 1}"</span>" belongs {side} book {other + 1} "
+      if session.current.flagged.has(place) {
+        <span class="badge success">"Found"</span>
+      } else if session.current.exercise == :inspect {
+        <span class="badge danger">"Missed"</span>
+      }
+    </h3>
     <Explanation
       first={books[max(place, other)].label}
       second={books[min(place, other)].label}

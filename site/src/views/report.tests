@@ -77,3 +77,9 @@ test "the right order can be shown, without changing the marking" {
   tab.click("New mixed shelf")
   expect tab.count(css(".deciding")) == 0 and tab.is_visible("Check the shelf")
 }
+
+test "a sticker shows where its deciding segment is missing" {
+  tab = open_tab("/?shelf=Q1.5 .A1,Q1.6 .A1,Q1 .B2")
+  tab.click("Check the shelf")
+  expect tab.texts(css(".misplaced .sticker > *")) == ["Q", "1", "none", ".B2"]
+}

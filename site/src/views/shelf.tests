@@ -24,6 +24,8 @@ test "either of two swapped books may be flagged" {
 test "flagging the books that a stray has shifted misses just that one" {
   tab = inspected([3, 1, 2, 4])
   expect tab.is_visible("You found 1 of the 2 misplaced books, with 3 needless flags")
+  expect tab.texts(css(".corrections .badge")) == ["Missed", "Found"]
+  expect tab.texts(css(".queue button")) == ["class number"]
   expect tab.texts(css(".alert"))
     == ["You flagged books 2, 3 and 4, but they can stay where they are."]
 }

@@ -61,6 +61,8 @@
   text-align: start;
 }
 
+i { font-weight: 400 }
+
 .deciding {
   border-radius: 3px;
   background: var(--highlighter);

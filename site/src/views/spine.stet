@@ -20,7 +20,11 @@ pub view Spine(label: Label, highlight: Segment? = none) {
     <span class="title"><span>{@cover.title}</span></span>
     <span class="sticker">
       for at, line in sticker_lines key at {
-        if label.mark(line[0]).is_empty() { continue }
+        if label.mark(line[0]).is_empty() {
+          if highlight == line[0] { <span><i class="deciding">"none"</i></span> }
+          continue
+        }
+
         <span>
           for segment in line {
             <span class.deciding={highlight == segment}>{label.printed(segment).trim()}</span>
