@@ -8,6 +8,7 @@
   --font-label: ui-monospace, Menlo, Consolas, "DejaVu Sans Mono", monospace;
   --highlighter: #ffdf70;
   --paper: light-dark(#fffdf7, #221f1b);
+  --rule-line: light-dark(#d3c6aa, #474036);
   --red-ink: light-dark(#b3301f, #ff9c8a);
 }
 
@@ -27,13 +28,21 @@ h1 { font-size: clamp(1.7rem, 4vw, 2.3rem) }
 h2 { font-size: 1.6rem }
 h3 { font-size: 1.25rem }
 
+/* The look's gray buttons get lost on this paper. */
+main button:not(.primary, .danger, .ghost, .link, .plain, .sortable-handle, [role="tab"]) {
+  background: var(--paper);
+  box-shadow: inset 0 0 0 1px var(--rule-line);
+
+  &:hover:enabled { box-shadow: inset 0 0 0 1px var(--primary-text) }
+}
+
 .masthead {
   display: flex;
   flex-wrap: wrap;
   align-items: end;
   justify-content: space-between;
   gap: 0.5rem 2rem;
-  border-bottom: 1px solid light-dark(#d9cdb4, #3a342c);
+  border-bottom: 1px solid var(--rule-line);
 }
 
 [role="tablist"] { margin: 0; border: 0; box-shadow: none }

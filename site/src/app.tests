@@ -1,4 +1,4 @@
-import test_tabs { css, open_tab, wait }
+import test_tabs { css, open_blank_tab, open_tab, wait }
 import ./helpers { book_at, move_book, shelf }
 
 with test_tabs
@@ -53,4 +53,49 @@ test "the page fits a phone or a tablet, and no sticker is cut off" {
       expect not tab.overflows_horizontally(book_at(place, ".sticker"))
     }
   }
+}
+
+test "a drill that's started from far down the page scrolls into view" {
+  tab = open_tab("/")
+  tab.resize(1280, 700)
+  tab.click("Drill rule 7")
+  wait(1s)
+  bookcase = tab.bounding_box(css(".bookcase"))
+  expect bookcase.y > 0.0 and bookcase.y + bookcase.height < 700.0
+}
+
+test "on a phone, two taps move a book to another row" {
+  tab = open_blank_tab()
+  tab.add_touch_screen()
+  tab.resize(390, 900)
+  tab.visit("/?shelf=Q2,Q3,Q4,Q5,Q6,Q1")
+  tab.tap("Move Q1")
+  tab.tap("Move Q2")
+  expect shelf(tab) == ["Q1", "Q2", "Q3", "Q4", "Q5", "Q6"]
+}
+
+test "random use never makes the page panic" {
+  set_time_limit(120s)
+  open_tab("/").run_random_steps(60)
+}
+
+test "a reload keeps half-done work" {
+  tab = open_tab("/?shelf=Q3,Q2,Q1")
+  move_book(tab, 0, 2)
+  tab.reload()
+  expect shelf(tab) == ["Q2", "Q1", "Q3"]
+}
+
+// If the page came back shorter, it would keep scrolling toward where it had been, and lose clicks.
+test "a reload at the foot of the page keeps the corrections, and counts them once" {
+  tab = open_tab("/?shelf=Q10,Q9")
+  tab.resize(1280, 800)
+  tab.click("Check the shelf")
+  tab.click(css(".compare h3"))
+  height = tab.bounding_box(css("main")).height
+  tab.reload()
+  expect tab.bounding_box(css("main")).height == height
+  expect tab.count(css(".corrections li")) == 1 and tab.count(css(".outcomes .wrong")) == 1
+  tab.click("New mixed shelf")
+  expect shelf(tab).size == 8
 }

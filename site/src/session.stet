@@ -12,22 +12,37 @@ import ./shelves/mixed { segments_for }
 live saved = storage.slot("progress", Progress())
 pub live progress = @saved.value
 
-pub var current = linked_round() else new_round(:arrange, @progress.to_drill.first())
+live before_reload = storage.slot<Round?>("shelf", none, area: :session, shows_notice: false)
+
+pub var current =
+  linked_round() else @before_reload.value else new_round(:arrange, @progress.to_drill.first())
+
 pub live corrections = @current.corrections()
 
 // An unfinished shelf waits here while the other exercise is open.
 var set_aside: Round? = none
 
 // Once a shelf has been checked, it can be shown in the right order or as it was left.
-pub var shows_right_order = false
+var wants_right_order = false
+pub live shows_right_order = @current.is_checked and (@wants_right_order or @corrections.is_empty())
 
 // Views start over when this changes, so that no half-made move carries over to a new shelf.
 pub var shelves_dealt = 0
 
-task report_broken_link {
-  if router.query("shelf") is not none and linked_round() is none {
-    toasts.show("That link’s shelf couldn’t be read, so here’s a new one.", kind: :warning)
+task keep_for_reload {
+  restart on @current
+
+  @before_reload.set(@current)
+}
+
+// A link is taken out of the address once it's been used, or a reload would deal it again.
+task use_up_link {
+  if router.query("shelf") is none { return }
+  if linked_round() is none {
+    toasts.show("That link’s shelf couldn’t be read, so here’s another.", kind: :warning)
   }
+
+  router.replace("?")
 }
 
 fn linked_round() -> Round? {
@@ -42,6 +57,7 @@ fn new_round(exercise: Exercise, focus: Difference?) -> Round {
 pub fn deal_shelf(focus: Difference?) {
   show(new_round(@current.exercise, focus))
   Window.focus("heading")
+  Window.scroll_to("heading")
 }
 
 pub fn drill_rule(rule: Rule) {
@@ -58,11 +74,8 @@ pub fn switch_to(exercise: Exercise) {
 
 fn show(take next: Round) {
   @current = next
-  @shows_right_order = false
+  @wants_right_order = false
   @shelves_dealt += 1
-
-  // Otherwise a reload would bring the linked shelf back.
-  if router.query("shelf") is not none { router.replace("?") }
 }
 
 pub fn move_book(from: Int, to: Int) { @current.move_book(from, to) }
@@ -74,10 +87,9 @@ pub fn check() {
   @current.check()
   checked = @current
   @saved.change(it => it.record(checked))
-  @shows_right_order = @corrections.is_empty()
   Window.focus("heading")
 }
 
-pub fn show_right_order(is_on: Bool) { @shows_right_order = is_on }
+pub fn show_right_order(is_on: Bool) { @wants_right_order = is_on }
 
 pub fn forget_progress() { @saved.set(Progress()) }

@@ -1,4 +1,5 @@
 // One shelf, from when it's dealt until it has been checked.
+import json { Json }
 import ../rules/corrections { Correction, corrections_for }
 import ../rules/filing { Difference }
 import ../rules/label { Label }
@@ -6,6 +7,7 @@ import ../shelves/deal { Exercise }
 
 // The id tells apart two books that have identical labels.
 pub data Book { key id: Int, label: Label }
+pub Book is Json
 
 pub type Round {
   pub readonly exercise: Exercise,
@@ -15,6 +17,8 @@ pub type Round {
   pub readonly flagged: List<Int> = [],
   pub readonly is_checked: Bool = false,
 }
+
+pub Round is Json
 
 pub fn Round.new(exercise: Exercise, focus: Difference?, labels: [Label]) -> Round {
   Round {

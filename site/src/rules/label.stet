@@ -23,6 +23,7 @@ pub const segment_count = Segment.all.size
 
 // There's a mark for every segment, which is empty where the label has nothing.
 pub data Label { marks: List<Text> } where marks.size == segment_count and is_well_formed(marks)
+pub Label is Json
 
 pub fn Label.mark(self, segment: Segment) -> Str { @marks[Int(segment)] }
 

@@ -14,7 +14,13 @@ const title_patterns: List<Text> = [
   "On *", "A Life in *", "Against *", "The Joy of *", "Lesser *", "* at Dusk", "* for All",
   "Why *?", "* Revisited", "Forgotten *", "Practical *", "The Age of *", "* I Knew", "Notable *",
   "Beyond *", "Know Your *", "A Year of *", "* Abroad", "Difficult *", "Yet More *", "Unlikely *",
-  "* in Winter",
+  "* in Winter", "Of * and Men",
+  "Among the *", "* by Night", "Modern *", "Ancient *", "Rare *", "* Explained", "* in Peril",
+  "First *", "Last *",
+  "No More *", "Small *", "Imaginary *", "* of Norway", "Borrowed *", "Secret *", "A Book of *",
+  "* at Sea",
+  "Counting *", "* and You", "Lost *", "Curious *", "Everyday *", "Dear *", "* Galore",
+  "Whither *?",
 ]
 
 const cloth_hues: List<Int> = [20, 32, 55, 80, 130, 160, 195, 235, 260, 310, 355]

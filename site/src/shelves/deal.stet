@@ -1,4 +1,5 @@
 // Deals a new shelf for either kind of exercise.
+import json { Json }
 import random
 import ../rules/filing { Difference }
 import ../rules/label { Label }
@@ -10,6 +11,8 @@ pub table Exercise | title: Str | shelf_size: ShelfSize {
   arrange          | "Arrange"  | 8
   inspect          | "Inspect"  | 12
 }
+
+pub Exercise is Json
 
 // With a focus, the shelf is a drill on that segment and rule. Without one, it mixes the rules.
 pub fn deal(exercise: Exercise, focus: Difference?, seed: Int) -> List<Label> {

@@ -27,10 +27,11 @@ fn candidates(segment: Segment, edit rng: Rng) -> List<Text> {
   match segment {
     :class_letters => neighbors(subjects.map(subject => subject.0), edit rng)
     :first_letter | :second_letter => neighbors(cutter_letters, edit rng)
-    :class_number => digit_strings(4, edit rng)
-    :class_decimal | :first_digits | :second_digits => digit_strings(3, edit rng)
+    :class_number => digit_strings(rng.sample(digits, 3), 4, edit rng)
+    :class_decimal | :first_digits | :second_digits =>
+      digit_strings(rng.sample(digits, 3), 3, edit rng)
     :year => rng.sample(years, lookalike_count)
-    :volume => digit_strings(2, edit rng)
+    :volume => digit_strings(digits[..2] + rng.sample(digits[2..5], 1), 2, edit rng)
   }
 }
 
@@ -46,8 +47,8 @@ fn neighbors(in_order: [Text], edit rng: Rng) -> List<Text> {
 
 // Returns numbers of every length up to `longest`, all spelled with the same three digits. The
 // first two are like 7 and 25, which have one order as whole numbers and the other as decimals.
-fn digit_strings(longest: Int, edit rng: Rng) -> List<Text> {
-  few = rng.sample(digits, 3).sorted()
+fn digit_strings(three_digits: [Text], longest: Int, edit rng: Rng) -> List<Text> {
+  few = three_digits.sorted()
   var same_length = copy few, strings = copy few
   for _ in 1..longest {
     same_length = same_length.flat_map(start => few.map(digit => start + digit))

@@ -47,9 +47,9 @@ test "each correction starts its own drill, which carries over to inspecting" {
   expect labels.count(marks => marks[7] == "") == 6
 }
 
-test "the queue outlasts a reload, and the page opens on its first drill" {
-  tab = after_two_mistakes()
-  tab.visit("/")
+test "the queue is there at the next visit, which opens on its first drill" {
+  after_two_mistakes().close()
+  tab = open_tab("/")
   expect tab.texts(css(".queue button")) == ["first Cutter digits", "missing year"]
   expect tab.has_text(css(".focus"), "first Cutter digits")
 }
@@ -65,6 +65,6 @@ test "a saved drill that makes no sense is ignored" {
   saved = tab.stored(:local, "progress") else ""
   expect saved.contains("first_digits")
   tab.store(:local, "progress", saved.replace("first_digits", "volume"))
-  tab.visit("/")
-  expect shelf(tab).size == 8 and tab.count(css(".focus")) == 0
+  later = open_tab("/")
+  expect shelf(later).size == 8 and later.count(css(".focus")) == 0
 }

@@ -1,4 +1,4 @@
-.handbook { display: grid; gap: 1rem; margin-top: 1.25rem; scroll-margin: 1rem }
+.handbook { display: grid; gap: 1rem; margin-top: 1.25rem; outline: none; scroll-margin: 1rem }
 .handbook > p { max-width: 50rem; margin: -0.5rem 0 0 }
 
 ol { display: grid; margin: 0; padding: 0; list-style: none }

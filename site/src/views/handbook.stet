@@ -20,7 +20,7 @@ table how_to_read(reading: Reading) -> Str {
 }
 
 pub view Handbook() {
-  <section id="rules" class="handbook">
+  <section id="rules" tabindex="-1" class="handbook">
     <h2>"The filing rules"</h2>
     <p>
       "These labels are in the Library of Congress style. Compare two of them a segment at a time. "

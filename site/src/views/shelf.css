@@ -40,6 +40,7 @@
   padding: 0 1px;
   border: 0;
   background: none;
+  box-shadow: none;
 }
 
 /* These are the brass bookends. */
@@ -62,6 +63,8 @@
   border-top-right-radius: 100%;
   background: repeating-radial-gradient(ellipse at 0 100%, #c9a352 0 18%, #8a6a2a 20%);
 }
+
+.long .shelf::before, .long .shelf::after { display: none }
 
 /* The handle lies over the whole book. */
 .shelf :global(.sortable-handle) {
@@ -149,7 +152,7 @@ button.plain:hover :global(.spine) { translate: 0 -0.25rem }
 /* On a narrow screen the books wrap onto more shelves, where arrows and bookends make no sense. */
 @media (max-width: 60rem) {
   .long { --columns: 6 }
-  .long :global(.arrows), .long .shelf::before, .long .shelf::after { display: none }
+  .long :global(.arrows) { display: none }
 }
 
 @media (max-width: 42rem) {

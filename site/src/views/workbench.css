@@ -11,3 +11,8 @@ header { display: flex; flex-wrap: wrap; align-items: end; justify-content: spac
 }
 
 .focus strong { display: block }
+
+@media (max-width: 42rem) {
+  h2 { scroll-margin-top: 0.5rem }
+  .row > :global(button:not(.ghost)) { flex: auto }
+}

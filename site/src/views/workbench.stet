@@ -47,7 +47,7 @@ view Heading() {
         <strong>{wording.citation(focus.rule)}</strong>
       </p>
     } else {
-      <a href="#rules">"Read the filing rules"</a>
+      <button class="link" on.click={go_to_rules()}>"Read the filing rules"</button>
     }
   </header>
 }
@@ -81,6 +81,11 @@ view Buttons() {
       <Icon name={icons.link}/>"Copy link"
     </button>
   </div>
+}
+
+fn go_to_rules() {
+  Window.focus("rules")
+  Window.scroll_to("rules")
 }
 
 fn copy_link() {

@@ -13,7 +13,7 @@ test "a copied link gives the shelf as it was dealt" {
   expect shelf(open_tab("/?{link.cut('?').1 else ""}", browser: "friend")) == dealt
 }
 
-test "a new shelf takes the linked one out of the address" {
+test "a reload doesn't bring back a linked shelf that's been left" {
   tab = open_tab("/?shelf=q2,q1")
   expect shelf(tab) == ["Q2", "Q1"]
   tab.click("New mixed shelf")
@@ -24,6 +24,6 @@ test "a new shelf takes the linked one out of the address" {
 
 test "a broken link says so, and deals a shelf anyway" {
   tab = open_tab("/?shelf=Q2,what")
-  expect tab.is_visible("That link’s shelf couldn’t be read, so here’s a new one.")
+  expect tab.is_visible("That link’s shelf couldn’t be read, so here’s another.")
   expect shelf(tab).size == 8
 }
