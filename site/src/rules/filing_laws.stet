@@ -1,5 +1,5 @@
 // What's proved about the filing order as a whole. Nothing here runs.
-import ./filing { files_before, reads_lower }
+import ./filing { Difference, files_before, is_first_difference, reads_lower }
 import ./label { Label, Reading }
 
 // Two labels have exactly one right order, unless they're identical, and then either will do.
@@ -12,8 +12,28 @@ pub proof fn no_circles(a: Label, b: Label, c: Label) {
   claim if files_before(a, b) and files_before(b, c) { files_before(a, c) }
 }
 
-pub proof fn nothing_comes_first(reading: Reading, mark: [u8]) {
-  claim if mark.size > 0 { reads_lower(reading, [], mark) }
+// The first segment that differs decides, by its rule, whatever comes after it.
+pub proof fn first_difference_decides(a: Label, b: Label, difference: Difference) {
+  require is_first_difference(a, b, difference)
+
+  spec segment = difference.segment
+  spec mine = a.marks[Int(segment)]
+  spec theirs = b.marks[Int(segment)]
+  claim files_before(a, b) == comes_first(segment.reading, mine, theirs)
+
+  prove files_before(a, b) == reads_lower(segment.reading, mine, theirs)
+  prove segment.allows(mine) and segment.allows(theirs)
+  if segment.reading == :whole { whole_numbers_go_by_value(mine, theirs) }
+  if segment.reading == :decimal { decimals_go_by_value(mine, theirs) }
+}
+
+spec fn comes_first(reading: Reading, a: [u8], b: [u8]) -> Bool {
+  if a.is_empty() or b.is_empty() { return a.is_empty() }
+  match reading {
+    :letters => a < b
+    :whole => whole_value(a) < whole_value(b)
+    :decimal => millionths(a) < millionths(b)
+  }
 }
 
 spec fn digit(mark: [u8], at: Int) -> Int {
