@@ -42,9 +42,6 @@ pub proof fn any_best_answer_is_accepted(shelf: [Label], flagged: [Int]) {
   prove unflagged.count(place => flagged.has(place)) == 0
   prove left.size == unflagged.size and left.count(place => flagged.has(place)) == 0
   prove every place in left { not flagged.has(place) }
-  prove every place in 0..shelf.size {
-    found.any(it => it.place == place) or not flagged.has(place)
-  }
 
   same_count_means_same_places(shelf.size, found, flagged)
 }

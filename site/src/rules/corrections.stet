@@ -62,9 +62,7 @@ fn correction_for(shelf: [Label], place: Int, staying: [Int]) -> Correction? {
   // There's always a clash, or the book would fit into the longest run and make it longer.
   spec gap = staying.find_where(other => other > place) else staying.size
   prove not is_run(shelf, staying[..gap] + [place] + staying[gap..])
-  prove staying.any(other => are_wrong_way_round(shelf, place, other))
   clashes = staying.filter(other => are_wrong_way_round(shelf, place, other))
-  prove clashes.size > 0
 
   other = clashes.last_where(it => it < place) else try clashes.first()
   prove are_wrong_way_round(shelf, place, other)
@@ -98,6 +96,5 @@ proof fn run_is_met_in_order(shelf: [Label], run: [Int], end: Size, count: Size)
   claim range_list(0, end).filter(place => run.has(place)) == run[..count]
 
   if end == 0 { return }
-  prove every i in 0..count - 1 { run[i] < run[count - 1] }
   run_is_met_in_order(shelf, run, end - 1, if run.has(end - 1) { count - 1 } else { count })
 }

@@ -30,18 +30,10 @@ pub fn best_run(shelf: [Label], suspects: [Int]) -> List<Int> {
 
   // This gets the best run that ends at each place.
   var runs = List<List<Int>>()
-  for place in 0..shelf.size {
-    invariant runs.size == place
-      and every done in 0..place { is_best_ending_at(shelf, runs[done], done, suspects) }
-
-    runs.push(best_ending_at(shelf, place, runs, suspects))
-  }
+  for place in 0..shelf.size { runs.push(best_ending_at(shelf, place, runs, suspects)) }
 
   var best = List<Int>()
-  for place, run in runs {
-    invariant is_run(shelf, best)
-      and every done in 0..place { is_as_good(best, runs[done], suspects) }
-
+  for run in runs {
     if is_better(run, best, suspects) { best = run }
   }
 

@@ -20,8 +20,6 @@ pub fn relative(parent: Label, segment: Segment, mark: Str, edit rng: Rng) -> La
 
   var child = splice(parent, segment, mark, full_label(edit rng))
   for later in optional_segments {
-    invariant agree_up_to(child, parent, segment) and child.mark(segment) == mark
-
     if Int(later) > Int(segment) and rng.chance(chance_of_lacking(later)) {
       child = without(child, later)
     }

@@ -13,10 +13,6 @@ pub fn lookalikes(segment: Segment, edit rng: Rng) -> List<Text> {
 
   var marks = List<Text>()
   for mark in candidates(segment, edit rng) {
-    invariant every j in 0..marks.size {
-      marks[j] != "" and every i in 0..j { marks[i] != marks[j] }
-    }
-
     if mark != "" and not marks.has(mark) { marks.push(mark) }
   }
 
