@@ -5,6 +5,7 @@ with test_tabs
 test "either book can come first, or neither" {
   tab = open_tab("/")
   expect tab.is_visible("Book B comes first") and tab.texts(css(".compare mark")) == ["158", "16"]
+  expect tab.texts(css(".compare .ignored")).filter(it => it != "") == ["1994", "1920"]
   tab.type("Book B", "ps3545.1")
   expect tab.is_visible("Book A comes first") and tab.texts(css(".compare mark")) == ["none", "1"]
   expect tab.texts(css(".compare dt")) == ["Book A", "Book B"]

@@ -68,3 +68,12 @@ test "a saved drill that makes no sense is ignored" {
   later = open_tab("/")
   expect shelf(later).size == 8 and later.count(css(".focus")) == 0
 }
+
+test "a queued drill can be taken out of turn, and left for a mixed shelf" {
+  tab = after_two_mistakes()
+  tab.click("missing year")
+  expect tab.texts(css(".focus"))
+    == ["These labels agree up to the year. Rule 8: Nothing before something"]
+  tab.click("New mixed shelf")
+  expect tab.count(css(".focus")) == 0 and tab.count(css(".queue button")) == 2
+}

@@ -69,6 +69,7 @@ test "the right order can be shown, without changing the marking" {
   expect shelf(tab)
     == ["QA9", "QA76 .P2 1999", "QA76 .P73", "QA76 .P9", "QA76 .P95", "QA76.5", "QA100"]
   expect tab.texts(css(".place")) == ["2", "3", "6", "4", "5", "7", "1"]
+  expect tab.texts(css(".misplaced .place")) == ["6", "1"]
   expect tab.texts(css(".deciding")) == ["76", "73", "9", "95", ".5", "100"]
   expect tab.is_visible("2 books need moving")
   tab.click("Show the right order")
@@ -76,6 +77,8 @@ test "the right order can be shown, without changing the marking" {
   tab.click("Show the right order")
   tab.click("New mixed shelf")
   expect tab.count(css(".deciding")) == 0 and tab.is_visible("Check the shelf")
+  tab.click("Check the shelf")
+  expect not tab.is_checked("Show the right order")
 }
 
 test "a sticker shows where its deciding segment is missing" {

@@ -56,3 +56,22 @@ test "a link to an inspection opens as one" {
   link = tab.copied() else ""
   expect open_tab("/?{link.cut('?').1 else ""}").is_visible("Find the misplaced books")
 }
+
+test "a lone stray is either found or missed" {
+  (flag, verdict) = each(
+    ("Flag Q3", "You found the misplaced book"),
+    ("Flag Q2", "You missed the misplaced book, with 1 needless flag"),
+  )
+  tab = open_tab("/?exercise=inspect&shelf=Q3,Q1,Q2")
+  tab.click(flag)
+  tab.click("Check the shelf")
+  expect tab.texts(css("#heading")) == [verdict]
+}
+
+test "a book in the hand isn't carried over to a new shelf" {
+  tab = open_tab("/")
+  tab.click(book_at(2, "button"))
+  expect tab.count(css(".shelf [aria-pressed=true]")) == 1
+  tab.click("New mixed shelf")
+  expect tab.count(css(".shelf [aria-pressed=true]")) == 0
+}
