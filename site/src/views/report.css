@@ -10,5 +10,6 @@
 .corrections:empty { display: none }
 li { margin: 0 }
 .stray { color: var(--red-ink) }
-.badge { float: right; font-family: var(--font-sans) }
+h3 { display: flex; align-items: center; justify-content: space-between; gap: 0.5rem }
+.badge { flex: none; font-family: var(--font-sans) }
 .alert { margin: 0 }

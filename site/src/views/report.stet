@@ -19,7 +19,7 @@ view CorrectionCard(correction: Correction) {
   // The two are the wrong way round, so the one on the right files first.
   <li class="index-card">
     <h3>
-      <span class="stray">"Book {place + 1}"</span>" belongs {side} book {other + 1} "
+      <span><span class="stray">"Book {place + 1}"</span>" belongs {side} book {other + 1}"</span>
       if session.current.flagged.has(place) {
         <span class="badge success">"Found"</span>
       } else if session.current.exercise == :inspect {

@@ -61,6 +61,8 @@
   text-align: start;
 }
 
+.crowded { padding-left: 0.15em }
+.crowded > span { font-size: 0.75em; line-height: 1.65 }
 i { font-weight: 400 }
 
 .deciding {
@@ -71,7 +73,7 @@ i { font-weight: 400 }
 
 @media (max-width: 42rem) {
   .spine { gap: 0.3rem; padding-block: 0.4rem }
-  .title { padding: 0; font-size: 0.7rem; writing-mode: horizontal-tb }
+  .title { padding: 0 0.25rem; font-size: 0.7rem; writing-mode: horizontal-tb }
   .trim-frame .title { margin: 0 5% }
   .sticker { font-size: 0.875rem }
 }

@@ -10,6 +10,9 @@ const sticker_lines: List<List<Segment>> = [
 pub view Spine(label: Label, highlight: Segment? = none) {
   live cover = cover_for(label)
 
+  // A label from a link may have longer decimals than an invented one does.
+  live is_crowded = Segment.all.any(it => it.reading == :decimal and label.mark(it).size > 3)
+
   <span
     class="spine trim-{@cover.trim.name}"
     role="img"
@@ -18,7 +21,7 @@ pub view Spine(label: Label, highlight: Segment? = none) {
     style.background-color="oklch({@cover.lightness}% 0.09 {@cover.hue})"
   >
     <span class="title"><span>{@cover.title}</span></span>
-    <span class="sticker">
+    <span class="sticker" class.crowded={@is_crowded}>
       for at, line in sticker_lines key at {
         if label.mark(line[0]).is_empty() {
           if highlight == line[0] { <span><i class="deciding">"none"</i></span> }
