@@ -1,4 +1,4 @@
-import test_tabs { BrowserTab, css, open_tab }
+import test_tabs { BrowserTab, css, open_tab, wait }
 import ../helpers { book_at, move_book, shelf }
 
 with test_tabs
@@ -75,3 +75,36 @@ test "a book in the hand isn't carried over to a new shelf" {
   tab.click("New mixed shelf")
   expect tab.count(css(".shelf [aria-pressed=true]")) == 0
 }
+
+// A click elsewhere puts a book down anyway, so it takes a key to deal in the middle of a drag.
+test "a drag that began on one shelf moves nothing on the next" {
+  is_lifted = each(false, true)
+  tab = open_tab("/")
+  tab.resize(1280, 800)
+  first = shelf(tab)
+  tab.point_at(book_at(2, "button"), 50.0, 200.0)
+  tab.pointer_down()
+  if is_lifted { drag_along(tab, 450.0) }
+  tab.press_in("New mixed shelf", "enter")
+  second = shelf(tab)
+  drag_along(tab, 500.0)
+  drag_along(tab, 570.0)
+  tab.pointer_up()
+  wait(1s)
+  expect second != first and shelf(tab) == second
+}
+
+fn drag_along(tab: BrowserTab, x: F64) {
+  tab.point_at(css(".shelf"), x, 240.0)
+  wait(300ms)
+}
+
+test "a screen reader hears nothing more of a book whose shelf has gone" {
+  tab = open_tab("/?shelf=ZZ3,ZZ2,ZZ1")
+  tab.click("Move ZZ2")
+  expect announcements(tab).contains("ZZ2")
+  tab.click(each("New mixed shelf", "Drill rule 2"))
+  expect not announcements(tab).contains("ZZ2")
+}
+
+fn announcements(tab: BrowserTab) -> Text { tab.texts(css("[aria-live], [role=status]")).join(" ") }
