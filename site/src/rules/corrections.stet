@@ -1,5 +1,6 @@
 // Marks a shelf: which books need moving, and the rule behind each.
 import ./filing { Difference, files_before, first_difference, is_first_difference }
+import ./filing_laws
 import ./label { Label }
 import ./runs { best_run, is_run }
 
@@ -20,8 +21,9 @@ pub fn corrections_for(shelf: [Label], suspects: [Int] = []) -> List<Correction>
   // differ.
   claim every correction in result { is_true_of(shelf, correction) }
 
-  // The book that it's compared with is one that stays.
+  // The book that it's compared with is the nearest staying one that it's on the wrong side of.
   claim every correction in result { left.has(correction.other) }
+  claim every correction in result { is_nearest(shelf, left, correction.place, correction.other) }
   claim never panics
 
   staying = best_run(shelf, suspects)
@@ -36,6 +38,10 @@ pub fn corrections_for(shelf: [Label], suspects: [Int] = []) -> List<Correction>
       is_true_of(shelf, correction) and staying.has(correction.other)
     }
 
+    invariant every correction in found {
+      is_nearest(shelf, staying, correction.place, correction.other)
+    }
+
     if correction_for(shelf, place, staying) is some(correction) { found.push(correction) }
   }
 
@@ -44,8 +50,6 @@ pub fn corrections_for(shelf: [Label], suspects: [Int] = []) -> List<Correction>
   found
 }
 
-// The book is compared with the nearest one that it's on the wrong side of, since that's the
-// comparison that went wrong when it was put there.
 fn correction_for(shelf: [Label], place: Int, staying: [Int]) -> Correction? {
   proved require 0 <= place < shelf.size and is_run(shelf, staying)
   proved require every run: [Int] {
@@ -57,16 +61,31 @@ fn correction_for(shelf: [Label], place: Int, staying: [Int]) -> Correction? {
     it.place == place and staying.has(it.other) and is_true_of(shelf, it)
   }
 
+  claim if result is some(it) { is_nearest(shelf, staying, place, it.other) }
+
   if staying.has(place) { return none }
 
-  // There's always a clash, or the book would fit into the longest run and make it longer.
-  spec gap = staying.find_where(other => other > place) else staying.size
-  prove not is_run(shelf, staying[..gap] + [place] + staying[gap..])
-  clashes = staying.filter(other => are_wrong_way_round(shelf, place, other))
-
-  other = clashes.last_where(it => it < place) else try clashes.first()
-  prove are_wrong_way_round(shelf, place, other)
+  proof a_stray_always_clashes(shelf, staying, place)
+  other = try nearest_clash(shelf, place, staying)
   Correction { place, other, difference: try first_difference(shelf[place], shelf[other]) }
+}
+
+// A book is compared with the nearest one that it's on the wrong side of, since that's the
+// comparison that went wrong when it was put there.
+fn nearest_clash(shelf: [Label], place: Int, staying: [Int]) -> Int? {
+  proved require 0 <= place < shelf.size and is_run(shelf, staying)
+  claim if result is some(other) {
+    staying.has(other)
+      and is_clash(shelf, place, other)
+      and is_nearest(shelf, staying, place, other)
+  } else {
+    every other in staying { not is_clash(shelf, place, other) }
+  }
+
+  proof runs.run_is_in_order(shelf, staying)
+  proof clashes_are_on_one_side(shelf, staying, place)
+  staying.last_where(it => it < place and are_wrong_way_round(shelf, place, it))
+    else try staying.first_where(it => it > place and are_wrong_way_round(shelf, place, it))
 }
 
 pub fn are_wrong_way_round(shelf: [Label], a: Int, b: Int) -> Bool {
@@ -81,12 +100,51 @@ spec fn is_true_of(shelf: [Label], correction: Correction) -> Bool {
   (place, other) = (correction.place, correction.other)
   0 <= place < shelf.size
     and 0 <= other < shelf.size
-    and (if place < other {
-      files_before(shelf[other], shelf[place])
-    } else {
-      files_before(shelf[place], shelf[other])
-    })
+    and is_clash(shelf, place, other)
     and is_first_difference(shelf[place], shelf[other], correction.difference)
+}
+
+// The book on the right files before the one on the left.
+pub spec fn is_clash(shelf: [Label], a: Int, b: Int) -> Bool {
+  if a < b { files_before(shelf[b], shelf[a]) } else { files_before(shelf[a], shelf[b]) }
+}
+
+// No staying book that's nearer than `other`, on either side, clashes with the one at `place`.
+spec fn is_nearest(shelf: [Label], staying: [Int], place: Int, other: Int) -> Bool {
+  every nearer in staying {
+    if (nearer - place).abs() < (other - place).abs() { not is_clash(shelf, place, nearer) }
+  }
+}
+
+// If it didn't, the book would fit into the longest run and make it longer.
+proof fn a_stray_always_clashes(shelf: [Label], staying: [Int], place: Int) {
+  require is_run(shelf, staying), 0 <= place < shelf.size, not staying.has(place)
+  require every run: [Int] {
+    if is_run(shelf, run) { run.size <= staying.size }
+  }
+
+  claim any other in staying { is_clash(shelf, place, other) }
+
+  gap = staying.find_where(other => other > place) else staying.size
+  if gap > 0 and is_clash(shelf, place, staying[gap - 1]) { return }
+  if gap < staying.size and is_clash(shelf, place, staying[gap]) { return }
+  prove is_run(shelf, staying[..gap] + [place])
+  prove is_run(shelf, staying[..gap] + [place] + staying[gap..])
+}
+
+// A book can't be both too far left and too far right.
+pub proof fn clashes_are_on_one_side(shelf: [Label], run: [Int], place: Int) {
+  require is_run(shelf, run), 0 <= place < shelf.size
+  claim every left in run {
+    every right in run {
+      if left < right and files_before(shelf[place], shelf[left]) {
+        not files_before(shelf[right], shelf[place])
+      }
+    }
+  }
+
+  runs.run_is_in_order(shelf, run)
+  filing_laws.can_be_sorted(shelf)
 }
 
 // Going along the shelf as far as `end` meets the first `count` places of a run, in order.

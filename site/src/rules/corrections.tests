@@ -21,6 +21,14 @@ test "a book is compared with its neighbor where it stands, and not where it bel
   expect marked(["Q9 .A1", "Q76", "Q800", "Q9 .B1"]) == ["3/2 class_number class_number"]
 }
 
+test "the nearest staying book picks the rule, on either side and past other strays" {
+  expect marked(["R9", "Q1", "R1", "R2"]) == ["0/1 class_letters class_letters"]
+  expect marked(["R9", "R8", "Q1", "R1", "R2"])
+    == ["0/2 class_letters class_letters", "1/2 class_letters class_letters"]
+  expect marked(["Q5", "Q6", "R1", "Q2", "Q1"])
+    == ["3/2 class_letters class_letters", "4/2 class_letters class_letters"]
+}
+
 test "either of two swapped neighbors may be the one to move" {
   swapped = ["Q1", "Q1 .B9", "Q1 .B73", "Q2"]
   expect marked(swapped, [1]) == ["1/2 first_digits cutter_digits"]

@@ -1,12 +1,26 @@
 // Finds the fewest books that need moving, by finding the most that can stay. A run is a list of
 // places on a shelf, not always side by side, whose books are already in order.
 import ./filing { files_before }
+import ./filing_laws
 import ./label { Label }
 
 pub spec fn is_run(shelf: [Label], run: [Int]) -> Bool {
   (every place in run { 0 <= place < shelf.size }) and every i in 1..run.size {
     run[i - 1] < run[i] and not files_before(shelf[run[i]], shelf[run[i - 1]])
   }
+}
+
+// Every two books of a run are in order, and not just those that follow each other.
+pub proof fn run_is_in_order(shelf: [Label], run: [Int]) {
+  require is_run(shelf, run)
+  claim every j in 0..run.size {
+    every i in 0..j {
+      run[i] < run[j] and not files_before(shelf[run[j]], shelf[run[i]])
+    }
+  }
+
+  filing_laws.can_be_sorted(shelf)
+  if run.size > 0 { run_is_in_order(shelf, run[..run.size - 1]) }
 }
 
 // Several runs are often equally long. If two neighbors are swapped, say, either could be the one
