@@ -17,10 +17,20 @@ pub type Round {
   pub readonly flagged: List<Int> = [],
   pub readonly is_checked: Bool = false,
 }
+  // Only an inspector has flags, and each is on a different book.
+  claim @exercise == :inspect or @flagged.is_empty()
+  claim every place in @flagged { 0 <= place < @books.size }
+  // allow(slow-guard): A shelf has at most twelve books.
+  claim every j in 0..@flagged.size {
+    every i in 0..j { @flagged[i] != @flagged[j] }
+  }
 
 pub Round is Json
 
 pub fn Round.new(exercise: Exercise, focus: Difference?, labels: [Label]) -> Round {
+  claim result.exercise == exercise and result.focus == focus and result.labels() == labels
+  claim result.flagged.is_empty() and not result.is_checked
+
   Round {
     exercise,
     focus,
@@ -30,9 +40,14 @@ pub fn Round.new(exercise: Exercise, focus: Difference?, labels: [Label]) -> Rou
 
 pub fn Round.move_book(edit self, from: Int, to: Int) {
   claim is_permutation(@books, old @books)
-  claim if old @is_checked { identical(self, old self) }
+  claim identical(self, Round { ..old self, books: @books })
+  claim if old @is_checked or @exercise == :inspect {
+    identical(self, old self)
+  } else {
+    @books[to] == (old @books)[from] and @books.without(to) == (old @books).without(from)
+  }
 
-  if @is_checked { return }
+  if @is_checked or @exercise != :arrange { return }
   book = @books.remove(from)
   @books.insert(to, book)
 }
@@ -42,9 +57,17 @@ pub fn Round.labels_as_dealt(self) -> List<Label> {
 }
 
 pub fn Round.toggle_flag(edit self, place: Int) {
-  claim if old @is_checked { identical(self, old self) }
+  require 0 <= place < @books.size
+  claim identical(self, Round { ..old self, flagged: @flagged })
+  claim if old @is_checked or @exercise == :arrange {
+    identical(self, old self)
+  } else {
+    every at in 0..@books.size {
+      (@flagged.has(at) != (old @flagged).has(at)) == (at == place)
+    }
+  }
 
-  if @is_checked { return }
+  if @is_checked or @exercise != :inspect { return }
   if @flagged.has(place) { @flagged.retain(it => it != place) } else { @flagged.push(place) }
 }
 
@@ -52,7 +75,11 @@ pub fn Round.is_under_way(self) -> Bool {
   not @is_checked and (@labels() != @labels_as_dealt() or not @flagged.is_empty())
 }
 
-pub fn Round.check(edit self) { @is_checked = true }
+pub fn Round.check(edit self) {
+  claim identical(self, Round { ..old self, is_checked: true })
+
+  @is_checked = true
+}
 
 pub fn Round.labels(self) -> List<Label> { @books.map(book => book.label) }
 

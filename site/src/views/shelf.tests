@@ -108,3 +108,14 @@ test "a screen reader hears nothing more of a book whose shelf has gone" {
 }
 
 fn announcements(tab: BrowserTab) -> Text { tab.texts(css("[aria-live], [role=status]")).join(" ") }
+
+test "a saved shelf comes back with its flags, unless they make no sense" {
+  (flags, is_kept) = each(("[2]", true), ("[2,2]", false), ("[7]", false), ("[-1]", false))
+  tab = open_tab(to_inspect)
+  tab.click(book_at(2, "button"))
+  saved = tab.stored(:session, "shelf") else ""
+  expect saved.contains("[2]")
+  tab.store(:session, "shelf", saved.replace("[2]", flags))
+  tab.reload()
+  expect (shelf(tab).size, tab.count(css(".slip"))) == if is_kept { (7, 1) } else { (8, 0) }
+}
