@@ -1,6 +1,6 @@
 // One shelf, from when it's dealt until it has been checked.
 import json { Json }
-import ../rules/corrections { Correction, corrections_for }
+import ../rules/corrections { Correction, corrections_for, left_standing }
 import ../rules/filing { Difference }
 import ../rules/label { Label }
 import ../shelves/deal { Exercise }
@@ -85,13 +85,25 @@ pub fn Round.labels(self) -> List<Label> { @books.map(book => book.label) }
 
 pub fn Round.corrections(self) -> List<Correction> { corrections_for(@labels(), @flagged) }
 
+pub spec fn Round.staying(self) -> [Int] { left_standing(@labels(), @corrections()) }
+
 // A misplaced book isn't an error if it was flagged.
 pub fn Round.errors(self) -> List<Correction> {
+  claim every error in result { @corrections().has(error) }
+  claim every place in 0..@books.size {
+    result.any(it => it.place == place) == (not @staying().has(place) and not @flagged.has(place))
+  }
+
   @corrections().filter(it => not @flagged.has(it.place))
 }
 
 // These aren't counted as errors, since one misplaced book can make several others look wrong.
 pub fn Round.needless_flags(self) -> List<Int> {
+  claim every place in result { 0 <= place < @books.size }
+  claim every place in 0..@books.size {
+    result.has(place) == (@staying().has(place) and @flagged.has(place))
+  }
+
   found = @corrections()
   @flagged.filter(place => not found.any(it => it.place == place)).sorted()
 }

@@ -4,7 +4,7 @@ import ./filing { files_before }
 import ./label { Label }
 import ./runs { is_run }
 
-spec fn is_in_order(shelf: [Label]) -> Bool {
+pub spec fn is_in_order(shelf: [Label]) -> Bool {
   every i in 1..shelf.size {
     shelf[i - 1] == shelf[i] or files_before(shelf[i - 1], shelf[i])
   }
@@ -26,7 +26,8 @@ pub proof fn one_book_is_one_error(shelf: [Label], stray: Int, suspects: [Int]) 
   prove is_run(shelf, range_list(0, shelf.size).without(stray))
 }
 
-// An inspector who flags any smallest set of books that would put the shelf right has missed none.
+// An inspector who flags any smallest set of books that would put the shelf right has missed none,
+// and has flagged none in vain.
 pub proof fn any_best_answer_is_accepted(shelf: [Label], flagged: [Int]) {
   spec unflagged = range_list(0, shelf.size).filter(place => not flagged.has(place))
 
@@ -36,6 +37,9 @@ pub proof fn any_best_answer_is_accepted(shelf: [Label], flagged: [Int]) {
   }
 
   claim every correction in corrections_for(shelf, flagged) { flagged.has(correction.place) }
+  claim every place in flagged {
+    if 0 <= place < shelf.size { corrections_for(shelf, flagged).any(it => it.place == place) }
+  }
 
   found = corrections_for(shelf, flagged)
   left = corrections.left_standing(shelf, found)

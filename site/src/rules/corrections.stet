@@ -17,6 +17,11 @@ pub fn corrections_for(shelf: [Label], suspects: [Int] = []) -> List<Correction>
     if is_run(shelf, run) { runs.is_as_good(left, run, suspects) }
   }
 
+  // They go from left to right, so no book gets two.
+  claim every j in 0..result.size {
+    every i in 0..j { result[i].place < result[j].place }
+  }
+
   // Each correction shows two books that really are the wrong way round, and where they first
   // differ.
   claim every correction in result { is_true_of(shelf, correction) }
