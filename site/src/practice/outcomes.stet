@@ -9,6 +9,21 @@ pub Outcome is Json
 
 // Returns none if the shelf shows nothing either way.
 pub fn outcome_for(round: Round, rule: Rule) -> Outcome? {
+  spec is_blamed = any error in round.errors() { error.difference.rule == rule }
+  claim (result == :wrong) == is_blamed
+  claim if round.exercise == :arrange {
+    (result == :right) == (not is_blamed and is_kept(round.labels(), rule))
+  }
+
+  // An inspector earns credit by finding a stray that breaks the rule, with no needless flag.
+  spec has_found_one = any it in round.corrections() {
+    it.difference.rule == rule and round.flagged.has(it.place)
+  }
+
+  claim if round.exercise == :inspect {
+    (result == :right) == (not is_blamed and has_found_one and round.needless_flags().is_empty())
+  }
+
   if round.errors().any(it => it.difference.rule == rule) { return :wrong }
   is_shown = match round.exercise {
     :arrange => is_followed_throughout(round.labels(), rule)
@@ -21,10 +36,34 @@ pub fn outcome_for(round: Round, rule: Rule) -> Outcome? {
 }
 
 // Whether the rule decides between some of the books, and all of those are the right way round.
+spec fn is_kept(shelf: [Label], rule: Rule) -> Bool {
+  (any at in 0..shelf.size { comes_up(rule, shelf[..at], shelf[at]) })
+    and every at in 0..shelf.size { is_followed(rule, shelf[..at], shelf[at]) }
+}
+
+spec fn comes_up(rule: Rule, earlier: [Label], right: Label) -> Bool {
+  any left in earlier { first_difference(left, right)?.rule == rule }
+}
+
+spec fn is_followed(rule: Rule, earlier: [Label], right: Label) -> Bool {
+  every left in earlier {
+    if first_difference(left, right)?.rule == rule { not files_before(right, left) }
+  }
+}
+
 fn is_followed_throughout(shelf: [Label], rule: Rule) -> Bool {
+  claim result == is_kept(shelf, rule)
+
   var applies = false
   for place, right in shelf {
-    for left in shelf[..place] {
+    invariant applies == any at in 0..place { comes_up(rule, shelf[..at], shelf[at]) }
+    invariant every at in 0..place { is_followed(rule, shelf[..at], shelf[at]) }
+
+    spec applied_earlier = applies
+    for done, left in shelf[..place] {
+      invariant applies == (applied_earlier or comes_up(rule, shelf[..done], right))
+      invariant is_followed(rule, shelf[..done], right)
+
       if first_difference(left, right)?.rule != rule { continue }
       if files_before(right, left) { return false }
       applies = true

@@ -2,8 +2,10 @@
 // runs.
 import ../rules/correction_laws { is_in_order }
 import ../rules/corrections { Correction, left_standing }
+import ../rules/filing { Rule }
 import ../rules/label { Label }
 import ../rules/runs { is_run }
+import ./outcomes { outcome_for }
 import ./round { Round }
 
 // The books that aren't in `staying` are a smallest set that would put the shelf right.
@@ -64,6 +66,20 @@ pub proof fn as_few_flags_as_possible_are_needless(round: Round, staying: [Int])
   claim round.needless_flags().size <= staying.count(place => round.flagged.has(place))
 
   each_flag_counts_once(round)
+}
+
+pub proof fn a_perfect_shelf_is_never_held_against_you(round: Round, rule: Rule) {
+  require round.is_perfect()
+  claim outcome_for(round, rule) != :wrong
+}
+
+pub proof fn flagging_every_book_earns_nothing(round: Round, rule: Rule) {
+  require round.books.size > 0, every place in 0..round.books.size { round.flagged.has(place) }
+  claim not round.is_perfect() and outcome_for(round, rule) != :right
+
+  prove is_run(round.labels(), [0])
+  prove round.staying().size > 0
+  prove round.needless_flags().has(round.staying()[0])
 }
 
 // Each flag counts once, as a book that was found or as a needless flag.
