@@ -1,4 +1,5 @@
 import site
+import widgets/dialog
 import widgets/tabs
 import widgets/toasts
 import ./session
@@ -8,6 +9,9 @@ import ./views/handbook { Handbook }
 import ./views/workbench { Workbench }
 
 const config = site.Config { base: "./" }
+
+// The queue and the record are only cleared after a yes.
+claim before session.forget_progress() { dialog.confirm returned true }
 
 view Page() {
   <main>

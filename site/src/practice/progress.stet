@@ -14,6 +14,11 @@ pub type Progress {
   pub readonly to_drill: List<Difference> = [],
   attempts: List<Attempt> = [],
 }
+  // Nothing is queued twice.
+  // allow(slow-guard): There are only fourteen drills, so a longer list soon has a repeat.
+  claim every j in 0..@to_drill.size {
+    every i in 0..j { @to_drill[i] != @to_drill[j] }
+  }
 
 pub Progress is Json
 
@@ -25,6 +30,14 @@ pub fn Progress.recent(self, rule: Rule) -> List<Outcome> {
 }
 
 pub fn Progress.record(edit self, round: Round) {
+  proved require round.is_checked
+
+  // Every mistake joins the queue, nothing else does, and only a perfect drill on one takes it off.
+  claim every drill: Difference { @to_drill.has(drill) == is_due(drill, old @to_drill, round) }
+
+  // The next drill is on this shelf's first mistake.
+  claim if round.errors().first() is some(error) { @to_drill.first() == error.difference }
+
   @update_drills(round)
   for rule in Rule.all {
     if outcome_for(round, rule) is some(outcome) { @add_attempt(rule, outcome) }
@@ -40,9 +53,26 @@ fn Progress.add_attempt(edit self, rule: Rule, outcome: Outcome) {
   @attempts.push(Attempt { rule, outcome })
 }
 
+spec fn is_due(drill: Difference, waiting: [Difference], round: Round) -> Bool {
+  round.errors().any(it => it.difference == drill)
+    or (waiting.has(drill) and not (round.focus == drill and round.is_perfect()))
+}
+
 fn Progress.update_drills(edit self, round: Round) {
+  claim every drill: Difference { @to_drill.has(drill) == is_due(drill, old @to_drill, round) }
+  claim if round.errors().first() is some(error) { @to_drill.first() == error.difference }
+  claim @attempts == old @attempts
+
   if round.is_perfect() { @to_drill.retain(it => round.focus != it) }
-  for error in reverse round.errors() {
+  spec waiting = @to_drill
+  errors = round.errors()
+  for at, error in reverse errors {
+    invariant every drill: Difference {
+      @to_drill.has(drill) == (waiting.has(drill) or errors[at..].any(it => it.difference == drill))
+    }
+
+    invariant at == errors.size or @to_drill.first() == errors[at].difference
+
     @to_drill.retain(it => it != error.difference)
     @to_drill.insert(0, error.difference)
   }

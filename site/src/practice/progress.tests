@@ -48,3 +48,15 @@ test "an inspector is credited for a stray, unless they flagged more than it" {
   expect outcome_for(played(["Q10", "Q8", "Q9"], flags: [0, 1, 2]), :class_number) is none
   expect outcome_for(played(["Q10", "Q8", "Q9"], flags: [1, 2]), :class_number) == :wrong
 }
+
+test "a mistake that's made again goes to the front, and a failed drill stays" {
+  var progress = Progress { to_drill: [years, whole_numbers] }
+  progress.record(played(["Q10", "Q9"], each(some(years), some(whole_numbers), none)))
+  expect progress.to_drill == [whole_numbers, years]
+}
+
+test "a stray that was found isn't queued" {
+  var progress = Progress()
+  progress.record(played(["Q10", "Q9", "R1 2001", "R1 1999"], flags: [0]))
+  expect progress.to_drill == [years]
+}

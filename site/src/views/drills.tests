@@ -1,5 +1,6 @@
 import test_tabs { BrowserTab, css, open_tab }
-import ../helpers { move_book, shelf }
+import ../helpers { book_at, move_book, shelf }
+import ../rules/corrections { corrections_for }
 import ../rules/parse { parse }
 
 with test_tabs
@@ -76,4 +77,32 @@ test "a queued drill can be taken out of turn, and left for a mixed shelf" {
     == ["These labels agree up to the year. Rule 8: Nothing before something"]
   tab.click("New mixed shelf")
   expect tab.count(css(".focus")) == 0 and tab.count(css(".queue button")) == 2
+}
+
+test "a drill stays queued if it's left, put aside, reloaded or got wrong" {
+  tab = after_two_mistakes()
+  for step in ["missing year", "Inspect", "first Cutter digits", "Check the shelf", "Arrange"] {
+    tab.click(step)
+    tab.reload()
+    expect tab.texts(css(".queue button")) == ["first Cutter digits", "missing year"]
+  }
+}
+
+fn flag_the_strays(tab: BrowserTab) {
+  for stray in corrections_for(shelf(tab).map(text => parse(text))) {
+    tab.click(book_at(stray.place, "button"))
+  }
+}
+
+test "a perfect inspection clears its drill, and keeps one that another tab queued meanwhile" {
+  tab = after_two_mistakes()
+  tab.click("Inspect")
+  tab.click("missing year")
+  flag_the_strays(tab)
+  other = open_tab("/?shelf=Q10,Q9")
+  other.click("Check the shelf")
+  tab.click("Check the shelf")
+  expect tab.count(css("#heading.success")) == 1 and other.count(css("#heading.success")) == 0
+  expect tab.texts(css(".queue button")) == ["class number", "first Cutter digits"]
+  expect other.texts(css(".queue button")) == ["class number", "first Cutter digits"]
 }
