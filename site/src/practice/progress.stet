@@ -38,13 +38,36 @@ pub fn Progress.record(edit self, round: Round) {
   // The next drill is on this shelf's first mistake.
   claim if round.errors().first() is some(error) { @to_drill.first() == error.difference }
 
+  claim every rule: Rule {
+    @recent(rule) == followed_by(old @recent(rule), outcome_for(round, rule))
+  }
+
   @update_drills(round)
-  for rule in Rule.all {
+  for done, rule in Rule.all {
+    invariant every it: Rule {
+      @recent(it)
+        == if Int(it) < done {
+          followed_by(old @recent(it), outcome_for(round, it))
+        } else {
+          old @recent(it)
+        }
+    }
+
     if outcome_for(round, rule) is some(outcome) { @add_attempt(rule, outcome) }
   }
 }
 
+// A new outcome goes at the end, and pushes out the oldest if there were five.
+spec fn followed_by(outcomes: [Outcome], latest: Outcome?) -> [Outcome] {
+  outcome = latest else return outcomes
+  (if outcomes.size < 5 { outcomes } else { outcomes[1..] }) + [outcome]
+}
+
 fn Progress.add_attempt(edit self, rule: Rule, outcome: Outcome) {
+  claim @recent(rule) == followed_by(old @recent(rule), outcome)
+  claim every other: Rule { other == rule or @recent(other) == old @recent(other) }
+  claim @to_drill == old @to_drill
+
   if @recent(rule).size >= outcomes_kept
       and @attempts.find_where(it => it.rule == rule) is some(oldest) {
     _ = @attempts.remove(oldest)
