@@ -4,7 +4,7 @@ import random
 import ../rules/filing { Difference }
 import ../rules/label { Label }
 import ./disorder
-import ./drill { ShelfSize, drill_labels }
+import ./drill { ShelfSize, drill_labels, is_drill }
 import ./mixed { mixed_labels }
 
 pub table Exercise | title: Str | shelf_size: ShelfSize {
@@ -16,15 +16,23 @@ pub Exercise is Json
 
 // With a focus, the shelf is a drill on that segment and rule. Without one, it mixes the rules.
 pub fn deal(exercise: Exercise, focus: Difference?, seed: Int) -> List<Label> {
+  claim result.size == exercise.shelf_size
+  claim if focus is some(difference) { is_drill(result, difference) }
+
   var rng = random.new(seed)
   var labels = match focus {
     some(difference) => drill_labels(difference, exercise.shelf_size, edit rng)
     none => mixed_labels(exercise.shelf_size, edit rng)
   }
 
+  spec built = labels
   match exercise {
     :arrange => disorder.jumble(edit labels, edit rng)
     :inspect => disorder.nearly_sort(edit labels, focus, edit rng)
+  }
+
+  if focus is some(difference) {
+    proof drill.is_drill_in_any_order(built, labels, difference)
   }
 
   labels

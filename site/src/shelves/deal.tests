@@ -17,14 +17,18 @@ test "a shelf to inspect has one to three strays, which break the drill's rule" 
   if focus is some(difference) { expect found.all(it => it.difference == difference) }
 }
 
-test "putting a drill out of order neither adds nor loses a book" (
+test "putting a shelf out of order neither adds nor loses a book" (
   exercise: Exercise,
-  focus: Difference,
+  focus: Difference?,
   seed: Int,
 ) {
   set_time_limit(120s)
   var rng = random.new(seed)
-  built = drill_labels(focus, exercise.shelf_size, edit rng)
+  built = match focus {
+    some(difference) => drill_labels(difference, exercise.shelf_size, edit rng)
+    none => mixed_labels(exercise.shelf_size, edit rng)
+  }
+
   expect deal(exercise, focus, seed).map(it => it.text()).sorted()
     == built.map(it => it.text()).sorted()
 }

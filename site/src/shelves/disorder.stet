@@ -11,7 +11,11 @@ pub const most_strays = 3
 const farthest_stray = 4
 
 pub fn jumble(edit labels: List<Label>, edit rng: Rng) {
+  claim is_permutation(labels, old labels)
+
   loop {
+    invariant is_permutation(labels, old labels)
+
     rng.shuffle(edit labels)
     if corrections_for(labels).size >= fewest_in_a_jumble { return }
   }
@@ -19,8 +23,12 @@ pub fn jumble(edit labels: List<Label>, edit rng: Rng) {
 
 // Leaves a few books misplaced. On a drill, each of them breaks the rule that's being drilled.
 pub fn nearly_sort(edit labels: List<Label>, focus: Difference?, edit rng: Rng) {
+  claim is_permutation(labels, old labels)
+
   labels.sort_with(files_before)
   for strays in 1..=rng.between(1, most_strays) {
+    invariant is_permutation(labels, old labels)
+
     var choices = shelves_one_move_away(labels)
     rng.shuffle(edit choices)
 
@@ -33,6 +41,8 @@ pub fn nearly_sort(edit labels: List<Label>, focus: Difference?, edit rng: Rng) 
 }
 
 fn shelves_one_move_away(labels: [Label]) -> List<List<Label>> {
+  claim every shelf in result { is_permutation(shelf, labels) }
+
   var shelves = List<List<Label>>()
   for from in 0..labels.size {
     for to in max(0, from - farthest_stray)..min(labels.size, from + farthest_stray + 1) {

@@ -7,14 +7,45 @@ import ./lookalikes { lookalikes }
 
 pub type ShelfSize = Int where 8 <= it <= lookalikes.lookalike_count and it % 2 == 0
 
-pub fn drill_labels(focus: Difference, size: ShelfSize, edit rng: Rng) -> List<Label> {
-  claim result.size == size
-  claim every a in result {
-    every b in result { agree_up_to(a, b, focus.segment) }
-  }
+// The labels agree up to the segment, and the rule decides between every two of them. “Nothing
+// before something” can't, so there it decides between each book of one half and each of the other.
+pub spec fn is_drill(labels: [Label], focus: Difference) -> Bool {
+  (every a in labels {
+    every b in labels { agree_up_to(a, b, focus.segment) }
+  })
+    and if focus.rule == :nothing_first {
+      decides_halves(labels, focus)
+    } else {
+      decides_all(labels, focus)
+    }
+}
 
-  // The rule decides between every two books. “Nothing before something” can't, so there it decides
-  // between each book of one half and each of the other.
+spec fn decides_all(labels: [Label], focus: Difference) -> Bool {
+  every j in 0..labels.size {
+    every i in 0..j { is_first_difference(labels[i], labels[j], focus) }
+  }
+}
+
+spec fn decides_halves(labels: [Label], focus: Difference) -> Bool {
+  2 * labels.count(it => it.mark(focus.segment) == "") == labels.size and every a in labels {
+    every b in labels {
+      if a.mark(focus.segment) == "" and b.mark(focus.segment) != "" {
+        is_first_difference(a, b, focus)
+      }
+    }
+  }
+}
+
+pub proof fn is_drill_in_any_order(labels: [Label], reordered: [Label], focus: Difference) {
+  require is_drill(labels, focus), is_permutation(reordered, labels)
+  claim is_drill(reordered, focus)
+
+  permutation_has_same_items(reordered, labels)
+  permutation_all_pairs(reordered, labels, (a, b) => is_first_difference(a, b, focus))
+}
+
+pub fn drill_labels(focus: Difference, size: ShelfSize, edit rng: Rng) -> List<Label> {
+  claim result.size == size and is_drill(result, focus)
   claim every j in 0..size {
     every i in 0..j {
       (focus.rule == :nothing_first and i % 2 == j % 2)
@@ -43,6 +74,7 @@ pub fn drill_labels(focus: Difference, size: ShelfSize, edit rng: Rng) -> List<L
 // run out do they get different marks.
 fn half_lacking(stem: Label, segment: Segment, size: ShelfSize, edit rng: Rng) -> List<Label> {
   claim result.size == size and is_half_lacking(result, stem, segment)
+  claim 2 * result.count(it => it.mark(segment) == "") == size
 
   marks = lookalikes(segment, edit rng)
   var endings = every_ending(stem, segment)
@@ -50,6 +82,7 @@ fn half_lacking(stem: Label, segment: Segment, size: ShelfSize, edit rng: Rng) -
   var labels = List<Label>()
   for pair in 0..size / 2 {
     invariant labels.size == 2 * pair and is_half_lacking(labels, stem, segment)
+    invariant labels.count(it => it.mark(segment) == "") == pair
 
     having = invent.splice(stem, segment, marks[pair / endings.size], endings[pair % endings.size])
     labels.push(having)

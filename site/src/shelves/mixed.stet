@@ -10,6 +10,8 @@ const chance_of_twins = 0.4
 
 // Each new label branches from an earlier one, at a segment where the next rule applies.
 pub fn mixed_labels(size: ShelfSize, edit rng: Rng) -> List<Label> {
+  claim result.size == size
+
   rules = rng.sample(Rule.all, Rule.all.size)
   has_twins = rng.chance(chance_of_twins)
   var labels: List<Label> = [full_label(edit rng)]
