@@ -1,11 +1,13 @@
 // Deals a new shelf for either kind of exercise.
 import json { Json }
 import random
+import ../rules/corrections { corrections_for }
 import ../rules/filing { Difference }
 import ../rules/label { Label }
 import ./disorder
 import ./drill { ShelfSize, drill_labels, is_drill }
 import ./mixed { mixed_labels }
+import ./variety
 
 pub table Exercise | title: Str | shelf_size: ShelfSize {
   arrange          | "Arrange"  | 8
@@ -18,6 +20,8 @@ pub Exercise is Json
 pub fn deal(exercise: Exercise, focus: Difference?, seed: Int) -> List<Label> {
   claim result.size == exercise.shelf_size
   claim if focus is some(difference) { is_drill(result, difference) }
+  claim if exercise == :arrange { corrections_for(result).size >= 3 }
+  claim terminates
 
   var rng = random.new(seed)
   var labels = match focus {
@@ -26,6 +30,10 @@ pub fn deal(exercise: Exercise, focus: Difference?, seed: Int) -> List<Label> {
   }
 
   spec built = labels
+  if focus is some(difference) {
+    proof variety.a_drill_is_varied(built, difference)
+  }
+
   match exercise {
     :arrange => disorder.jumble(edit labels, edit rng)
     :inspect => disorder.nearly_sort(edit labels, focus, edit rng)

@@ -2,7 +2,10 @@
 import random { Rng }
 import ../rules/corrections { Correction, corrections_for }
 import ../rules/filing { Difference, files_before, is_trap }
+import ../rules/filing_laws
 import ../rules/label { Label }
+import ./disorder_laws
+import ./variety { is_varied }
 
 const fewest_in_a_jumble = 3
 pub const most_strays = 3
@@ -10,15 +13,23 @@ pub const most_strays = 3
 // A book that had strayed any farther would be too easy to spot.
 const farthest_stray = 4
 
-pub fn jumble(edit labels: List<Label>, edit rng: Rng) {
+// One shuffle nearly always does it. If none of them does, the shelf is put in reverse order.
+pub fn jumble(edit labels: List<Label>, edit rng: Rng, most_shuffles: Size = 50) {
+  proved require is_varied(labels)
   claim is_permutation(labels, old labels)
+  claim corrections_for(labels).size >= 3
 
-  loop {
+  for _ in 0..most_shuffles {
     invariant is_permutation(labels, old labels)
 
     rng.shuffle(edit labels)
     if corrections_for(labels).size >= fewest_in_a_jumble { return }
   }
+
+  proof filing_laws.can_be_sorted(labels)
+  labels.sort_with((a, b) => files_before(b, a))
+  proof variety.is_varied_in_any_order(old labels, labels)
+  proof disorder_laws.backwards_is_a_jumble(labels)
 }
 
 // Leaves a few books misplaced. On a drill, each of them breaks the rule that's being drilled.

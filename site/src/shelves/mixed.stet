@@ -1,21 +1,25 @@
 // Builds the labels for a shelf that tries many rules at once, to find which need practice.
 import random { Rng }
-import ../rules/filing { Rule, is_trap, rule_for }
+import ../rules/filing { Rule, first_difference, is_trap, rule_for }
 import ../rules/label { Label, Segment }
 import ./drill { ShelfSize }
 import ./invent { full_label, pick, relative, without }
 import ./lookalikes { lookalikes }
+import ./variety { is_varied, tries }
 
 const chance_of_twins = 0.4
 
 // Each new label branches from an earlier one, at a segment where the next rule applies.
 pub fn mixed_labels(size: ShelfSize, edit rng: Rng) -> List<Label> {
-  claim result.size == size
+  claim result.size == size and is_varied(result)
 
   rules = rng.sample(Rule.all, Rule.all.size)
   has_twins = rng.chance(chance_of_twins)
   var labels: List<Label> = [full_label(edit rng)]
   for at in 1..size {
+    invariant labels.size == at
+    invariant every earlier in 1..min(at, 5) { tries(labels, rules[earlier]) }
+
     is_twin = has_twins and at == size - 1
     next = if is_twin {
       pick(labels, edit rng)
@@ -26,10 +30,13 @@ pub fn mixed_labels(size: ShelfSize, edit rng: Rng) -> List<Label> {
     labels.push(next)
   }
 
+  proof variety.four_rules_take_variety(labels, rules[1..5])
   labels
 }
 
 fn branch(labels: [Label], rule: Rule, edit rng: Rng) -> Label {
+  claim any earlier in labels { first_difference(earlier, result)?.rule == rule }
+
   segment = pick(segments_for(rule), edit rng)
   parent = pick(labels.filter(it => not it.mark(segment).is_empty()), edit rng)
   mark = parent.mark(segment)
