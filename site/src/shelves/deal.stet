@@ -21,6 +21,7 @@ pub fn deal(exercise: Exercise, focus: Difference?, seed: Int) -> List<Label> {
   claim result.size == exercise.shelf_size
   claim if focus is some(difference) { is_drill(result, difference) }
   claim if exercise == :arrange { corrections_for(result).size >= 3 }
+  claim if exercise == :inspect { disorder.is_fit_to_inspect(result, focus) }
   claim terminates
 
   var rng = random.new(seed)

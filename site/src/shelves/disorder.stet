@@ -4,7 +4,8 @@ import ../rules/corrections { Correction, corrections_for }
 import ../rules/filing { Difference, files_before, is_trap }
 import ../rules/filing_laws
 import ../rules/label { Label }
-import ./disorder_laws
+import ./disorder_laws { moved }
+import ./drill { is_drill }
 import ./variety { is_varied }
 
 const fewest_in_a_jumble = 3
@@ -34,32 +35,93 @@ pub fn jumble(edit labels: List<Label>, edit rng: Rng, most_shuffles: Size = 50)
 
 // Leaves a few books misplaced. On a drill, each of them breaks the rule that's being drilled.
 pub fn nearly_sort(edit labels: List<Label>, focus: Difference?, edit rng: Rng) {
+  proved require is_varied(labels), if focus is some(it) { is_drill(labels, it) }
   claim is_permutation(labels, old labels)
+  claim is_fit_to_inspect(labels, focus)
 
+  proof filing_laws.can_be_sorted(labels)
   labels.sort_with(files_before)
-  for strays in 1..=rng.between(1, most_strays) {
-    invariant is_permutation(labels, old labels)
-
-    var choices = shelves_one_move_away(labels)
-    rng.shuffle(edit choices)
-
-    // Half the time, the book goes where a trainee who misread its digits would put it.
-    wants_trap = rng.chance(0.5)
-    labels = copy choices.first_where(it => has_strays(it, strays, focus, wants_trap))
-      else copy choices.first_where(it => has_strays(it, strays, focus, false))
-      else return
+  proof variety.is_varied_in_any_order(old labels, labels)
+  if focus is some(it) {
+    proof drill.is_drill_in_any_order(old labels, labels, it)
   }
+
+  for strays in 0..rng.between(1, most_strays) {
+    invariant is_permutation(labels, old labels)
+    invariant if strays == 0 {
+      is_ready_for_a_stray(labels, focus)
+    } else {
+      is_fit_to_inspect(labels, focus)
+    }
+
+    labels = with_another_stray(labels, strays + 1, focus, edit rng) else return
+  }
+}
+
+pub spec fn is_fit_to_inspect(shelf: [Label], focus: Difference?) -> Bool {
+  1 <= corrections_for(shelf).size <= 3
+    and every it in corrections_for(shelf) { focus is none or focus == it.difference }
+}
+
+spec fn is_ready_for_a_stray(shelf: [Label], focus: Difference?) -> Bool {
+  shelf.sorted(files_before) and is_varied(shelf) and if focus is some(it) { is_drill(shelf, it) }
+}
+
+// Moves one book, so that there are `count` strays. There may be no room for a second or a third,
+// but there always is for the first.
+fn with_another_stray(
+  labels: [Label],
+  count: Int,
+  focus: Difference?,
+  edit rng: Rng,
+) -> List<Label>? {
+  claim if result is some(shelf) {
+    is_permutation(shelf, labels) and has_strays(shelf, count, focus, false)
+  }
+
+  claim if count == 1 and is_ready_for_a_stray(labels, focus) { result is not none }
+
+  var choices = shelves_one_move_away(labels)
+  rng.shuffle(edit choices)
+  prove if is_ready_for_a_stray(labels, focus) {
+    any shelf in choices { has_strays(shelf, 1, focus, false) }
+  } by {
+    spec at = disorder_laws.place_to_swap(labels, focus)
+    disorder_laws.some_neighbors_differ(labels, focus)
+    prove any shelf in choices { shelf == moved(labels, at, at - 1) }
+    if choices.first_where(it => it == moved(labels, at, at - 1)) is some(swapped) {
+      disorder_laws.a_swap_makes_one_stray(labels, at, swapped)
+      prove has_strays(swapped, 1, focus, false)
+    }
+  }
+
+  // Half the time, the book goes where a trainee who misread its digits would put it.
+  wants_trap = rng.chance(0.5)
+  copy choices.first_where(it => has_strays(it, count, focus, wants_trap))
+    else copy try choices.first_where(it => has_strays(it, count, focus, false))
 }
 
 fn shelves_one_move_away(labels: [Label]) -> List<List<Label>> {
   claim every shelf in result { is_permutation(shelf, labels) }
+  claim every at in 1..labels.size {
+    any shelf in result { shelf == moved(labels, at, at - 1) }
+  }
 
   var shelves = List<List<Label>>()
   for from in 0..labels.size {
+    invariant every at in 1..from {
+      any shelf in shelves { shelf == moved(labels, at, at - 1) }
+    }
+
     for to in max(0, from - farthest_stray)..min(labels.size, from + farthest_stray + 1) {
+      invariant every at in 1..from + Int(to >= from) {
+        any shelf in shelves { shelf == moved(labels, at, at - 1) }
+      }
+
       var shelf: List<Label> = labels
       stray = shelf.remove(from)
       shelf.insert(to, stray)
+      prove shelf == moved(labels, from, to)
       shelves.push(shelf)
     }
   }

@@ -1,9 +1,11 @@
 // Why putting a shelf out of order can't fail. Nothing here runs.
+import ../rules/correction_laws
 import ../rules/corrections { corrections_for, left_standing }
-import ../rules/filing { files_before }
+import ../rules/filing { Difference, files_before, first_difference }
 import ../rules/filing_laws
 import ../rules/label { Label }
 import ../rules/runs { is_run }
+import ./drill { is_drill }
 import ./variety { is_varied }
 
 // On a shelf that's in reverse order, only copies of one book can stay.
@@ -36,4 +38,51 @@ proof fn copies_are_counted(shelf: [Label], places: [Int], one: Label) {
   last = places.last() else return
   copies_are_counted(shelf[..last], places[..places.size - 1], one)
   count_join(shelf[..last], shelf[last..], it => it == one)
+}
+
+// Returns where two neighbors on a sorted shelf differ, by the drill's rule if there is one.
+pub spec fn place_to_swap(shelf: [Label], focus: Difference?) -> Int {
+  shelf.find_where(it => differ_by(focus, shelf[0], it)) else 0
+}
+
+pub spec fn differ_by(focus: Difference?, a: Label, b: Label) -> Bool {
+  a != b and (focus is none or first_difference(a, b) == focus)
+}
+
+pub proof fn some_neighbors_differ(shelf: [Label], focus: Difference?) {
+  require is_varied(shelf), if focus is some(it) { is_drill(shelf, it) }
+
+  spec at = place_to_swap(shelf, focus)
+  claim 1 <= at < shelf.size and differ_by(focus, shelf[at - 1], shelf[at])
+
+  prove any other in shelf { differ_by(focus, shelf[0], other) }
+}
+
+pub spec fn moved(shelf: [Label], from: Int, to: Int) -> [Label] {
+  rest = shelf.without(from)
+  rest[..to] + [shelf[from]] + rest[to..]
+}
+
+// Swapping two different neighbors on a sorted shelf makes one stray, which is compared with the
+// other.
+pub proof fn a_swap_makes_one_stray(shelf: [Label], at: Int, swapped: [Label]) {
+  require shelf.sorted(files_before), 1 <= at < shelf.size, shelf[at - 1] != shelf[at]
+  require swapped == moved(shelf, at, at - 1)
+  claim corrections_for(swapped).size == 1
+  claim every it in corrections_for(swapped) {
+    first_difference(shelf[at - 1], shelf[at]) == it.difference
+  }
+
+  filing_laws.one_right_order(shelf[at - 1], shelf[at])
+  prove swapped[at - 1] == shelf[at] and swapped[at] == shelf[at - 1]
+  prove every i in 0..shelf.size { i == at or i == at - 1 or swapped[i] == shelf[i] }
+  prove every j in 0..shelf.size {
+    every i in 0..j { not files_before(shelf[j], shelf[i]) }
+  }
+
+  correction_laws.passed_just_if_in_order(swapped, [])
+  correction_laws.one_book_is_one_error(swapped, at, [])
+  prove every it in corrections_for(swapped) {
+    min(it.place, it.other) == at - 1 and max(it.place, it.other) == at
+  }
 }
