@@ -23,6 +23,7 @@ pub fn deal(exercise: Exercise, focus: Difference?, seed: Int) -> List<Label> {
   claim if exercise == :arrange { corrections_for(result).size >= 3 }
   claim if exercise == :inspect { disorder.is_fit_to_inspect(result, focus) }
   claim terminates
+  claim never panics
 
   var rng = random.new(seed)
   var labels = match focus {

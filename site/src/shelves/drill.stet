@@ -46,6 +46,7 @@ pub proof fn is_drill_in_any_order(labels: [Label], reordered: [Label], focus: D
 
 pub fn drill_labels(focus: Difference, size: ShelfSize, edit rng: Rng) -> List<Label> {
   claim result.size == size and is_drill(result, focus)
+  claim never panics
   claim every j in 0..size {
     every i in 0..j {
       (focus.rule == :nothing_first and i % 2 == j % 2)
@@ -73,6 +74,9 @@ pub fn drill_labels(focus: Difference, size: ShelfSize, edit rng: Rng) -> List<L
 // which later segments they lack, so that the same rule decides there too. Only when those choices
 // run out do they get different marks.
 fn half_lacking(stem: Label, segment: Segment, size: ShelfSize, edit rng: Rng) -> List<Label> {
+  proved require invent.is_full(stem),
+    segment is :class_decimal | :first_letter | :second_letter | :year | :volume
+  claim never panics
   claim result.size == size and is_half_lacking(result, stem, segment)
   claim 2 * result.count(it => it.mark(segment) == "") == size
 
@@ -99,6 +103,8 @@ spec fn is_half_lacking(labels: [Label], stem: Label, segment: Segment) -> Bool 
 }
 
 fn every_ending(stem: Label, segment: Segment) -> List<Label> {
+  claim result.size > 0 and every ending in result { ending.mark(segment) == stem.mark(segment) }
+
   var endings: List<Label> = [stem]
   for later in invent.optional_segments {
     if Int(later) > Int(segment) { endings += endings.map(ending => without(ending, later)) }

@@ -8,15 +8,30 @@ pub const optional_segments: List<Segment> = [:class_decimal, :second_letter, :y
 
 // Returns a label that has a mark in every segment.
 pub fn full_label(edit rng: Rng) -> Label {
+  claim is_full(result)
+  claim never panics
+
   var marks = List<Text>()
-  for segment in Segment.all { marks.push(pick(lookalikes(segment, edit rng), edit rng)) }
+  for done, segment in Segment.all {
+    invariant marks.size == done
+      and every at in 0..done { marks[at] != "" and Segment.all[at].allows(marks[at]) }
+
+    marks.push(pick(lookalikes(segment, edit rng), edit rng))
+  }
+
   Label { marks }
+}
+
+pub spec fn is_full(it: Label) -> Bool {
+  every mark in it.marks { mark != "" }
 }
 
 // Returns a label that agrees with `parent` up to `segment`, and has `mark` there. The rest is
 // random, so that it misleads anyone who reads past the first difference.
 pub fn relative(parent: Label, segment: Segment, mark: Str, edit rng: Rng) -> Label {
+  proved require parent.mark(segment) != "", mark != "", segment.allows(mark)
   claim agree_up_to(result, parent, segment) and result.mark(segment) == mark
+  claim never panics
 
   var child = splice(parent, segment, mark, full_label(edit rng))
   for later in optional_segments {
@@ -36,7 +51,10 @@ table chance_of_lacking(segment: Segment) -> F64 {
 
 // Joins what `start` has before the segment to what `ending` has after it, with `mark` between.
 pub fn splice(start: Label, segment: Segment, mark: Str, ending: Label) -> Label {
+  proved require start.mark(segment) != "", ending.mark(segment) != ""
+  proved require mark != "", segment.allows(mark)
   claim agree_up_to(result, start, segment) and result.mark(segment) == mark
+  claim never panics
 
   at = Int(segment)
   var marks = start.marks[..at] + ending.marks[at..]
@@ -46,7 +64,9 @@ pub fn splice(start: Label, segment: Segment, mark: Str, ending: Label) -> Label
 
 // Leaves out a segment, along with any later ones that make no sense without it.
 pub fn without(whole: Label, segment: Segment) -> Label {
+  proved require segment is :class_decimal | :first_letter | :second_letter | :year | :volume
   claim agree_up_to(result, whole, segment) and result.mark(segment) == ""
+  claim never panics
 
   last = if segment is :first_letter | :second_letter { Segment.second_digits } else { segment }
   Label {

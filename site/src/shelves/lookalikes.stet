@@ -11,15 +11,30 @@ pub fn lookalikes(segment: Segment, edit rng: Rng) -> List<Text> {
     result[j] != "" and every i in 0..j { result[i] != result[j] }
   }
 
+  claim result.size >= lookalike_count and every mark in result { segment.allows(mark) }
+  claim never panics
+
+  drawn = candidates(segment, edit rng)
   var marks = List<Text>()
-  for mark in candidates(segment, edit rng) {
+  for done, mark in drawn {
+    invariant every earlier in drawn[..done] { marks.has(earlier) }
+    invariant every kept in marks { segment.allows(kept) }
+
     if mark != "" and not marks.has(mark) { marks.push(mark) }
   }
 
+  proof pigeonhole(drawn[drawn.size - lookalike_count..], mark => mark, marks)
   marks
 }
 
+spec fn are_distinct(marks: [Text]) -> Bool { marks.all_distinct(mark => mark) }
+
 fn candidates(segment: Segment, edit rng: Rng) -> List<Text> {
+  claim every mark in result { mark != "" and segment.allows(mark) }
+  claim result.size >= lookalike_count and are_distinct(result[result.size - lookalike_count..])
+  claim never panics
+
+  prove are_distinct(years)
   match segment {
     :class_letters => neighbors(subjects.map(subject => subject.0), edit rng)
     :first_letter | :second_letter => neighbors(cutter_letters, edit rng)
@@ -37,6 +52,10 @@ const years: List<Text> = List.filled_by(64, i => "{1961 + i}")
 const digits: List<Text> = List.filled_by(9, i => "{1 + i}")
 
 fn neighbors(in_order: [Text], edit rng: Rng) -> List<Text> {
+  proved require in_order.size >= lookalike_count, are_distinct(in_order)
+  claim result.size == lookalike_count and are_distinct(result)
+  claim every mark in result { in_order.has(mark) }
+
   start = rng.between(0, in_order.size - lookalike_count)
   rng.sample(in_order[start..start + lookalike_count], lookalike_count)
 }
@@ -44,14 +63,47 @@ fn neighbors(in_order: [Text], edit rng: Rng) -> List<Text> {
 // Returns numbers of every length up to `longest`, all spelled with the same three digits. The
 // first two are like 7 and 25, which have one order as whole numbers and the other as decimals.
 fn digit_strings(three_digits: [Text], longest: Int, edit rng: Rng) -> List<Text> {
+  proved require three_digits.size == 3, are_distinct(three_digits), 2 <= longest <= 4
+  proved require every digit in three_digits { is_number(digit) and digit.size == 1 }
+  claim every mark in result { is_number(mark) and mark.size <= longest }
+  claim result.size >= 2 + lookalike_count and are_distinct(result[2..])
+
   few = three_digits.sorted()
   var same_length = copy few, strings = copy few
-  for _ in 1..longest {
-    same_length = same_length.flat_map(start => few.map(digit => start + digit))
+  for length in 1..longest {
+    invariant same_length.size >= 3 and are_distinct(same_length)
+    invariant every mark in same_length { is_number(mark) and mark.size == length }
+    invariant strings.size == 9 * length - 6 and are_distinct(strings)
+    invariant every mark in strings { is_number(mark) and mark.size <= length }
+
+    same_length = lengthened(same_length, few)
     strings += rng.sample(same_length, 9)
   }
 
   rng.shuffle(edit strings)
   trap: List<Text> = [few[2], few[0] + few[1]]
   trap + strings
+}
+
+// With no zeros, it can be read as either a whole number or a decimal.
+spec fn is_number(mark: [u8]) -> Bool {
+  mark.size > 0 and every c in mark { c is '1'..='9' }
+}
+
+fn lengthened(starts: [Text], few: [Text]) -> List<Text> {
+  proved require few.size == 3, are_distinct(few), are_distinct(starts)
+  proved require every digit in few { is_number(digit) and digit.size == 1 }
+  proved require every start in starts { is_number(start) and start.size == starts[0].size }
+  claim result.size == 3 * starts.size and are_distinct(result)
+  claim every mark in result { is_number(mark) and mark.size == starts[0].size + 1 }
+
+  marks = starts.flat_map(start => few.map(digit => start + digit))
+  prove marks.size == 3 * starts.size
+  prove every i in 0..marks.size { marks[i] == starts[i / 3] + few[i % 3] }
+  prove every i in 0..marks.size {
+    marks[i].bytes[..starts[0].size] == starts[i / 3].bytes
+      and marks[i].bytes[starts[0].size..] == few[i % 3].bytes
+  }
+
+  marks
 }

@@ -17,7 +17,7 @@ pub fn mixed_labels(size: ShelfSize, edit rng: Rng) -> List<Label> {
   has_twins = rng.chance(chance_of_twins)
   var labels: List<Label> = [full_label(edit rng)]
   for at in 1..size {
-    invariant labels.size == at
+    invariant labels.size == at and invent.is_full(labels[0])
     invariant every earlier in 1..min(at, 5) { tries(labels, rules[earlier]) }
 
     is_twin = has_twins and at == size - 1
@@ -35,7 +35,9 @@ pub fn mixed_labels(size: ShelfSize, edit rng: Rng) -> List<Label> {
 }
 
 fn branch(labels: [Label], rule: Rule, edit rng: Rng) -> Label {
+  proved require labels.size > 0, invent.is_full(labels[0])
   claim any earlier in labels { first_difference(earlier, result)?.rule == rule }
+  claim never panics
 
   segment = pick(segments_for(rule), edit rng)
   parent = pick(labels.filter(it => not it.mark(segment).is_empty()), edit rng)
