@@ -20,6 +20,7 @@ pub Exercise is Json
 pub fn deal(exercise: Exercise, focus: Difference?, seed: Int) -> List<Label> {
   claim result.size == exercise.shelf_size
   claim if focus is some(difference) { is_drill(result, difference) }
+  claim if focus is some(it) and drill.is_on_digits(it) { drill.has_trap(result, it.segment) }
   claim if exercise == :arrange { corrections_for(result).size >= 3 }
   claim if exercise == :inspect { disorder.is_fit_to_inspect(result, focus) }
   claim terminates

@@ -36,6 +36,19 @@ spec fn decides_halves(labels: [Label], focus: Difference) -> Bool {
   }
 }
 
+pub spec fn is_on_digits(focus: Difference) -> Bool {
+  focus.rule != :nothing_first and lookalikes.can_be_misread(focus.segment)
+}
+
+// Reading the segment's digits the wrong way would swap some two of the books.
+pub spec fn has_trap(labels: [Label], segment: Segment) -> Bool {
+  any a in labels {
+    any b in labels {
+      lookalikes.readings_disagree(a.mark(segment), b.mark(segment))
+    }
+  }
+}
+
 pub proof fn is_drill_in_any_order(labels: [Label], reordered: [Label], focus: Difference) {
   require is_drill(labels, focus), is_permutation(reordered, labels)
   claim is_drill(reordered, focus)
@@ -46,6 +59,7 @@ pub proof fn is_drill_in_any_order(labels: [Label], reordered: [Label], focus: D
 
 pub fn drill_labels(focus: Difference, size: ShelfSize, edit rng: Rng) -> List<Label> {
   claim result.size == size and is_drill(result, focus)
+  claim if is_on_digits(focus) { has_trap(result, focus.segment) }
   claim never panics
   claim every j in 0..size {
     every i in 0..j {
@@ -67,6 +81,7 @@ pub fn drill_labels(focus: Difference, size: ShelfSize, edit rng: Rng) -> List<L
     labels.push(relative(stem, focus.segment, marks[at], edit rng))
   }
 
+  prove labels[0].mark(focus.segment) == marks[0] and labels[1].mark(focus.segment) == marks[1]
   labels
 }
 

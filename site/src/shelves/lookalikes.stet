@@ -1,5 +1,6 @@
 // Invents marks that are easy to confuse with each other.
 import random { Rng }
+import ../rules/filing { reads_lower }
 import ../rules/label { Segment }
 import ./subjects { subjects }
 
@@ -12,6 +13,7 @@ pub fn lookalikes(segment: Segment, edit rng: Rng) -> List<Text> {
   }
 
   claim result.size >= lookalike_count and every mark in result { segment.allows(mark) }
+  claim if can_be_misread(segment) { readings_disagree(result[0], result[1]) }
   claim never panics
 
   drawn = candidates(segment, edit rng)
@@ -19,6 +21,10 @@ pub fn lookalikes(segment: Segment, edit rng: Rng) -> List<Text> {
   for done, mark in drawn {
     invariant every earlier in drawn[..done] { marks.has(earlier) }
     invariant every kept in marks { segment.allows(kept) }
+    invariant marks.size <= done
+    invariant if drawn[0] != drawn[1] {
+      every at in 0..min(done, 2) { marks.get(at) == drawn[at] }
+    }
 
     if mark != "" and not marks.has(mark) { marks.push(mark) }
   }
@@ -27,11 +33,22 @@ pub fn lookalikes(segment: Segment, edit rng: Rng) -> List<Text> {
   marks
 }
 
+// Every year has four digits, so both readings put years in the same order.
+pub spec fn can_be_misread(segment: Segment) -> Bool {
+  segment.reading != :letters and segment != :year
+}
+
+// As whole numbers `a` comes first, and as decimals `b` does.
+pub spec fn readings_disagree(a: [u8], b: [u8]) -> Bool {
+  reads_lower(:whole, a, b) and reads_lower(:decimal, b, a)
+}
+
 spec fn are_distinct(marks: [Text]) -> Bool { marks.all_distinct(mark => mark) }
 
 fn candidates(segment: Segment, edit rng: Rng) -> List<Text> {
   claim every mark in result { mark != "" and segment.allows(mark) }
   claim result.size >= lookalike_count and are_distinct(result[result.size - lookalike_count..])
+  claim if can_be_misread(segment) { readings_disagree(result[0], result[1]) }
   claim never panics
 
   prove are_distinct(years)
@@ -67,6 +84,7 @@ fn digit_strings(three_digits: [Text], longest: Int, edit rng: Rng) -> List<Text
   proved require every digit in three_digits { is_number(digit) and digit.size == 1 }
   claim every mark in result { is_number(mark) and mark.size <= longest }
   claim result.size >= 2 + lookalike_count and are_distinct(result[2..])
+  claim readings_disagree(result[0], result[1])
 
   few = three_digits.sorted()
   var same_length = copy few, strings = copy few
