@@ -28,8 +28,6 @@ pub proof fn perfect_just_for_a_best_answer(round: Round) {
   if is_longest_run(shelf, unflagged(round)) {
     correction_laws.any_best_answer_is_accepted(shelf, round.flagged)
     prove round.errors().is_empty()
-    prove every place in round.flagged { 0 <= place < shelf.size }
-    prove every place in round.flagged { found.any(it => it.place == place) }
     prove round.needless_flags().is_empty()
   }
 
@@ -37,8 +35,6 @@ pub proof fn perfect_just_for_a_best_answer(round: Round) {
     prove every place in 0..shelf.size {
       found.any(it => it.place == place) == round.flagged.has(place)
     }
-
-    prove left_standing(shelf, found) == unflagged(round)
   }
 }
 
@@ -78,7 +74,6 @@ pub proof fn flagging_every_book_earns_nothing(round: Round, rule: Rule) {
   claim not round.is_perfect() and outcome_for(round, rule) != :right
 
   prove is_run(round.labels(), [0])
-  prove round.staying().size > 0
   prove round.needless_flags().has(round.staying()[0])
 }
 
@@ -102,9 +97,7 @@ proof fn flags_split(shelf: [Label], found: [Correction], flagged: [Int]) {
   claim found.size - found.count(it => not flagged.has(it.place)) == flagged.size - needless
 
   moving = found.map(it => it.place)
-  prove every place in flagged { moving.has(place) == found.any(it => it.place == place) }
   prove every place in 0..shelf.size { staying.has(place) != found.any(it => it.place == place) }
-  prove needless == flagged.count(place => staying.has(place))
   prove needless == flagged.size - flagged.count(place => moving.has(place))
   shared_places(flagged, staying)
   shared_places(flagged, moving)
@@ -120,6 +113,4 @@ spec fn are_distinct(places: [Int]) -> Bool {
 proof fn shared_places(a: [Int], b: [Int]) {
   require are_distinct(a), are_distinct(b)
   claim a.count(place => b.has(place)) == b.count(place => a.has(place))
-
-  prove is_permutation(a.filter(place => b.has(place)), b.filter(place => a.has(place)))
 }

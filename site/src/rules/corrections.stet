@@ -51,6 +51,8 @@ pub fn corrections_for(shelf: [Label], suspects: [Int] = []) -> List<Correction>
   }
 
   proof run_is_met_in_order(shelf, staying, shelf.size, staying.size)
+
+  // So what's known of the best run holds of the books that got no correction.
   prove left_standing(shelf, found) == staying
   found
 }

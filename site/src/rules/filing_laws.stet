@@ -12,20 +12,7 @@ pub proof fn no_circles(a: Label, b: Label, c: Label) {
   claim if files_before(a, b) and files_before(b, c) { files_before(a, c) }
 }
 
-pub proof fn can_be_sorted(shelf: [Label]) {
-  claim is_strict_weak_order(shelf, files_before)
-
-  prove every a in shelf {
-    every b in shelf {
-      every c in shelf {
-        not files_before(a, c) or files_before(a, b) or files_before(b, c)
-      }
-    }
-  } by {
-    one_right_order(a, b)
-    no_circles(b, a, c)
-  }
-}
+pub proof fn can_be_sorted(shelf: [Label]) { claim is_strict_weak_order(shelf, files_before) }
 
 // The first segment that differs decides, by its rule, whatever comes after it.
 pub proof fn first_difference_decides(a: Label, b: Label, difference: Difference) {

@@ -19,7 +19,6 @@ pub proof fn backwards_is_a_jumble(shelf: [Label]) {
 
   staying = left_standing(shelf, corrections_for(shelf))
   one = shelf[staying.first() else 0]
-  runs.run_is_in_order(shelf, staying)
   prove every at in 0..staying.size { shelf[staying[at]] == one } by {
     filing_laws.one_right_order(one, shelf[staying[at]])
   }
@@ -37,7 +36,6 @@ proof fn copies_are_counted(shelf: [Label], places: [Int], one: Label) {
 
   last = places.last() else return
   copies_are_counted(shelf[..last], places[..places.size - 1], one)
-  count_join(shelf[..last], shelf[last..], it => it == one)
 }
 
 // Returns where two neighbors on a sorted shelf differ, by the drill's rule if there is one.

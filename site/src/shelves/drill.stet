@@ -52,9 +52,6 @@ pub spec fn has_trap(labels: [Label], segment: Segment) -> Bool {
 pub proof fn is_drill_in_any_order(labels: [Label], reordered: [Label], focus: Difference) {
   require is_drill(labels, focus), is_permutation(reordered, labels)
   claim is_drill(reordered, focus)
-
-  permutation_has_same_items(reordered, labels)
-  permutation_all_pairs(reordered, labels, (a, b) => is_first_difference(a, b, focus))
 }
 
 pub fn drill_labels(focus: Difference, size: ShelfSize, edit rng: Rng) -> List<Label> {
@@ -81,7 +78,6 @@ pub fn drill_labels(focus: Difference, size: ShelfSize, edit rng: Rng) -> List<L
     labels.push(relative(stem, focus.segment, marks[at], edit rng))
   }
 
-  prove labels[0].mark(focus.segment) == marks[0] and labels[1].mark(focus.segment) == marks[1]
   labels
 }
 

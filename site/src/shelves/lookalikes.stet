@@ -20,8 +20,6 @@ pub fn lookalikes(segment: Segment, edit rng: Rng) -> List<Text> {
   var marks = List<Text>()
   for done, mark in drawn {
     invariant every earlier in drawn[..done] { marks.has(earlier) }
-    invariant every kept in marks { segment.allows(kept) }
-    invariant marks.size <= done
     invariant if drawn[0] != drawn[1] {
       every at in 0..min(done, 2) { marks.get(at) == drawn[at] }
     }
@@ -90,7 +88,6 @@ fn digit_strings(three_digits: [Text], longest: Int, edit rng: Rng) -> List<Text
   var same_length = copy few, strings = copy few
   for length in 1..longest {
     invariant same_length.size >= 3 and are_distinct(same_length)
-    invariant every mark in same_length { is_number(mark) and mark.size == length }
     invariant strings.size == 9 * length - 6 and are_distinct(strings)
     invariant every mark in strings { is_number(mark) and mark.size <= length }
 
@@ -116,12 +113,7 @@ fn lengthened(starts: [Text], few: [Text]) -> List<Text> {
   claim every mark in result { is_number(mark) and mark.size == starts[0].size + 1 }
 
   marks = starts.flat_map(start => few.map(digit => start + digit))
-  prove marks.size == 3 * starts.size
   prove every i in 0..marks.size { marks[i] == starts[i / 3] + few[i % 3] }
-  prove every i in 0..marks.size {
-    marks[i].bytes[..starts[0].size] == starts[i / 3].bytes
-      and marks[i].bytes[starts[0].size..] == few[i % 3].bytes
-  }
 
   marks
 }

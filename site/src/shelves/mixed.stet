@@ -18,6 +18,8 @@ pub fn mixed_labels(size: ShelfSize, edit rng: Rng) -> List<Label> {
   var labels: List<Label> = [full_label(edit rng)]
   for at in 1..size {
     invariant labels.size == at and invent.is_full(labels[0])
+
+    // The first four branches try four rules, which is enough to make the shelf varied.
     invariant every earlier in 1..min(at, 5) { tries(labels, rules[earlier]) }
 
     is_twin = has_twins and at == size - 1
