@@ -103,5 +103,6 @@ test "a reload at the foot of the page keeps the corrections, and counts them on
 test "the longest label that a link can hold fits its sticker" {
   tab = open_tab("/?shelf=KFN9999.123456 .A123456 B123456 1999 v.1234,Q1,Q2,Q3")
   tab.resize(340, 800)
+  expect shelf(tab)[0].starts_with("KFN9999")
   expect not tab.overflows_horizontally(book_at(0, ".sticker"))
 }

@@ -36,6 +36,16 @@ test "what can't be read gets advice" {
   expect advice_for("QA76é") == "These rules don't cover “é” there."
 }
 
+test "each segment can be as long as its limit, and no longer" {
+  longest = "KFN9999.123456 .A123456 B123456 1999 v.1234"
+  expect advice_for(longest) == longest
+  expect advice_for("KFNA1") == "That's too long for the class letters."
+  expect advice_for("Q1.1234567") == "That's too long for the class decimal."
+  expect advice_for("Q1 .AB1") == "That's too long for the first Cutter letter."
+  expect advice_for("Q1 .A1 B1234567") == "That's too long for the second Cutter digits."
+  expect advice_for("Q1 v.12345") == "That's too long for the volume."
+}
+
 const pieces: List<Text> = ["Q", "a", "V", "v.", ".", " ", "0", "7", "25", "1999", "é", ".B3"]
 
 test "whatever is typed is refused, or reads back as it's printed" (choices: List<u8>) {

@@ -7,6 +7,12 @@ test "the right order is the sorted one" (drawn: [u8; 8]) {
   expect order == List.filled_by(8, place => place).sorted_by(place => numbers[place])
 }
 
+test "a book's gap is the nearest that suits it" {
+  shelf = ["Q3", "Q1", "Q2", "Q3", "Q3", "Q4", "Q5", "Q3"].map(text => parse(text))
+  found = corrections_for(shelf)
+  expect List.filled_by(8, place => gap_for(shelf, place, found)) == [3, 1, 2, 3, 4, 5, 6, 5]
+}
+
 test "moving a book to its gap mends one error" (drawn: [u8; 8]) {
   shelf = drawn.map(it => parse("Q{1 + Int(it) % 12}"))
   found = corrections_for(shelf)

@@ -51,3 +51,8 @@ test "some mixed shelves have identical labels, and some don't" {
   sizes = List.filled_by(20, seed => Set.of(deal(:arrange, none, seed)).size)
   expect sizes.has(7) and sizes.has(8)
 }
+
+test "an inspector can't count on the number of strays" {
+  counts = List.filled_by(20, seed => corrections_for(deal(:inspect, none, seed)).size)
+  expect counts.has(1) and counts.has(2) and counts.has(3)
+}

@@ -40,3 +40,16 @@ test "each rule's card starts a drill on that rule" {
     expect tab.has_text(css(".focus"), "Rule {number}:") and tab.is_focused(css("#heading"))
   }
 }
+
+test "a rule that has several segments is drilled on each of them" {
+  set_time_limit(120s)
+  tab = open_tab("/")
+  var drills = Set<Text>()
+  for _ in 0..30 {
+    if drills.size == 2 { break }
+    tab.click("Drill rule 5")
+    drills.add(tab.texts(css(".focus"))[0])
+  }
+
+  expect drills.size == 2
+}

@@ -86,3 +86,9 @@ test "a sticker shows where its deciding segment is missing" {
   tab.click("Check the shelf")
   expect tab.texts(css(".misplaced .sticker > *")) == ["Q", "1", "none", ".B2"]
 }
+
+test "a shelf that's right shows what put each book after the one before" {
+  tab = open_tab("/?shelf=Q9,Q10,Q10 1999")
+  tab.click("Check the shelf")
+  expect tab.texts(css(".deciding")) == ["10", "1999"]
+}

@@ -50,6 +50,37 @@ test "half-done work is still there after a look at the other exercise" {
   expect shelf(tab) == inspecting and tab.attribute(book_at(3, "button"), "aria-pressed") == "true"
 }
 
+test "a shelf that was put aside comes back only once" {
+  tab = open_tab(to_inspect)
+  tab.click(book_at(0, "button"))
+  for exercise in ["Arrange", "Inspect", "Arrange"] { tab.click(exercise) }
+  expect tab.texts(css("#heading")) == ["Put these books in order"] and shelf(tab).size == 8
+}
+
+test "a shelf that's untouched or checked isn't put aside" {
+  tab = if each(false, true) { inspected([0]) } else { open_tab(to_inspect) }
+  tab.click("Arrange")
+  tab.click("Inspect")
+  expect tab.texts(css("#heading")) == ["Find the misplaced books"] and shelf(tab).size == 12
+}
+
+test "nothing gives the answer away before the shelf is checked" {
+  tab = open_tab(to_inspect)
+  for place in [0, 4] { tab.click(book_at(place, "button")) }
+  signs = css("#heading.success, .misplaced, .corrections li")
+  expect tab.texts(css("#heading")) == ["Find the misplaced books"] and tab.count(signs) == 0
+  tab.click("Check the shelf")
+  expect tab.count(signs) == 5
+}
+
+test "a needless flag costs the praise and the credit, but isn't an error" {
+  is_careful = each(true, false)
+  tab = if is_careful { inspected([0, 4]) } else { inspected([0, 4, 6]) }
+  expect tab.count(css("#heading.success")) == Int(is_careful)
+  expect tab.count(css(".outcomes .right")) == 2 * Int(is_careful)
+  expect tab.count(css(".outcomes .wrong, .queue")) == 0
+}
+
 test "a link to an inspection opens as one" {
   tab = open_tab(to_inspect)
   tab.click("Copy link")

@@ -27,3 +27,9 @@ test "a broken link says so, and deals a shelf anyway" {
   expect tab.is_visible("That link’s shelf couldn’t be read, so here’s another.")
   expect shelf(tab).size == 8
 }
+
+test "a link wins over the shelf that the tab was keeping" {
+  tab = open_tab("/?shelf=Q2,Q1")
+  tab.visit("/?shelf=R3,R1,R2")
+  expect shelf(tab) == ["R3", "R1", "R2"]
+}
