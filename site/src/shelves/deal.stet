@@ -22,7 +22,14 @@ pub fn deal(exercise: Exercise, focus: Difference?, seed: Int) -> List<Label> {
   claim if focus is some(difference) { is_drill(result, difference) }
   claim if focus is some(it) and drill.is_on_digits(it) { drill.has_trap(result, it.segment) }
   claim if exercise == :arrange { corrections_for(result).size >= 3 }
-  claim if exercise == :inspect { disorder.is_fit_to_inspect(result, focus) }
+  claim every flagged: [Int] {
+    if exercise == :inspect {
+      disorder.are_fair_strays(corrections_for(result, flagged), focus)
+    }
+  } by {
+    disorder.is_fit_whatever_is_flagged(result, focus, flagged)
+  }
+
   claim terminates
   claim never panics
 

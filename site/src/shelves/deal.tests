@@ -56,3 +56,12 @@ test "an inspector can't count on the number of strays" {
   counts = List.filled_by(20, seed => corrections_for(deal(:inspect, none, seed)).size)
   expect counts.has(1) and counts.has(2) and counts.has(3)
 }
+
+// One flag on this shelf once got a book blamed for its missing volume.
+test "a drill's strays break its rule, whichever book is flagged" {
+  focus = Difference { segment: :year, rule: :nothing_first }
+  shelf = deal(:inspect, focus, 147)
+  for flag in 0..12 {
+    expect corrections_for(shelf, [flag]).all(it => it.difference == focus)
+  }
+}

@@ -1,7 +1,7 @@
 // Puts a shelf's labels out of order, either thoroughly or just a little.
 import random { Rng }
 import ../rules/corrections { Correction, corrections_for }
-import ../rules/filing { Difference, files_before, is_trap }
+import ../rules/filing { Difference, files_before, first_difference, is_trap }
 import ../rules/filing_laws
 import ../rules/label { Label }
 import ./disorder_laws { moved }
@@ -57,8 +57,18 @@ pub fn nearly_sort(edit labels: List<Label>, focus: Difference?, edit rng: Rng) 
 }
 
 pub spec fn is_fit_to_inspect(shelf: [Label], focus: Difference?) -> Bool {
-  1 <= corrections_for(shelf).size <= 3
-    and every it in corrections_for(shelf) { focus is none or focus == it.difference }
+  1 <= corrections_for(shelf).size <= 3 and if focus is some(it) { breaks_only(shelf, it) }
+}
+
+pub proof fn is_fit_whatever_is_flagged(shelf: [Label], focus: Difference?, flagged: [Int]) {
+  require is_fit_to_inspect(shelf, focus)
+  claim are_fair_strays(corrections_for(shelf, flagged), focus)
+
+  prove corrections_for(shelf, flagged).size == corrections_for(shelf).size
+}
+
+pub spec fn are_fair_strays(found: [Correction], focus: Difference?) -> Bool {
+  1 <= found.size <= 3 and every it in found { focus is none or focus == it.difference }
 }
 
 spec fn is_ready_for_a_stray(shelf: [Label], focus: Difference?) -> Bool {
@@ -90,6 +100,10 @@ fn with_another_stray(
     disorder_laws.some_neighbors_differ(labels, focus)
     if choices.first_where(it => it == moved(labels, at, at - 1)) is some(swapped) {
       disorder_laws.a_swap_makes_one_stray(labels, at, swapped)
+
+      // Those two are the only pair that's the wrong way round.
+      prove if focus is some(it) { breaks_only(swapped, it) }
+      prove has_strays(swapped, 1, focus, false)
     }
   }
 
@@ -129,8 +143,26 @@ fn shelves_one_move_away(labels: [Label]) -> List<List<Label>> {
 fn has_strays(shelf: [Label], count: Int, focus: Difference?, needs_trap: Bool) -> Bool {
   found = corrections_for(shelf)
   found.size == count
-    and (focus is none or found.all(it => focus == it.difference))
     and (not needs_trap or found.any(it => fell_into_trap(shelf, it)))
+    and (if focus is some(it) { breaks_only(shelf, it) } else { true })
+}
+
+// It isn't enough to look at the corrections, since an inspector's flags can pick another best
+// answer, which compares other books.
+fn breaks_only(shelf: [Label], focus: Difference) -> Bool {
+  claim result == every j in 0..shelf.size {
+    every i in 0..j {
+      if files_before(shelf[j], shelf[i]) { first_difference(shelf[j], shelf[i]) == focus }
+    }
+  }
+
+  for place, right in shelf {
+    for left in shelf[..place] {
+      if files_before(right, left) and first_difference(right, left) != focus { return false }
+    }
+  }
+
+  true
 }
 
 fn fell_into_trap(shelf: [Label], correction: Correction) -> Bool {

@@ -61,14 +61,18 @@ pub spec fn moved(shelf: [Label], from: Int, to: Int) -> [Label] {
   rest[..to] + [shelf[from]] + rest[to..]
 }
 
-// Swapping two different neighbors on a sorted shelf makes one stray, which is compared with the
-// other.
+// Swapping two different neighbors on a sorted shelf makes one stray, and puts no other pair the
+// wrong way round.
 pub proof fn a_swap_makes_one_stray(shelf: [Label], at: Int, swapped: [Label]) {
   require shelf.sorted(files_before), 1 <= at < shelf.size, shelf[at - 1] != shelf[at]
   require swapped == moved(shelf, at, at - 1)
   claim corrections_for(swapped).size == 1
-  claim every it in corrections_for(swapped) {
-    first_difference(shelf[at - 1], shelf[at]) == it.difference
+  claim every j in 0..swapped.size {
+    every i in 0..j {
+      if files_before(swapped[j], swapped[i]) {
+        swapped[j] == shelf[at - 1] and swapped[i] == shelf[at]
+      }
+    }
   }
 
   filing_laws.one_right_order(shelf[at - 1], shelf[at])
@@ -80,7 +84,4 @@ pub proof fn a_swap_makes_one_stray(shelf: [Label], at: Int, swapped: [Label]) {
 
   correction_laws.passed_just_if_in_order(swapped, [])
   correction_laws.one_book_is_one_error(swapped, at, [])
-  prove every it in corrections_for(swapped) {
-    min(it.place, it.other) == at - 1 and max(it.place, it.other) == at
-  }
 }
