@@ -28,7 +28,9 @@ waiting under the other exercise doesn't.
 
 ## The rules that it keeps
 
-These are proved.
+### Proved
+
+Filing and marking, for any shelf:
 
 - **The first segment that differs decides.** A missing segment comes first, letters go
   alphabetically, and whole numbers and decimals go by their value. Two different labels have
@@ -36,24 +38,66 @@ These are proved.
 - **Identical labels may stand in either order.** A shelf gets no corrections just when it's in order.
 - **The corrections are the fewest possible.** The other books are in order, and no larger set is.
   So one misplaced book is one correction, however many others it shifts.
-- **Each correction is true.** It names a book that stays and that this one is on the wrong side of,
-  the first segment where the two differ, and the rule listed for that segment. If one of them lacks
-  the segment, it names "nothing before something".
-- **Any best answer is accepted.** If an inspector flags a smallest set of books that would put the
-  shelf right, no other book gets a correction.
+- **Each correction is true.** It names the nearest staying book that this one is on the wrong side
+  of, the first segment where the two differ, and the rule listed for that segment. If one of them
+  lacks the segment, it names "nothing before something".
+- **A misplaced book's gap suits it,** among the books that stay. The right order has each book
+  once, in filing order.
+
+A checked shelf, whatever is flagged:
+
+- **An error is a book that has to move and wasn't flagged,** so one misplaced book costs at most
+  one. Only an inspector has flags, and a checked shelf can't be changed.
+- **Any best answer is accepted, and no other is.** An inspection is perfect just when its flags are a
+  smallest set of books that would put the shelf right, and an arrangement just when it's in order.
+- **Each flag counts once,** as a book found or as needless. No other best answer would make fewer
+  of them needless.
+- **A shelf counts against a rule just when an error names that rule.** Otherwise an arrangement counts
+  for it just when it decides some pairs and they're all the right way round, and an inspection just
+  when a stray that breaks it was found, with no needless flag. Flagging every book earns nothing.
+
+The queue and the record, each time that a shelf is recorded:
+
+- **Every mistake joins the queue,** once, and nothing else does. The shelf's first error is next.
+- **Only a perfect drill on that mistake takes it off.**
+- **A rule's record gains the shelf's outcome,** if it has one, and then drops the oldest if it
+  already had five.
+- Only a checked shelf is recorded, and Clear my record acts only after a yes. These two rest on
+  Stet's experimental model of a page.
+
+Dealing, for every seed:
+
+- **It ends, and never panics.** Putting a shelf out of order neither adds nor loses a book.
 - **A drill's labels agree right up to its segment,** and its rule decides between every two of them.
-  In a drill on "nothing before something", it decides between each book of one half and each of the
-  other.
+  In a drill on "nothing before something", half of them lack the segment, and it decides between
+  each of those and each of the others.
+- **A drill on a class number, a decimal, Cutter digits or a volume** has a pair that the wrong
+  reading would swap.
+- **A shelf to arrange has at least three books to move, and one to inspect has one to three.** In a
+  drill to inspect, every correction names the drill's segment and rule, whatever is flagged.
 
-These are only tested.
+### Only tested
 
-- The tables that say which segments are whole numbers or decimals, and which rule each one has.
+The proofs stop at rules/, shelves/ and practice/, apart from the two about the page above.
+
+- The tables that say which segments are whole numbers or decimals, which rule each one has, and how
+  many books each exercise has.
 - Reading and printing call numbers and links.
-- That building a shelf always finishes, and that shuffling keeps its books.
-- That a shelf to inspect has one to three strays, which in a drill break the drill's rule, and that
-  a drill on digits has a pair which the wrong reading would swap.
-- The count of books found and missed, the arrows, the shelf shown in the right order, the wording,
-  the queue, the record, and all that the page draws or saves.
+- That the session deals the drill that was asked for, records each checked shelf just once, and
+  keeps what two tabs record. So is all that it saves, restores or puts aside.
+- All that the page draws and says, including the counts in the heading, and that a drag doesn't
+  carry over to a new shelf.
+- That a book's gap is the nearest that suits it, and that the right order leaves identical labels
+  as they stood.
+- That shelves vary: a mixed one tries at least five rules, the number of strays changes, and a stray
+  is often where misreading its digits would put it.
+
+### Checked as it runs
+
+- A label that's typed, linked or saved is well formed.
+- A saved shelf's flags are on different books of an inspection, and a saved queue has only real
+  drills, each once. What fails that is ignored.
+- A book that's moved or flagged is on the shelf.
 
 ## Where the brief was silent
 
@@ -69,7 +113,8 @@ These are only tested.
 
 Under site/src, rules/ has the labels, the filing order and the marking. shelves/ invents books and
 deals them, and practice/ has a round and the record. None of those has vars or views. session.stet
-holds the state, and views/ draws it.
+holds the state, and views/ draws it. Claims stand on the functions that they're about, or in the
+files named `_laws` and in shelves/variety.stet, which never run.
 
 Of Stet's parts, the page uses the look, extra/sortable, tabs, dialog, toasts and icons. It leaves
 extra/data_table, since nothing here is a table: a correction is a card of prose around two labels.
