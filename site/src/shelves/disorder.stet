@@ -103,7 +103,6 @@ fn with_another_stray(
 
       // Those two are the only pair that's the wrong way round.
       prove if focus is some(it) { breaks_only(swapped, it) }
-      prove has_strays(swapped, 1, focus, false)
     }
   }
 

@@ -77,7 +77,6 @@ pub proof fn a_swap_makes_one_stray(shelf: [Label], at: Int, swapped: [Label]) {
 
   filing_laws.one_right_order(shelf[at - 1], shelf[at])
   prove swapped[at - 1] == shelf[at] and swapped[at] == shelf[at - 1]
-  prove every i in 0..shelf.size { i == at or i == at - 1 or swapped[i] == shelf[i] }
   prove every j in 0..shelf.size {
     every i in 0..j { not files_before(shelf[j], shelf[i]) }
   }

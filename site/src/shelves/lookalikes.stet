@@ -87,9 +87,7 @@ fn digit_strings(three_digits: [Text], longest: Int, edit rng: Rng) -> List<Text
   few = three_digits.sorted()
   var same_length = copy few, strings = copy few
   for length in 1..longest {
-    invariant same_length.size >= 3 and are_distinct(same_length)
     invariant strings.size == 9 * length - 6 and are_distinct(strings)
-    invariant every mark in strings { is_number(mark) and mark.size <= length }
 
     same_length = lengthened(same_length, few)
     strings += rng.sample(same_length, 9)

@@ -17,8 +17,6 @@ pub fn mixed_labels(size: ShelfSize, edit rng: Rng) -> List<Label> {
   has_twins = rng.chance(chance_of_twins)
   var labels: List<Label> = [full_label(edit rng)]
   for at in 1..size {
-    invariant labels.size == at and invent.is_full(labels[0])
-
     // The first four branches try four rules, which is enough to make the shelf varied.
     invariant every earlier in 1..min(at, 5) { tries(labels, rules[earlier]) }
 

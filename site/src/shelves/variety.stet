@@ -58,11 +58,5 @@ proof fn three_labels_try_three_rules(labels: [Label], a: Label, b: Label, c: La
   // Each of the three pairs has one rule, whichever way round it's taken.
   prove every x in [a, b, c] {
     every y in [a, b, c] { first_difference(x, y) == first_difference(y, x) }
-  } by {
-    differ_alike_both_ways(x, y)
   }
-}
-
-proof fn differ_alike_both_ways(a: Label, b: Label) {
-  claim first_difference(a, b) == first_difference(b, a)
 }
