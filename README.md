@@ -84,13 +84,14 @@ The proofs stop at rules/, shelves/ and practice/, apart from the two about the 
   many books each exercise has.
 - Reading and printing call numbers and links.
 - That the session deals the drill that was asked for, records each checked shelf just once, and
-  keeps what two tabs record. So is all that it saves, restores or puts aside.
+  keeps what two tabs record.
+- All that's saved, restored or put aside.
 - All that the page draws and says, including the counts in the heading, and that a drag doesn't
   carry over to a new shelf.
 - That a book's gap is the nearest that suits it, and that the right order leaves identical labels
   as they stood.
-- That shelves vary: a mixed one tries at least five rules, the number of strays changes, and a stray
-  is often where misreading its digits would put it.
+- That shelves vary: a mixed one to arrange tries at least five rules, the number of strays changes,
+  and a stray is often where misreading its digits would put it.
 
 ### Checked as it runs
 
