@@ -65,3 +65,10 @@ test "a drill's strays break its rule, whichever book is flagged" {
     expect corrections_for(shelf, [flag]).all(it => it.difference == focus)
   }
 }
+
+test "someone who reads volumes digit by digit doesn't pass an inspection on them" {
+  shelf = deal(:inspect, Difference { segment: :volume, rule: :volume }, 83)
+  var staying = shelf.map(it => copy it.marks[8])
+  for stray in reverse corrections_for(shelf, [2, 4]) { _ = staying.remove(stray.place) }
+  expect staying != staying.sorted()
+}
