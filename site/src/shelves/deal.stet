@@ -30,6 +30,11 @@ pub fn deal(exercise: Exercise, focus: Difference?, seed: Int) -> List<Label> {
     disorder.is_fit_whatever_is_flagged(result, focus, flagged)
   }
 
+  // No right answer to an inspection looks right to someone who still misreads the drill's digits.
+  claim if exercise == :inspect and focus is some(it) and drill.is_on_digits(it) {
+    drill.keeps_trap(result, it.segment)
+  }
+
   claim terminates
   claim never panics
 

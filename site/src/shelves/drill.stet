@@ -1,5 +1,6 @@
 // Builds the labels for a shelf on which one segment and its rule decide the order.
 import random { Rng }
+import ../rules/corrections { corrections_for, left_standing }
 import ../rules/filing { Difference, is_first_difference }
 import ../rules/label { Label, Segment }
 import ./invent { agree_up_to, full_label, relative, without }
@@ -45,6 +46,21 @@ pub spec fn has_trap(labels: [Label], segment: Segment) -> Bool {
   any a in labels {
     any b in labels {
       lookalikes.readings_disagree(a.mark(segment), b.mark(segment))
+    }
+  }
+}
+
+// Whatever is flagged, the books that stay look out of order to someone who misreads the digits.
+pub spec fn keeps_trap(shelf: [Label], segment: Segment) -> Bool {
+  every flagged: [Int] {
+    has_trap_among(shelf, left_standing(shelf, corrections_for(shelf, flagged)), segment)
+  }
+}
+
+pub spec fn has_trap_among(shelf: [Label], places: [Int], segment: Segment) -> Bool {
+  any a in places {
+    any b in places {
+      lookalikes.readings_disagree(shelf[a].mark(segment), shelf[b].mark(segment))
     }
   }
 }
