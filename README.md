@@ -72,7 +72,8 @@ Dealing, for every seed:
   In a drill on "nothing before something", half of them lack the segment, and it decides between
   each of those and each of the others.
 - **A drill on a class number, a decimal, Cutter digits or a volume** has a pair that the wrong
-  reading would swap.
+  reading would swap. On a shelf to inspect, such a pair is among the books that stay, whatever is
+  flagged. So no right answer looks right to someone who misreads those digits.
 - **A shelf to arrange has at least three books to move, and one to inspect has one to three.** In a
   drill to inspect, every correction names the drill's segment and rule, whatever is flagged.
 

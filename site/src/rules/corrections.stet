@@ -57,6 +57,20 @@ pub fn corrections_for(shelf: [Label], suspects: [Int] = []) -> List<Correction>
   found
 }
 
+// Whether every best answer leaves this book where it is.
+pub fn must_stay(shelf: [Label], place: Int) -> Bool {
+  proved require 0 <= place < shelf.size
+  claim every flagged: [Int] {
+    if result {
+      left_standing(shelf, corrections_for(shelf, flagged)).has(place)
+    }
+  } by {
+    a_suspect_moves_if_it_can(shelf, place, flagged)
+  }
+
+  not corrections_for(shelf, [place]).any(it => it.place == place)
+}
+
 fn correction_for(shelf: [Label], place: Int, staying: [Int]) -> Correction? {
   proved require 0 <= place < shelf.size and is_run(shelf, staying)
   proved require every run: [Int] {
@@ -162,4 +176,13 @@ proof fn run_is_met_in_order(shelf: [Label], run: [Int], end: Size, count: Size)
 
   if end == 0 { return }
   run_is_met_in_order(shelf, run, end - 1, if run.has(end - 1) { count - 1 } else { count })
+}
+
+// If any best answer moves a book, then so does the one that suspects only that book.
+proof fn a_suspect_moves_if_it_can(shelf: [Label], place: Int, flagged: [Int]) {
+  spec left = left_standing(shelf, corrections_for(shelf, [place]))
+  spec other = left_standing(shelf, corrections_for(shelf, flagged))
+  claim if left.has(place) { other.has(place) }
+
+  prove runs.is_as_good(left, other, [place]) and runs.is_as_good(other, left, flagged)
 }

@@ -1,10 +1,10 @@
 // Puts a shelf's labels out of order, either thoroughly or just a little.
 import random { Rng }
-import ../rules/corrections { Correction, corrections_for }
-import ../rules/filing { Difference, files_before, first_difference, is_trap }
+import ../rules/corrections { Correction, corrections_for, must_stay }
+import ../rules/filing { Difference, files_before, first_difference, is_trap, reads_lower }
 import ../rules/filing_laws
-import ../rules/label { Label }
-import ./disorder_laws { moved }
+import ../rules/label { Label, Segment }
+import ./disorder_laws { has_its_trap, is_fixed_trap, moved }
 import ./drill { is_drill }
 import ./variety { is_varied }
 
@@ -35,6 +35,7 @@ pub fn jumble(edit labels: List<Label>, edit rng: Rng, most_shuffles: Size = 50)
 // Leaves a few books misplaced. On a drill, each of them breaks the rule that's being drilled.
 pub fn nearly_sort(edit labels: List<Label>, focus: Difference?, edit rng: Rng) {
   proved require is_varied(labels), if focus is some(it) { is_drill(labels, it) }
+  proved require labels.size >= 6, has_its_trap(labels, focus)
   claim is_permutation(labels, old labels)
   claim is_fit_to_inspect(labels, focus)
 
@@ -57,7 +58,7 @@ pub fn nearly_sort(edit labels: List<Label>, focus: Difference?, edit rng: Rng) 
 }
 
 pub spec fn is_fit_to_inspect(shelf: [Label], focus: Difference?) -> Bool {
-  1 <= corrections_for(shelf).size <= 3 and if focus is some(it) { breaks_only(shelf, it) }
+  1 <= corrections_for(shelf).size <= 3 and if focus is some(it) { suits_drill(shelf, it) }
 }
 
 pub proof fn is_fit_whatever_is_flagged(shelf: [Label], focus: Difference?, flagged: [Int]) {
@@ -72,7 +73,11 @@ pub spec fn are_fair_strays(found: [Correction], focus: Difference?) -> Bool {
 }
 
 spec fn is_ready_for_a_stray(shelf: [Label], focus: Difference?) -> Bool {
-  shelf.sorted(files_before) and is_varied(shelf) and if focus is some(it) { is_drill(shelf, it) }
+  shelf.size >= 6
+    and shelf.sorted(files_before)
+    and is_varied(shelf)
+    and has_its_trap(shelf, focus)
+    and if focus is some(it) { is_drill(shelf, it) }
 }
 
 // Moves one book, so that there are `count` strays. There may be no room for a second or a third,
@@ -97,12 +102,15 @@ fn with_another_stray(
     any shelf in choices { has_strays(shelf, 1, focus, false) }
   } by {
     spec at = disorder_laws.place_to_swap(labels, focus)
-    disorder_laws.some_neighbors_differ(labels, focus)
+    disorder_laws.some_neighbors_can_swap(labels, focus)
     if choices.first_where(it => it == moved(labels, at, at - 1)) is some(swapped) {
       disorder_laws.a_swap_makes_one_stray(labels, at, swapped)
 
       // Those two are the only pair that's the wrong way round.
       prove if focus is some(it) { breaks_only(swapped, it) }
+      if focus is some(it) and drill.is_on_digits(it) {
+        disorder_laws.a_swap_spares_the_trap(swapped, labels[at - 1], labels[at], it.segment)
+      }
     }
   }
 
@@ -143,7 +151,35 @@ fn has_strays(shelf: [Label], count: Int, focus: Difference?, needs_trap: Bool) 
   found = corrections_for(shelf)
   found.size == count
     and (not needs_trap or found.any(it => fell_into_trap(shelf, it)))
-    and (if focus is some(it) { breaks_only(shelf, it) } else { true })
+    and (if focus is some(it) { suits_drill(shelf, it) } else { true })
+}
+
+fn suits_drill(shelf: [Label], focus: Difference) -> Bool {
+  claim if result and drill.is_on_digits(focus) { drill.keeps_trap(shelf, focus.segment) }
+
+  can_be_misread = focus.rule is :class_number | :class_decimal | :cutter_digits | :volume
+  breaks_only(shelf, focus) and (not can_be_misread or catches_misreader(shelf, focus.segment))
+}
+
+// If the two readings disagreed only about the strays, either would lead to the right flags.
+fn catches_misreader(shelf: [Label], segment: Segment) -> Bool {
+  claim result == disorder_laws.has_fixed_trap(shelf, segment)
+
+  for a in 0..shelf.size {
+    invariant every i in 0..a {
+      every j in 0..shelf.size { not is_fixed_trap(shelf, i, j, segment) }
+    }
+
+    for b in 0..shelf.size {
+      invariant every j in 0..b { not is_fixed_trap(shelf, a, j, segment) }
+
+      (low, high) = (shelf[a].mark(segment), shelf[b].mark(segment))
+      is_misread = reads_lower(:whole, low, high) and reads_lower(:decimal, high, low)
+      if is_misread and must_stay(shelf, a) and must_stay(shelf, b) { return true }
+    }
+  }
+
+  false
 }
 
 // It isn't enough to look at the corrections, since an inspector's flags can pick another best

@@ -1,11 +1,12 @@
 // Why putting a shelf out of order can't fail. Nothing here runs.
 import ../rules/correction_laws
-import ../rules/corrections { corrections_for, left_standing }
+import ../rules/corrections { corrections_for, left_standing, must_stay }
 import ../rules/filing { Difference, files_before, first_difference }
 import ../rules/filing_laws
-import ../rules/label { Label }
+import ../rules/label { Label, Segment }
 import ../rules/runs { is_run }
 import ./drill { is_drill }
+import ./lookalikes { readings_disagree }
 import ./variety { is_varied }
 
 // On a shelf that's in reverse order, only copies of one book can stay.
@@ -39,7 +40,7 @@ proof fn copies_are_counted(shelf: [Label], places: [Int], one: Label) {
 }
 
 // Returns where two neighbors on a sorted shelf differ, by the drill's rule if there is one.
-pub spec fn place_to_swap(shelf: [Label], focus: Difference?) -> Int {
+spec fn first_change(shelf: [Label], focus: Difference?) -> Int {
   shelf.find_where(it => differ_by(focus, shelf[0], it)) else 0
 }
 
@@ -47,13 +48,72 @@ pub spec fn differ_by(focus: Difference?, a: Label, b: Label) -> Bool {
   a != b and (focus is none or first_difference(a, b) == focus)
 }
 
-pub proof fn some_neighbors_differ(shelf: [Label], focus: Difference?) {
+proof fn some_neighbors_differ(shelf: [Label], focus: Difference?) {
   require is_varied(shelf), if focus is some(it) { is_drill(shelf, it) }
 
-  spec at = place_to_swap(shelf, focus)
+  spec at = first_change(shelf, focus)
   claim 1 <= at < shelf.size and differ_by(focus, shelf[at - 1], shelf[at])
 
   prove any other in shelf { differ_by(focus, shelf[0], other) }
+}
+
+pub spec fn has_its_trap(shelf: [Label], focus: Difference?) -> Bool {
+  if focus is some(it) and drill.is_on_digits(it) { drill.has_trap(shelf, it.segment) }
+}
+
+// The wrong reading would swap some two books, other than `left` and `right`.
+pub spec fn has_other_trap(shelf: [Label], left: Label, right: Label, segment: Segment) -> Bool {
+  any a in shelf {
+    any b in shelf {
+      a != left
+        and a != right
+        and b != left
+        and b != right
+        and readings_disagree(a.mark(segment), b.mark(segment))
+    }
+  }
+}
+
+// A trap is only two books, so it misses one of the first three pairs.
+pub spec fn place_to_swap(shelf: [Label], focus: Difference?) -> Int {
+  if focus is some(it) and drill.is_on_digits(it) {
+    if has_other_trap(shelf, shelf[0], shelf[1], it.segment) { return 1 }
+    return if has_other_trap(shelf, shelf[2], shelf[3], it.segment) { 3 } else { 5 }
+  }
+
+  first_change(shelf, focus)
+}
+
+pub proof fn some_neighbors_can_swap(shelf: [Label], focus: Difference?) {
+  require shelf.size >= 6, is_varied(shelf), has_its_trap(shelf, focus)
+  require if focus is some(it) { is_drill(shelf, it) }
+
+  spec at = place_to_swap(shelf, focus)
+  claim 1 <= at < shelf.size and differ_by(focus, shelf[at - 1], shelf[at])
+  claim if focus is some(it) and drill.is_on_digits(it) {
+    has_other_trap(shelf, shelf[at - 1], shelf[at], it.segment)
+  }
+
+  if focus is some(it) and drill.is_on_digits(it) {
+    prove every j in 0..6 {
+      every i in 0..j { shelf[i] != shelf[j] }
+    }
+
+    a_trap_misses_a_pair(shelf, it.segment)
+  } else {
+    some_neighbors_differ(shelf, focus)
+  }
+}
+
+proof fn a_trap_misses_a_pair(shelf: [Label], segment: Segment) {
+  require shelf.size >= 6, drill.has_trap(shelf, segment)
+  require every j in 0..6 {
+    every i in 0..j { shelf[i] != shelf[j] }
+  }
+
+  claim has_other_trap(shelf, shelf[0], shelf[1], segment)
+    or has_other_trap(shelf, shelf[2], shelf[3], segment)
+    or has_other_trap(shelf, shelf[4], shelf[5], segment)
 }
 
 pub spec fn moved(shelf: [Label], from: Int, to: Int) -> [Label] {
@@ -83,4 +143,33 @@ pub proof fn a_swap_makes_one_stray(shelf: [Label], at: Int, swapped: [Label]) {
 
   correction_laws.passed_just_if_in_order(swapped, [])
   correction_laws.one_book_is_one_error(swapped, at, [])
+}
+
+// The wrong reading would swap two books that every best answer leaves alone.
+pub spec fn is_fixed_trap(shelf: [Label], a: Int, b: Int, segment: Segment) -> Bool {
+  readings_disagree(shelf[a].mark(segment), shelf[b].mark(segment))
+    and must_stay(shelf, a)
+    and must_stay(shelf, b)
+}
+
+pub spec fn has_fixed_trap(shelf: [Label], segment: Segment) -> Bool {
+  any a in 0..shelf.size {
+    any b in 0..shelf.size { is_fixed_trap(shelf, a, b, segment) }
+  }
+}
+
+// If only `left` and `right` are the wrong way round, every other book has to stay.
+pub proof fn a_swap_spares_the_trap(shelf: [Label], left: Label, right: Label, segment: Segment) {
+  require has_other_trap(shelf, left, right, segment)
+  require every j in 0..shelf.size {
+    every i in 0..j {
+      if files_before(shelf[j], shelf[i]) { shelf[j] == left and shelf[i] == right }
+    }
+  }
+
+  claim has_fixed_trap(shelf, segment)
+
+  prove every at in 0..shelf.size {
+    shelf[at] == left or shelf[at] == right or must_stay(shelf, at)
+  }
 }
