@@ -50,6 +50,15 @@ test "half-done work is still there after a look at the other exercise" {
   expect shelf(tab) == inspecting and tab.attribute(book_at(3, "button"), "aria-pressed") == "true"
 }
 
+test "half-done work under the other exercise outlasts a reload" {
+  tab = open_tab("/?shelf=Q3,Q2,Q1")
+  move_book(tab, 0, 2)
+  tab.click("Inspect")
+  tab.reload()
+  tab.click("Arrange")
+  expect shelf(tab) == ["Q2", "Q1", "Q3"]
+}
+
 test "a shelf that was put aside comes back only once" {
   tab = open_tab(to_inspect)
   tab.click(book_at(0, "button"))
@@ -57,9 +66,18 @@ test "a shelf that was put aside comes back only once" {
   expect tab.texts(css("#heading")) == ["Put these books in order"] and shelf(tab).size == 8
 }
 
-test "a shelf that's untouched or checked isn't put aside" {
+test "a trainer's shelf, or a checked one, is still there after a look at the other exercise" {
+  tab = if each(false, true) { inspected([0]) } else { open_tab(to_inspect) }
+  before = tab.texts(css(".workbench"))
+  tab.click("Arrange")
+  tab.click("Inspect")
+  expect shelf(tab).size == 7 and tab.texts(css(".workbench")) == before
+}
+
+test "a shelf that's untouched or checked gives way to a drill that's begun meanwhile" {
   tab = if each(false, true) { inspected([0]) } else { open_tab(to_inspect) }
   tab.click("Arrange")
+  tab.click("Drill rule 7")
   tab.click("Inspect")
   expect tab.texts(css("#heading")) == ["Find the misplaced books"] and shelf(tab).size == 12
 }
