@@ -23,8 +23,8 @@ only in Chromium.
 - **Share** a shelf with Copy link. A trainer can write one of 2 to 12 labels by hand, as in
   `?shelf=QA9,QA76.5,QA76 .B2`, and add `&exercise=inspect` if they like.
 
-The queue and the record stay in the browser. The shelf on show outlasts a reload, but one that's
-waiting under the other exercise doesn't.
+The queue and the record stay in the browser. Each exercise keeps its shelf through a reload, or a
+look at the other. A change of drill carries over to the other exercise, unless it has half-done work.
 
 ## The rules that it keeps
 

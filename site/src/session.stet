@@ -14,13 +14,18 @@ pub live progress = @saved.value
 
 live before_reload = storage.slot<Round?>("shelf", none, area: :session, shows_notice: false)
 
+live aside_before_reload =
+  storage.slot<Round?>("set_aside", none, area: :session, shows_notice: false)
+
 pub var current =
   linked_round() else @before_reload.value else new_round(:arrange, @progress.to_drill.first())
 
 pub live corrections = @current.corrections()
 
-// An unfinished shelf waits here while the other exercise is open.
-var set_aside: Round? = none
+// The other exercise's shelf waits here. If a link changed the exercise, it's the one last on show.
+var set_aside = [@before_reload.value, @aside_before_reload.value]
+  .filter_map(it => it)
+  .first_where(it => it.exercise != @current.exercise)
 
 // Once a shelf has been checked, it can be shown in the right order or as it was left.
 var wants_right_order = false
@@ -30,9 +35,10 @@ pub live shows_right_order = @current.is_checked and (@wants_right_order or @cor
 pub var shelves_dealt = 0
 
 task keep_for_reload {
-  restart on @current
+  restart on @current, @set_aside
 
   @before_reload.set(@current)
+  @aside_before_reload.set(@set_aside)
 }
 
 // A link is taken out of the address once it's been used, or a reload would deal it again.
@@ -55,6 +61,8 @@ fn new_round(exercise: Exercise, focus: Difference?) -> Round {
 }
 
 pub fn deal_shelf(focus: Difference?) {
+  // A change of drill carries over to the other exercise, unless there's half-done work there.
+  if @set_aside is some(it) and it.focus != focus and not it.is_under_way() { @set_aside = none }
   show(new_round(@current.exercise, focus))
   Window.focus("heading")
   Window.scroll_to("heading")
@@ -68,7 +76,7 @@ pub fn drill_rule(rule: Rule) {
 pub fn switch_to(exercise: Exercise) {
   if exercise == @current.exercise { return }
   next = @set_aside.take() else new_round(exercise, @current.focus)
-  if @current.is_under_way() { @set_aside = @current }
+  @set_aside = @current
   show(next)
 }
 

@@ -1,19 +1,25 @@
+import random
 import test_tabs { BrowserTab, css, open_tab }
 import ./helpers
 
 type Step = work | check | switch | reload | link(Exercise)
+
+const steps: List<Step> = [
+  :work, :check, :switch, :switch, :reload, :link(:arrange), :link(:inspect),
+]
 
 // This has the heading, the books in their order, and the flags.
 fn on_show(tab: BrowserTab) -> List<Text> {
   tab.texts(css("#heading, .shelf .sticker, .shelf .slip"))
 }
 
-test "each exercise's shelf is as it was left, until another takes its place" (steps: [Step; 10])
-    with test_tabs {
+test "each exercise's shelf is as it was left, until another takes its place" with test_tabs {
   set_time_limit(120s)
+  var rng = random.new(each(0..4))
   tab = open_tab("/")
   var showing = Exercise.arrange, as_left = Map<Exercise, List<Text>>()
-  for step in steps[..] + [Step.switch] {
+  for _ in 0..25 {
+    step = steps[rng.below(steps.size)]
     if step is :work | :check and tab.is_disabled("Check the shelf") { continue }
     as_left[showing] = on_show(tab)
     match step {

@@ -82,6 +82,13 @@ test "a shelf that's untouched or checked gives way to a drill that's begun mean
   expect tab.texts(css("#heading")) == ["Find the misplaced books"] and shelf(tab).size == 12
 }
 
+test "half-done work doesn't give way to such a drill" {
+  tab = open_tab(to_inspect)
+  tab.click(book_at(0, "button"))
+  for step in ["Arrange", "Drill rule 7", "Inspect"] { tab.click(step) }
+  expect shelf(tab).size == 7 and tab.count(css(".slip")) == 1
+}
+
 test "nothing gives the answer away before the shelf is checked" {
   tab = open_tab(to_inspect)
   for place in [0, 4] { tab.click(book_at(place, "button")) }
