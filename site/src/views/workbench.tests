@@ -28,6 +28,11 @@ test "a broken link says so, and deals a shelf anyway" {
   expect shelf(tab).size == 8
 }
 
+test "a link with a slip in it stays in the address, where it can be mended" {
+  link = "/?shelf=QA9,QA76.50,QA100"
+  expect open_tab(link).address() == link
+}
+
 test "a link wins over the shelf that the tab was keeping" {
   tab = open_tab("/?shelf=Q2,Q1")
   tab.visit("/?shelf=R3,R1,R2")
