@@ -33,6 +33,17 @@ test "a link with a slip in it stays in the address, where it can be mended" {
   expect open_tab(link).address() == link
 }
 
+test "a link leaves the address just if its shelf is on show" {
+  set_time_limit(120s)
+  labels = each("Q2,Q1", "Q2,Q1,", "Q2", "Q2" + ",Q1".repeat(12))
+  link = "/?shelf={labels}&exercise={each("inspect", "inspct")}"
+  tab = open_tab(link)
+  shown = shelf(tab)
+  expect tab.address() == if shown.join(",") == labels { "/" } else { link }
+  tab.reload()
+  expect shelf(tab) == shown
+}
+
 test "a link wins over the shelf that the tab was keeping" {
   tab = open_tab("/?shelf=Q2,Q1")
   tab.visit("/?shelf=R3,R1,R2")
