@@ -41,14 +41,15 @@ task keep_for_reload {
   @aside_before_reload.set(@set_aside)
 }
 
-// A link is taken out of the address once it's been used, or a reload would deal it again.
+// A link is taken out of the address once it's been used, or a reload would deal it again. One that
+// can't be read stays there, to be mended.
 task use_up_link {
   if router.query("shelf") is none { return }
   if linked_round() is none {
     toasts.show("That link’s shelf couldn’t be read, so here’s another.", kind: :warning)
+  } else {
+    router.replace("?")
   }
-
-  router.replace("?")
 }
 
 fn linked_round() -> Round? {
