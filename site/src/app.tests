@@ -106,3 +106,9 @@ test "the longest label that a link can hold fits its sticker" {
   expect shelf(tab)[0].starts_with("KFN9999")
   expect not tab.overflows_horizontally(book_at(0, ".sticker"))
 }
+
+test "a volume of four digits fits its sticker" {
+  tab = open_tab("/?shelf=Q1 v.1234,Q1 v.123")
+  tab.resize(340, 800)
+  expect not tab.overflows_horizontally(book_at(0, ".sticker"))
+}
