@@ -112,3 +112,19 @@ test "a volume of four digits fits its sticker" {
   tab.resize(340, 800)
   expect not tab.overflows_horizontally(book_at(0, ".sticker"))
 }
+
+// Each of these windows is the narrowest that has so many books to a row.
+test "a line of any length fits its sticker, where the books are thinnest" {
+  set_time_limit(120s)
+  tab = open_blank_tab()
+  (width, size) = each((320, 12), (673, 8), (673, 12), (961, 12))
+  tab.resize(width, 800)
+  for (start, most_digits) in [("Q", 4), ("Q1.", 6), ("Q1 .A", 6), ("Q1 .A1 B", 6), ("Q1 v.", 4)] {
+    labels = List.filled_by(size, at => start + "8".repeat(1 + at % most_digits))
+    tab.visit("/?shelf={labels.join(",")}")
+    for place in 0..most_digits {
+      expect tab.name_of(book_at(place, ".spine")) == labels[place]
+      expect not tab.overflows_horizontally(book_at(place, ".sticker"))
+    }
+  }
+}
