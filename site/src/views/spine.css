@@ -1,5 +1,6 @@
 .spine {
   --gilt: #f3dfae;
+  container-type: inline-size;
   position: relative;
   display: flex;
   flex-direction: column;
@@ -48,11 +49,12 @@
 
 /* Every sticker is as tall as the longest, so that the top lines can be read across the shelf. */
 .sticker {
+  --characters: max(5, var(--longest-line));
   display: flex;
   flex-direction: column;
   height: 9.3em;
   margin-inline: 9%;
-  padding: 0.3em 0 0.3em calc(41% - 2.5ch);
+  padding: 0.3em 0 0.3em max(3%, 41% - var(--characters) * 0.5ch);
   border-radius: 3px;
   background: #fffdf6;
   box-shadow: 0 1px 2px #0008;
@@ -61,8 +63,8 @@
   text-align: start;
 }
 
-.crowded { padding-left: 0.15em }
-.crowded > span { font-size: 0.75em; line-height: 1.65 }
+/* The type shrinks until the longest line fits. A character is about 0.6em wide. */
+.sticker > span { font-size: min(1em, 76cqi / var(--characters) / 0.6); line-height: 1lh }
 i { font-weight: 400 }
 
 .deciding {

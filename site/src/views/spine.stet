@@ -10,8 +10,7 @@ const sticker_lines: List<List<Segment>> = [
 pub view Spine(label: Label, highlight: Segment? = none) {
   live cover = cover_for(label)
 
-  // A label from a link may have longer decimals than an invented one does.
-  live is_crowded = Segment.all.any(it => it.reading == :decimal and label.mark(it).size > 3)
+  live longest_line = sticker_lines.map(line => line.sum(it => label.printed(it).trim().size)).max()
 
   <span
     class="spine trim-{@cover.trim.name}"
@@ -21,7 +20,7 @@ pub view Spine(label: Label, highlight: Segment? = none) {
     style.background-color="oklch({@cover.lightness}% 0.09 {@cover.hue})"
   >
     <span class="title"><span>{@cover.title}</span></span>
-    <span class="sticker" class.crowded={@is_crowded}>
+    <span class="sticker" style.--longest-line={@longest_line}>
       for at, line in sticker_lines key at {
         if label.mark(line[0]).is_empty() {
           if highlight == line[0] { <span><i class="deciding">"none"</i></span> }
