@@ -46,6 +46,12 @@ test "each segment can be as long as its limit, and no longer" {
   expect advice_for("Q1 v.12345") == "That's too long for the volume."
 }
 
+test "a year isn't taken for the digits of a letter that has none" {
+  expect advice_for("PZ7 .R79835 H 1998") == "This needs its second Cutter digits."
+  expect advice_for("PS3545 .H 1920") == "This needs its first Cutter digits."
+  expect advice_for("PS3545 .H 16 B1998 1998") == "PS3545 .H16 B1998 1998"
+}
+
 const pieces: List<Text> = ["Q", "a", "V", "v.", ".", " ", "0", "7", "25", "1999", "é", ".B3"]
 
 test "whatever is typed is refused, or reads back as it's printed" (choices: List<u8>) {
