@@ -59,3 +59,12 @@ test "whatever is typed is refused, or reads back as it's printed" (choices: Lis
   found = parse(typed) catch _ { return }
   expect parse(found.text()) == found
 }
+
+test "four digits that stand alone after the class are a year, unless they follow v." (
+  choices: [u8; 3],
+) {
+  start = "Q7" + choices.map(choice => pieces[Int(choice) % pieces.size]).join("")
+  found = parse("{start} 2013") catch _ { return }
+  is_volume = start.trim().lower_ascii().ends_with("v.")
+  expect found.mark(if is_volume { :volume } else { :year }) == "2013"
+}
