@@ -48,13 +48,17 @@ fn Scanner.read_cutter(edit self, letter: Segment, number: Segment) {
   start = if @rest.starts_with(".") { 1 } else { 0 }
   if @is_at_volume() or @rest.bytes.skip(start, letters) == start { return }
   @skip(start)
+  touches_digits = @rest.bytes.skip(1, digits) > 1
   @read_mark(letter)
+  if not touches_digits and @is_at_year() { fail Unreadable.missing(number) }
   @read_mark(number)
 }
 
 fn Scanner.read_year(edit self) {
-  if @rest.bytes.skip(0, digits) == year_size { @read_mark(:year) }
+  if @is_at_year() { @read_mark(:year) }
 }
+
+fn Scanner.is_at_year(self) -> Bool { @rest.bytes.skip(0, digits) == year_size }
 
 fn Scanner.read_volume(edit self) {
   if not @is_at_volume() { return }
