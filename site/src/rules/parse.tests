@@ -15,6 +15,11 @@ test "case, spaces and a Cutter's point don't matter" {
   expect parse(typed).text() == "QA76.73 .P98 L88 2013 v.2"
 }
 
+test "a space that's pasted from a catalog is a space" {
+  pasted = " QA76 .P98 2013 ".replace(" ", each("\u{a0}", "\u{2009}", "\u{3000}"))
+  expect advice_for(pasted) == "QA76 .P98 2013"
+}
+
 test "a Cutter that starts with V isn't a volume" {
   expect parse("Q9 V2 v.2").marks == ["Q", "9", "", "V", "2", "", "", "", "2"]
 }
