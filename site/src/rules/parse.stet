@@ -1,4 +1,5 @@
 // Reads a call number as someone would type it, in either case and with or without spaces.
+import unicode
 import ./label { Label, Segment }
 
 pub type Unreadable =
@@ -23,7 +24,7 @@ const digits = ascii_set_where(c => c is '0'..='9')
 const year_size = 4
 
 pub fn parse(text: Str) -> Label {
-  var scanner = Scanner { rest: text.trim() }
+  var scanner = Scanner { rest: unicode.trim(text) }
   scanner.read_class()
   scanner.read_cutter(:first_letter, :first_digits)
   scanner.read_cutter(:second_letter, :second_digits)
@@ -79,4 +80,4 @@ fn Scanner.read_mark(edit self, segment: Segment) {
   @skip(size)
 }
 
-fn Scanner.skip(edit self, size: Int) { @rest = @rest[size..].trim() }
+fn Scanner.skip(edit self, size: Int) { @rest = unicode.trim(@rest[size..]) }

@@ -1,4 +1,5 @@
 // Settles the order of any two call numbers that someone types.
+import unicode
 import ../rules/filing { files_before, first_difference }
 import ../rules/label { Label }
 import ../rules/parse { parse }
@@ -67,7 +68,7 @@ fn label_in(text: Str) -> Label? {
 }
 
 fn problem_with(text: Str) -> Text? {
-  if not text.is_blank() {
+  if not unicode.trim(text).is_empty() {
     _ = parse(text) catch problem { return problem.advice() }
   }
 
