@@ -9,3 +9,21 @@ test "the page states all eight rules, and highlights what decides each example"
   expect tab.texts(css(".read-decimal b")) == [".73", "98", "88"]
   expect tab.texts(css(".read-whole b")) == ["76", "2013", "v.2"]
 }
+
+test "each rule's card says how its segment is read" with test_tabs {
+  tab = open_tab("/")
+  phrases = [
+    ("alphabetical", "letter by letter"),
+    ("is whole", "as you would count"),
+    ("a decimal", "one digit at a time"),
+    ("alphabetical", "letter counts first"),
+    ("are decimals", "a point before the digits"),
+    ("Earlier years", "oldest to newest"),
+    ("whole numbers", "2 is before volume 10"),
+    ("Nothing before", "lacks a segment goes before"),
+  ]
+  (titles, statements) = (tab.texts(css(".rules h3")), tab.texts(css(".rules p")))
+  for at, (title, statement) in phrases {
+    expect titles[at].contains(title) and statements[at].contains(statement)
+  }
+}

@@ -18,6 +18,7 @@ test "each rule keeps a record, to which two tabs both add" {
   expect tallies(tab) == ["+", "+-", "", "", "", "+", "", ""]
   expect tab.name_of(css(".rules > li:nth-child(2) .outcomes"))
     == "Your latest shelves: wrong, right"
+  expect tab.count(css(".rules > li:nth-child(2) .wrong + .right")) == 1
 }
 
 test "the record is cleared only after a yes" {

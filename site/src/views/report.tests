@@ -72,8 +72,9 @@ test "the right order can be shown, without changing the marking" {
   expect tab.texts(css(".misplaced .place")) == ["6", "1"]
   expect tab.texts(css(".deciding")) == ["76", "73", "9", "95", ".5", "100"]
   expect tab.is_visible("2 books need moving")
+  expect tab.has_text(css("#heading + p"), "puts it after the one before")
   tab.click("Show the right order")
-  expect shelf(tab) == dealt
+  expect shelf(tab) == dealt and tab.has_text(css("#heading + p"), "the fewest that have to move")
   tab.click("Show the right order")
   tab.click("New mixed shelf")
   expect tab.count(css(".deciding")) == 0 and tab.is_visible("Check the shelf")

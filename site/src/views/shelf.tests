@@ -30,6 +30,14 @@ test "flagging the books that a stray has shifted misses just that one" {
     == ["You flagged books 2, 3 and 4, but they can stay where they are."]
 }
 
+test "a slip stands in the book that was flagged, before and after the check" {
+  tab = open_tab(to_inspect)
+  for step in [book_at(2, "button"), "Check the shelf"] {
+    tab.click(step)
+    expect tab.count(css(".slip")) == 1 and tab.count(book_at(2, ".slip")) == 1
+  }
+}
+
 test "a second tap takes a flag off" {
   tab = inspected([0, 6, 0])
   expect tab.is_visible("You found 0 of the 2 misplaced books, with 1 needless flag")
@@ -85,8 +93,13 @@ test "a shelf that's untouched or checked gives way to a drill that's begun mean
 test "half-done work doesn't give way to such a drill" {
   tab = open_tab(to_inspect)
   tab.click(book_at(0, "button"))
-  for step in ["Arrange", "Drill rule 7", "Inspect"] { tab.click(step) }
+  for step in ["Arrange", "Drill rule 7"] { tab.click(step) }
+  move_book(tab, 0, 1)
+  arranged = shelf(tab)
+  tab.click("Inspect")
   expect shelf(tab).size == 7 and tab.count(css(".slip")) == 1
+  for step in ["Drill rule 2", "Arrange"] { tab.click(step) }
+  expect shelf(tab) == arranged
 }
 
 test "nothing gives the answer away before the shelf is checked" {
