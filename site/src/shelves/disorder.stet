@@ -166,10 +166,6 @@ fn catches_misreader(shelf: [Label], segment: Segment) -> Bool {
   claim result == disorder_laws.has_fixed_trap(shelf, segment)
 
   for a in 0..shelf.size {
-    invariant every i in 0..a {
-      every j in 0..shelf.size { not is_fixed_trap(shelf, i, j, segment) }
-    }
-
     for b in 0..shelf.size {
       invariant every j in 0..b { not is_fixed_trap(shelf, a, j, segment) }
 

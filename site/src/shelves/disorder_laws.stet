@@ -98,22 +98,9 @@ pub proof fn some_neighbors_can_swap(shelf: [Label], focus: Difference?) {
     prove every j in 0..6 {
       every i in 0..j { shelf[i] != shelf[j] }
     }
-
-    a_trap_misses_a_pair(shelf, it.segment)
   } else {
     some_neighbors_differ(shelf, focus)
   }
-}
-
-proof fn a_trap_misses_a_pair(shelf: [Label], segment: Segment) {
-  require shelf.size >= 6, drill.has_trap(shelf, segment)
-  require every j in 0..6 {
-    every i in 0..j { shelf[i] != shelf[j] }
-  }
-
-  claim has_other_trap(shelf, shelf[0], shelf[1], segment)
-    or has_other_trap(shelf, shelf[2], shelf[3], segment)
-    or has_other_trap(shelf, shelf[4], shelf[5], segment)
 }
 
 pub spec fn moved(shelf: [Label], from: Int, to: Int) -> [Label] {
