@@ -12,6 +12,30 @@ only in Chromium.
     stet prove          # proves the claims
     stet release        # writes the site to site/dist
 
+## Open questions for the owner
+
+The brief doesn't settle these. Each says what the page does today, and what else it could do.
+
+1. **Should a correction's card say where the book ends up?** "Book 7 belongs before book 6" names
+   the nearest book that it's on the wrong side of, and its gap is often farther on. Only the arrow
+   points there, and a phone or a screen reader has just Show the right order. A card could name both.
+2. **Should a needless flag lead to a drill?** Someone who flags a good book because they misread it
+   is told that it can stay, but not why. The page could show the rules that hold it in place.
+3. **Should luck or repetition earn ticks?** Checking an untouched mixed shelf ticks 1.7 rules on
+   average, and a link counts each time that it's opened and checked. Neither has to be recorded.
+4. **Should a new shelf ask before it replaces half-done work?** Drill buttons, New mixed shelf and
+   a link to the same exercise don't. Nor is what's typed under Which comes first? kept at a reload.
+5. **Are `v2` and `c2` a volume and a copy?** Without the point they're read as the Cutters V2 and
+   C2, so `v12` files before `v2`. They could be refused in lower case.
+6. **Must a drill on class letters have a lone letter and its pair,** such as Q and QA? About one in
+   ten to arrange has none, and can be cleared without knowing that half of the rule.
+7. **Is a drill on a missing year or volume too plain?** Several of its labels are identical, and a
+   slip among the years or volumes that are there keeps it queued. It could be a shorter shelf.
+8. **Should a link carry its drill?** It has only the labels and the exercise, so whoever opens it
+   isn't told the rule, and can't clear that drill with it.
+9. **Are copy numbers, work letters or a zero as in `.50` needed?** Real labels that have them are
+   refused, and a link that has one doesn't say which label is at fault.
+
 ## Using it
 
 - **Arrange** eight books by dragging, by tapping a label and then its new place, or with Space and
@@ -25,7 +49,8 @@ only in Chromium.
   stays in the address, to be mended.
 
 The queue and the record stay in the browser. Each exercise keeps its shelf through a reload, or a
-look at the other. A change of drill carries over to the other exercise, unless it has half-done work.
+look at the other. A change of drill carries over to the other exercise, unless there's half-done
+work there.
 
 ## The rules that it keeps
 
@@ -87,7 +112,8 @@ The proofs stop at rules/, shelves/ and practice/, apart from the two about the 
 - Reading and printing call numbers and links.
 - That the session deals the drill that was asked for, records each checked shelf just once, and
   keeps what two tabs record.
-- All that's saved, restored or put aside.
+- All that's saved, restored or put aside. No claim stops other code in the session from overwriting
+  the record.
 - All that the page draws and says, including the counts in the heading, and that a drag doesn't
   carry over to a new shelf.
 - That a book's gap is the nearest that suits it, and that the right order leaves identical labels
@@ -107,6 +133,8 @@ The proofs stop at rules/, shelves/ and practice/, apart from the two about the 
 - A label has class letters and a number, and may have a decimal, two Cutters, a year and a volume.
   Copy numbers, work letters and dates before a Cutter aren't covered. A zero that adds nothing, as
   in `.50`, is refused, so labels that tie are always identical.
+- A space may be typed between a Cutter's letter and its digits, unless there are four of them.
+  So `.H 1920` is refused, as a letter with no digits and then a year.
 - A misplaced book is compared with the nearest staying book that it's on the wrong side of, since
   that's the comparison that went wrong.
 - Flagging a book that can stay isn't counted as an error, or one stray could cost several. It's

@@ -10,7 +10,7 @@ import ./views/workbench { Workbench }
 
 const config = site.Config { base: "./" }
 
-// The queue and the record are only cleared after a yes.
+// Clear my record acts only after a yes.
 claim before session.forget_progress() { dialog.confirm returned true }
 
 view Page() {
