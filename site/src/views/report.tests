@@ -93,3 +93,23 @@ test "a shelf that's right shows what put each book after the one before" {
   tab.click("Check the shelf")
   expect tab.texts(css(".deciding")) == ["10", "1999"]
 }
+
+test "a card names the staying books on each side of its gap" {
+  (labels, heading, compared) = each(
+    ("Q5,Q1,Q2,Q3,Q4,Q6", "Book 1 belongs between books 5 and 6", "Book 2, Book 1"),
+    ("Q2,Q3,Q1", "Book 3 belongs at the start, before book 1", "Book 3, Book 2"),
+  )
+  tab = open_tab("/?shelf={labels}")
+  tab.click("Check the shelf")
+  expect tab.texts(css(".corrections h3")) == [heading] and tab.count(css(".sharing")) == 0
+  expect tab.texts(css(".corrections dt")).join(", ") == compared
+  expect tab.texts(css(".corrections .reason strong")) == ["class number"]
+}
+
+test "the cards of books that share a gap give their order" {
+  tab = open_tab("/?shelf=Q6,Q5,Q1,Q2,Q3")
+  tab.click("Check the shelf")
+  expect tab.texts(css(".corrections h3"))
+    == ["Book 1 belongs at the end, after book 5", "Book 2 belongs at the end, after book 5"]
+  expect tab.texts(css(".sharing")) == List.filled(2, "Books 2 and 1 go there, in that order.")
+}
