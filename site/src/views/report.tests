@@ -1,4 +1,5 @@
-import test_tabs { css, open_tab }
+import random
+import test_tabs { BrowserTab, css, open_blank_tab, open_tab }
 import ../helpers { book_at, move_book, shelf }
 
 with test_tabs
@@ -112,4 +113,40 @@ test "the cards of books that share a gap give their order" {
   expect tab.texts(css(".corrections h3"))
     == ["Book 1 belongs at the end, after book 5", "Book 2 belongs at the end, after book 5"]
   expect tab.texts(css(".sharing")) == List.filled(2, "Books 2 and 1 go there, in that order.")
+}
+
+fn numbers_in(text: Str) -> List<Int> {
+  text.replace(",", "").words().list().filter_map(it => it.to_int())
+}
+
+// Returns the books' numbers as they'd stand after each card was obeyed, going by its words alone.
+// A card that names two books can be obeyed by going up to either one.
+fn obey_cards(tab: BrowserTab, size: Int, keeps_left: Bool) -> List<Int> {
+  var books = List.filled_by(size, place => place + 1)
+  for at, heading in tab.texts(css(".corrections h3")) {
+    named = numbers_in(heading)
+    sharing = numbers_in(tab.texts(css(".corrections li:nth-child({at + 1}) .sharing")).join(""))
+    moving: List<Int> = if sharing.is_empty() { [named[0]] } else { sharing }
+    books.retain(it => not moving.has(it))
+    goes_after = if heading.contains("between") { keeps_left } else { heading.contains("after") }
+    neighbor = named[if goes_after { 1 } else { named.size - 1 }]
+    gap = (books.find(neighbor) else panic("there's no such book")) + Int(goes_after)
+    books = books[..gap] + moving + books[gap..]
+  }
+
+  books
+}
+
+test "doing just what the cards say puts the shelf in order" {
+  set_time_limit(120s)
+  var rng = random.new(each(0..3))
+  tab = open_blank_tab()
+  for size in 2..=12 {
+    numbers = List.filled_by(size, _ => rng.between(5, 14))
+    tab.visit("/?shelf={numbers.map(number => "Q{number}").join(",")}")
+    tab.click("Check the shelf")
+    for keeps_left in [true, false] {
+      expect obey_cards(tab, size, keeps_left).map(book => numbers[book - 1]) == numbers.sorted()
+    }
+  }
 }
