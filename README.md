@@ -16,31 +16,29 @@ only in Chromium.
 
 The brief doesn't settle these. Each says what the page does today, and what else it could do.
 
-1. **Should a correction's card say where the book ends up?** "Book 7 belongs before book 6" names
-   the nearest book that it's on the wrong side of, and its gap is often farther on. Only the arrow
-   points there, and a phone or a screen reader has just Show the right order. A card could name both.
-2. **Should a needless flag lead to a drill?** Someone who flags a good book because they misread it
+1. **Should a needless flag lead to a drill?** Someone who flags a good book because they misread it
    is told that it can stay, but not why. The page could show the rules that hold it in place.
-3. **Should luck or repetition earn ticks?** Checking an untouched mixed shelf ticks 1.7 rules on
+2. **Should luck or repetition earn ticks?** Checking an untouched mixed shelf ticks 1.7 rules on
    average, and a link counts each time that it's opened and checked. Neither has to be recorded.
-4. **Should a new shelf ask before it replaces half-done work?** Drill buttons, New mixed shelf and
+3. **Should a new shelf ask before it replaces half-done work?** Drill buttons, New mixed shelf and
    a link to the same exercise don't. Nor is what's typed under Which comes first? kept at a reload.
-5. **Are `v2` and `c2` a volume and a copy?** Without the point they're read as the Cutters V2 and
+4. **Are `v2` and `c2` a volume and a copy?** Without the point they're read as the Cutters V2 and
    C2, so `v12` files before `v2`. They could be refused in lower case.
-6. **Must a drill on class letters have a lone letter and its pair,** such as Q and QA? About one in
+5. **Must a drill on class letters have a lone letter and its pair,** such as Q and QA? About one in
    ten to arrange has none, and can be cleared without knowing that half of the rule.
-7. **Is a drill on a missing year or volume too plain?** Several of its labels are identical, and a
+6. **Is a drill on a missing year or volume too plain?** Several of its labels are identical, and a
    slip among the years or volumes that are there keeps it queued. It could be a shorter shelf.
-8. **Should a link carry its drill?** It has only the labels and the exercise, so whoever opens it
+7. **Should a link carry its drill?** It has only the labels and the exercise, so whoever opens it
    isn't told the rule, and can't clear that drill with it.
-9. **Are copy numbers, work letters or a zero as in `.50` needed?** Real labels that have them are
+8. **Are copy numbers, work letters or a zero as in `.50` needed?** Real labels that have them are
    refused, and a link that has one doesn't say which label is at fault.
 
 ## Using it
 
 - **Arrange** eight books by dragging, by tapping a label and then its new place, or with Space and
   the arrow keys. Or **inspect** twelve, and flag the one to three that are misplaced.
-- **Check the shelf** to see which books have to move, where to, and why.
+- **Check the shelf** to see which books have to move, where to, and why. A card names the staying
+  books on each side of its gap, and gives the order of any books that share it.
 - **Drill** a mistake. It waits in a queue until you get a drill on it entirely right. Each rule's
   card also starts a drill, and shows how its last five shelves went.
 - **Compare** two call numbers of your own, at the foot of the page.
@@ -69,6 +67,8 @@ Filing and marking, for any shelf:
   lacks the segment, it names "nothing before something".
 - **A misplaced book's gap suits it,** among the books that stay. The right order has each book
   once, in filing order.
+- **Doing just what the cards say puts the shelf in order.** That's proved of the neighbors and the
+  order that are worked out for each card. Putting them into words is only tested.
 
 A checked shelf, whatever is flagged:
 

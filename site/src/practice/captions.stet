@@ -1,4 +1,5 @@
-// What the page says above the shelf.
+// What the page says above the shelf, and on the cards below it.
+import ../rules/reshelving { Destination }
 import ./round { Round }
 
 pub fn heading(round: Round) -> Text {
@@ -43,11 +44,28 @@ pub fn advice(round: Round, shows_right_order: Bool) -> Str {
 }
 
 pub fn needless_flags(round: Round) -> Text? {
-  var numbers = round.needless_flags().map(place => "{place + 1}")
-  last = try numbers.pop()
-  if numbers.is_empty() {
-    return "You flagged book {last}, but it can stay where it is."
+  match round.needless_flags() {
+    [] => none
+    [place] => "You flagged book {place + 1}, but it can stay where it is."
+    places => "You flagged books {listed(places)}, but they can stay where they are."
   }
+}
 
-  "You flagged books {numbers.join(", ")} and {last}, but they can stay where they are."
+pub fn where_to(destination: Destination) -> Text {
+  match (destination.left, destination.right) {
+    (some(left), some(right)) => "between books {left + 1} and {right + 1}"
+    (none, some(right)) => "at the start, before book {right + 1}"
+    (some(left), none) => "at the end, after book {left + 1}"
+    (none, none) => panic("at least one book can always stay")
+  }
+}
+
+pub fn sharing(places: [Int]) -> Text? {
+  if places.size > 1 { "Books {listed(places)} go there, in that order." } else { none }
+}
+
+// Gives the numbers of two or more books, as in "2, 3 and 4".
+fn listed(places: [Int]) -> Text {
+  numbers = places.map(place => "{place + 1}")
+  "{numbers[..numbers.size - 1].join(", ")} and {numbers[numbers.size - 1]}"
 }

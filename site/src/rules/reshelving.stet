@@ -8,12 +8,25 @@ import ./runs { is_run }
 // Returns the shelf's places in filing order. Identical labels keep the order that they have.
 pub fn right_order(shelf: [Label]) -> List<Int> {
   claim is_permutation(result, range_list(0, shelf.size))
-  claim every i in 1..result.size { not files_before(shelf[result[i]], shelf[result[i - 1]]) }
+  claim is_sorted(shelf, result)
 
   proof filing_laws.can_be_sorted(shelf)
   var places = List.filled_by(shelf.size, place => place)
   places.sort_with((a, b) => files_before(shelf[a], shelf[b]))
+
+  // Without these steps, the proof takes a long search.
+  prove every i in 0..places.size { 0 <= places[i] < shelf.size }
+  prove every j in 0..places.size {
+    every i in 0..j { not files_before(shelf[places[j]], shelf[places[i]]) }
+  }
+
   places
+}
+
+spec fn is_sorted(shelf: [Label], places: [Int]) -> Bool {
+  (every place in places { 0 <= place < shelf.size }) and every j in 0..places.size {
+    every i in 0..j { not files_before(shelf[places[j]], shelf[places[i]]) }
+  }
 }
 
 // Returns the nearest gap that suits a misplaced book, among the books that stay. Gap 0 is at the
@@ -54,4 +67,57 @@ pub fn gap_for(shelf: [Label], place: Int, corrections: [Correction]) -> Int {
   proof filing_laws.can_be_sorted(shelf)
   proof if is_run(shelf, staying) { runs.run_is_in_order(shelf, staying) }
   gap
+}
+
+// Returns the nearest staying book to the left of a gap.
+pub fn staying_left_of(shelf: [Label], gap: Int, corrections: [Correction]) -> Int? {
+  spec staying = left_standing(shelf, corrections)
+  claim if result is some(it) { staying.has(it) and it < gap }
+  claim every other in staying { other >= gap or (result is some(it) and other <= it) }
+
+  staying_places(shelf, corrections).filter(it => it < gap).max()
+}
+
+pub fn staying_right_of(shelf: [Label], gap: Int, corrections: [Correction]) -> Int? {
+  spec staying = left_standing(shelf, corrections)
+  claim if result is some(it) { staying.has(it) and it >= gap }
+  claim every other in staying { other < gap or (result is some(it) and it <= other) }
+
+  staying_places(shelf, corrections).filter(it => it >= gap).min()
+}
+
+fn staying_places(shelf: [Label], corrections: [Correction]) -> List<Int> {
+  claim result == left_standing(shelf, corrections)
+
+  List
+    .filled_by(shelf.size, place => place)
+    .filter(place => not corrections.any(it => it.place == place))
+}
+
+// The staying books on each side of a misplaced book's gap. One is missing at an end of the shelf.
+pub data Destination { left: Int?, right: Int? }
+
+pub fn destination_of(shelf: [Label], place: Int, corrections: [Correction]) -> Destination {
+  gap = gap_for(shelf, place, corrections)
+  Destination {
+    left: staying_left_of(shelf, gap, corrections),
+    right: staying_right_of(shelf, gap, corrections),
+  }
+}
+
+// Returns the misplaced books that go there, in the right order. Their arrows may end at different
+// gaps, if the books between those are leaving.
+pub fn bound_for(shelf: [Label], destination: Destination, corrections: [Correction]) -> List<Int> {
+  claim every place in 0..shelf.size {
+    result.has(place)
+      == (not left_standing(shelf, corrections).has(place)
+        and destination_of(shelf, place, corrections) == destination)
+  }
+
+  claim is_sorted(shelf, result)
+
+  right_order(shelf).filter(place => {
+    corrections.any(it => it.place == place)
+      and destination_of(shelf, place, corrections) == destination
+  })
 }

@@ -9,6 +9,7 @@
 
 .corrections:empty { display: none }
 li { margin: 0 }
+.sharing { font-weight: 600 }
 .stray { color: var(--red-ink) }
 h3 { display: flex; align-items: center; justify-content: space-between; gap: 0.5rem }
 .badge { flex: none; font-family: var(--font-sans) }

@@ -14,7 +14,7 @@ test "each correction names its books, its segment and its rule" {
   expect tab.texts(css(".misplaced .place")) == ["1", "6"]
   expect tab.texts(css(".deciding")) == ["100", "73"]
   expect tab.texts(css(".corrections h3"))
-    == ["Book 1 belongs after book 2", "Book 6 belongs before book 5"]
+    == ["Book 1 belongs at the end, after book 7", "Book 6 belongs between books 3 and 4"]
   expect tab.texts(css(".corrections dt")) == ["Book 2", "Book 1", "Book 6", "Book 5"]
   expect tab.texts(css(".corrections code")) == ["QA9", "QA100", "QA76 .P73", "QA76 .P95"]
   expect tab.texts(css(".corrections mark")) == ["9", "100", "73", "95"]
@@ -113,6 +113,19 @@ test "the cards of books that share a gap give their order" {
   expect tab.texts(css(".corrections h3"))
     == ["Book 1 belongs at the end, after book 5", "Book 2 belongs at the end, after book 5"]
   expect tab.texts(css(".sharing")) == List.filled(2, "Books 2 and 1 go there, in that order.")
+}
+
+// Book 4 is leaving, so the arrows on its two sides lead to the same place.
+test "books share a gap when they come to it from both sides, and identical ones keep their order" {
+  tab = open_tab("/?shelf=Q6,Q1,Q2,Q99,Q7,Q8,Q9,Q6,Q5")
+  tab.click("Check the shelf")
+  expect tab.texts(css(".corrections h3")) == [
+    "Book 1 belongs between books 3 and 5",
+    "Book 4 belongs at the end, after book 7",
+    "Book 8 belongs between books 3 and 5",
+    "Book 9 belongs between books 3 and 5",
+  ]
+  expect tab.texts(css(".sharing")) == List.filled(3, "Books 9, 1 and 8 go there, in that order.")
 }
 
 fn numbers_in(text: Str) -> List<Int> {
