@@ -188,3 +188,33 @@ test "a saved shelf comes back with its flags, unless they make no sense" {
   tab.reload()
   expect (shelf(tab).size, tab.count(css(".slip"))) == if is_kept { (7, 1) } else { (8, 0) }
 }
+
+fn with_needless_flag(place: Int) -> BrowserTab {
+  tab = open_tab("/?shelf=QA76 .P125,QA76 .P2,QA76 .P98,QA9&exercise=inspect")
+  for step in [book_at(3, "button"), book_at(place, "button"), "Check the shelf"] {
+    tab.click(step)
+  }
+
+  tab
+}
+
+test "a needless flag gets a card after the corrections, which says why the book can stay" {
+  tab = with_needless_flag(0)
+  expect tab.texts(css(".workbench h3 > *"))
+    == ["Book 4 belongs at the start, before book 1", "Found", "Book 1 can stay"]
+  expect tab.texts(css(".needless dt")) == ["Book 1", "Book 2"]
+  expect tab.texts(css(".needless .reason")) == [
+    "They first differ at the first Cutter digits. As decimals, .125 is less than .200. It doesn’t matter that 125 is more than 2.",
+  ]
+  expect tab.texts(css(".needless .citation")) == ["Rule 5: Cutter digits are decimals"]
+  expect tab.count(css(".outcomes .right, .outcomes .wrong, .queue")) == 0
+  tab.click("Drill this: first Cutter digits")
+  expect tab.has_text(css(".focus"), "first Cutter digits") and tab.count(css(".needless")) == 0
+}
+
+test "a book that can stay is compared with a staying book on each side" {
+  tab = with_needless_flag(1)
+  expect tab.texts(css(".needless h3")) == ["Book 2 can stay"]
+  expect tab.texts(css(".needless dt")) == ["Book 1", "Book 2", "Book 2", "Book 3"]
+  expect tab.texts(css(".needless mark")) == ["125", "2", "2", "98"]
+}
