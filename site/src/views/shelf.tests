@@ -1,4 +1,5 @@
-import test_tabs { BrowserTab, css, open_tab, wait }
+import random
+import test_tabs { BrowserTab, css, open_blank_tab, open_tab, wait }
 import ../helpers { book_at, move_book, shelf }
 
 with test_tabs
@@ -217,4 +218,47 @@ test "a book that can stay is compared with a staying book on each side" {
   expect tab.texts(css(".needless h3")) == ["Book 2 can stay"]
   expect tab.texts(css(".needless dt")) == ["Book 1", "Book 2", "Book 2", "Book 3"]
   expect tab.texts(css(".needless mark")) == ["125", "2", "2", "98"]
+}
+
+// Returns the lines that the cards of the needless flags should have, on a shelf in class Q.
+fn expected_cards(numbers: [Int], staying: [Int], flags: [Int]) -> List<Text> {
+  var lines = List<Text>()
+  for at, place in staying {
+    if not flags.has(place) { continue }
+    lines.push("Book {place + 1} can stay")
+    for next in max(at, 1)..min(at + 2, staying.size) {
+      (left, right) = (staying[next - 1], staying[next])
+      if numbers[left] == numbers[right] {
+        lines.push("Books {left + 1} and {right + 1} are identical, so either may come first.")
+      } else {
+        lines.extend([
+          "Book {left + 1}",
+          "Q{numbers[left]}",
+          "Book {right + 1}",
+          "Q{numbers[right]}",
+        ])
+        lines.extend(["Rule 2: The class number is whole", "Drill this"])
+      }
+    }
+  }
+
+  lines
+}
+
+test "each needless flag, in shelf order, is compared with the nearest books that stay" {
+  set_time_limit(120s)
+  var rng = random.new(each(0..3))
+  tab = open_blank_tab()
+  for size in 2..=8 {
+    numbers = List.filled_by(size, _ => rng.between(8, 12))
+    places = List.filled_by(size, place => place)
+    flags = rng.sample(places, rng.between(1, size))
+    tab.visit("/?exercise=inspect&shelf={numbers.map(number => "Q{number}").join(",")}")
+    for place in flags { tab.click(book_at(place, "button")) }
+    tab.click("Check the shelf")
+    misplaced = tab.texts(css(".misplaced .place"))
+    staying = places.filter(place => not misplaced.has("{place + 1}"))
+    expect tab.texts(css(".needless :is(h3, dt, code, .citation, button, .identical)"))
+      == expected_cards(numbers, staying, flags)
+  }
 }
