@@ -16,21 +16,19 @@ only in Chromium.
 
 The brief doesn't settle these. Each says what the page does today, and what else it could do.
 
-1. **Should a needless flag lead to a drill?** Someone who flags a good book because they misread it
-   is told that it can stay, but not why. The page could show the rules that hold it in place.
-2. **Should luck or repetition earn ticks?** Checking an untouched mixed shelf ticks 1.7 rules on
+1. **Should luck or repetition earn ticks?** Checking an untouched mixed shelf ticks 1.7 rules on
    average, and a link counts each time that it's opened and checked. Neither has to be recorded.
-3. **Should a new shelf ask before it replaces half-done work?** Drill buttons, New mixed shelf and
+2. **Should a new shelf ask before it replaces half-done work?** Drill buttons, New mixed shelf and
    a link to the same exercise don't. Nor is what's typed under Which comes first? kept at a reload.
-4. **Are `v2` and `c2` a volume and a copy?** Without the point they're read as the Cutters V2 and
+3. **Are `v2` and `c2` a volume and a copy?** Without the point they're read as the Cutters V2 and
    C2, so `v12` files before `v2`. They could be refused in lower case.
-5. **Must a drill on class letters have a lone letter and its pair,** such as Q and QA? About one in
+4. **Must a drill on class letters have a lone letter and its pair,** such as Q and QA? About one in
    ten to arrange has none, and can be cleared without knowing that half of the rule.
-6. **Is a drill on a missing year or volume too plain?** Several of its labels are identical, and a
+5. **Is a drill on a missing year or volume too plain?** Several of its labels are identical, and a
    slip among the years or volumes that are there keeps it queued. It could be a shorter shelf.
-7. **Should a link carry its drill?** It has only the labels and the exercise, so whoever opens it
+6. **Should a link carry its drill?** It has only the labels and the exercise, so whoever opens it
    isn't told the rule, and can't clear that drill with it.
-8. **Are copy numbers, work letters or a zero as in `.50` needed?** Real labels that have them are
+7. **Are copy numbers, work letters or a zero as in `.50` needed?** Real labels that have them are
    refused, and a link that has one doesn't say which label is at fault.
 
 ## Using it
@@ -138,7 +136,8 @@ The proofs stop at rules/, shelves/ and practice/, apart from the two about the 
 - A misplaced book is compared with the nearest staying book that it's on the wrong side of, since
   that's the comparison that went wrong.
 - Flagging a book that can stay isn't counted as an error, or one stray could cost several. It's
-  reported, and that shelf earns no credit and clears no drill.
+  reported, and that shelf earns no credit and clears no drill. Its card comes after the
+  corrections, compares it with the nearest staying book on each side, and queues nothing.
 
 ## The code
 

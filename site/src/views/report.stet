@@ -1,7 +1,8 @@
-// The corrections for a shelf that has been checked.
+// The cards for a shelf that has been checked: its corrections, and then any needless flags.
 import ../practice/captions
 import ../rules/corrections { Correction }
-import ../rules/reshelving { bound_for, destination_of }
+import ../rules/filing { first_difference }
+import ../rules/reshelving { bound_for, destination_of, staying_left_of, staying_right_of }
 import ../session
 import ./explanation { Explanation }
 
@@ -9,6 +10,9 @@ pub view Report() {
   if captions.needless_flags(session.current) is some(note) { <p class="alert warning">{note}</p> }
   <ol class="corrections" aria-label="Corrections">
     for correction in session.corrections { <CorrectionCard correction={correction}/> }
+  </ol>
+  <ol class="needless" aria-label="Needless flags">
+    for place in session.current.needless_flags() { <NeedlessFlagCard place={place}/> }
   </ol>
 }
 
@@ -39,4 +43,36 @@ view CorrectionCard(correction: Correction) {
       difference={correction.difference}
     />
   </li>
+}
+
+view NeedlessFlagCard(place: Int) {
+  shelf = session.current.labels()
+
+  <li class="index-card">
+    <h3><span>"Book {place + 1} can stay"</span></h3>
+    if staying_left_of(shelf, place, session.corrections) is some(left) {
+      <StayingPair left={left} right={place}/>
+    }
+    if staying_right_of(shelf, place + 1, session.corrections) is some(right) {
+      <StayingPair left={place} right={right}/>
+    }
+  </li>
+}
+
+// Books that stay are in order, so the one on the left files first.
+view StayingPair(left: Int, right: Int) {
+  shelf = session.current.labels()
+
+  if first_difference(shelf[left], shelf[right]) is some(difference) {
+    <Explanation
+      first={shelf[left]}
+      second={shelf[right]}
+      names={("Book {left + 1}", "Book {right + 1}")}
+      difference={difference}
+    />
+  } else {
+    <p class="identical">
+      "Books {left + 1} and {right + 1} are identical, so either may come first."
+    </p>
+  }
 }

@@ -209,7 +209,7 @@ test "a needless flag gets a card after the corrections, which says why the book
   ]
   expect tab.texts(css(".needless .citation")) == ["Rule 5: Cutter digits are decimals"]
   expect tab.count(css(".outcomes .right, .outcomes .wrong, .queue")) == 0
-  tab.click("Drill this: first Cutter digits")
+  tab.click(css(".needless button"))
   expect tab.has_text(css(".focus"), "first Cutter digits") and tab.count(css(".needless")) == 0
 }
 
