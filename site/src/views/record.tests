@@ -1,4 +1,5 @@
 import test_tabs { BrowserTab, css, open_tab }
+import ../helpers { move_book }
 
 with test_tabs
 
@@ -53,4 +54,24 @@ test "a rule that has several segments is drilled on each of them" {
   }
 
   expect drills.size == 2
+}
+
+test "volumes are ticked only if reading them digit by digit would have swapped two" {
+  (labels, tally) = each(("Q1 v.3,Q1 v.2", ""), ("Q1 v.10,Q1 v.2", "+"))
+  tab = open_tab("/?shelf={labels}")
+  move_book(tab, 0, 1)
+  tab.click("Check the shelf")
+  expect tab.is_visible("Every book is in its place")
+  expect tallies(tab) == ["", "", "", "", "", "", tally, ""]
+}
+
+test "an untouched shelf earns a cross if it's wrong, and no tick if it's right" {
+  (labels, verdict, tally, queue) = each(
+    ("Q1 v.10,Q1 v.2", "1 book needs moving", "-", "volume"),
+    ("Q1 v.2,Q1 v.10", "Every book is in its place", "", ""),
+  )
+  tab = open_tab("/?shelf={labels}")
+  tab.click("Check the shelf")
+  expect tab.is_visible(verdict) and tallies(tab) == ["", "", "", "", "", "", tally, ""]
+  expect tab.texts(css(".queue button")).join("") == queue
 }
