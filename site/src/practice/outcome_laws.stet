@@ -1,0 +1,37 @@
+// Who must never get a tick. Nothing here runs.
+import ../rules/filing { Rule, first_difference }
+import ../rules/label { Label }
+import ./outcomes { outcome_for }
+import ./round { Round }
+
+// The rule decides between these two, and someone who misreads its digits would put `a` first.
+// They go through a whole number digit by digit, and take a decimal for a whole number.
+pub spec fn is_misread_as_first(rule: Rule, a: Label, b: Label) -> Bool {
+  difference = first_difference(a, b) else return false
+  (mine, theirs) = (a.mark(difference.segment), b.mark(difference.segment))
+  difference.rule == rule and match rule {
+    :class_number | :volume => mine < theirs
+    :class_decimal | :cutter_digits =>
+      (parsed_int(mine), parsed_int(theirs)) is (some(low), some(high)) and low < high
+    else => false
+  }
+}
+
+// A shelf that's arranged by misreading one rule's digits never ticks that rule.
+pub proof fn misreading_earns_no_tick(round: Round, rule: Rule) {
+  spec shelf = round.labels()
+
+  require round.exercise == :arrange
+  require rule is :class_number | :class_decimal | :cutter_digits | :volume
+  require every j in 0..shelf.size {
+    every i in 0..j { not is_misread_as_first(rule, shelf[j], shelf[i]) }
+  }
+
+  claim outcome_for(round, rule) != :right
+}
+
+// That's so even if books were moved and put back, or identical ones changed places.
+pub proof fn leaving_a_shelf_as_dealt_earns_no_tick(round: Round, rule: Rule) {
+  require round.exercise == :arrange, round.labels() == round.labels_as_dealt()
+  claim outcome_for(round, rule) != :right
+}
