@@ -16,19 +16,17 @@ only in Chromium.
 
 The brief doesn't settle these. Each says what the page does today, and what else it could do.
 
-1. **Should luck or repetition earn ticks?** Checking an untouched mixed shelf ticks 1.7 rules on
-   average, and a link counts each time that it's opened and checked. Neither has to be recorded.
-2. **Should a new shelf ask before it replaces half-done work?** Drill buttons, New mixed shelf and
+1. **Should a new shelf ask before it replaces half-done work?** Drill buttons, New mixed shelf and
    a link to the same exercise don't. Nor is what's typed under Which comes first? kept at a reload.
-3. **Are `v2` and `c2` a volume and a copy?** Without the point they're read as the Cutters V2 and
+2. **Are `v2` and `c2` a volume and a copy?** Without the point they're read as the Cutters V2 and
    C2, so `v12` files before `v2`. They could be refused in lower case.
-4. **Must a drill on class letters have a lone letter and its pair,** such as Q and QA? About one in
+3. **Must a drill on class letters have a lone letter and its pair,** such as Q and QA? About one in
    ten to arrange has none, and can be cleared without knowing that half of the rule.
-5. **Is a drill on a missing year or volume too plain?** Several of its labels are identical, and a
+4. **Is a drill on a missing year or volume too plain?** Several of its labels are identical, and a
    slip among the years or volumes that are there keeps it queued. It could be a shorter shelf.
-6. **Should a link carry its drill?** It has only the labels and the exercise, so whoever opens it
+5. **Should a link carry its drill?** It has only the labels and the exercise, so whoever opens it
    isn't told the rule, and can't clear that drill with it.
-7. **Are copy numbers, work letters or a zero as in `.50` needed?** Real labels that have them are
+6. **Are copy numbers, work letters or a zero as in `.50` needed?** Real labels that have them are
    refused, and a link that has one doesn't say which label is at fault.
 
 ## Using it
@@ -79,6 +77,12 @@ A checked shelf, whatever is flagged:
 - **A shelf counts against a rule just when an error names that rule.** Otherwise an arrangement counts
   for it just when it decides some pairs and they're all the right way round, and an inspection just
   when a stray that breaks it was found, with no needless flag. Flagging every book earns nothing.
+  The next two rules are the only exceptions.
+- **The class number, the decimal, Cutter digits and volumes** earn a tick only if the shelf has a
+  pair that the rule decides and the wrong reading would swap. So a shelf that's arranged by
+  misreading one rule's digits never ticks that rule.
+- **An arrangement whose labels are just as they were dealt earns no ticks.** Remembering how they
+  were dealt is only tested.
 
 The queue and the record, each time that a shelf is recorded:
 

@@ -1,7 +1,9 @@
 // What a checked shelf shows about each rule.
 import json { Json }
-import ../rules/filing { Rule, files_before, first_difference }
+import ../rules/filing { Rule, files_before, first_difference, is_trap }
+import ../rules/filing_laws
 import ../rules/label { Label }
+import ./outcome_laws { is_misread_as_first }
 import ./round { Round }
 
 pub type Outcome = right | wrong
@@ -11,8 +13,12 @@ pub Outcome is Json
 pub fn outcome_for(round: Round, rule: Rule) -> Outcome? {
   spec is_blamed = any error in round.errors() { error.difference.rule == rule }
   claim (result == :wrong) == is_blamed
+
+  spec can_earn =
+    not is_blamed and (not rule.can_be_misread() or would_swap_a_pair(round.labels(), rule))
   claim if round.exercise == :arrange {
-    (result == :right) == (not is_blamed and is_kept(round.labels(), rule))
+    (result == :right)
+      == (can_earn and is_kept(round.labels(), rule) and round.labels() != round.labels_as_dealt())
   }
 
   // An inspector earns credit by finding a stray that breaks the rule, with no needless flag.
@@ -21,18 +27,50 @@ pub fn outcome_for(round: Round, rule: Rule) -> Outcome? {
   }
 
   claim if round.exercise == :inspect {
-    (result == :right) == (not is_blamed and has_found_one and round.needless_flags().is_empty())
+    (result == :right) == (can_earn and has_found_one and round.needless_flags().is_empty())
   }
 
   if round.errors().any(it => it.difference.rule == rule) { return :wrong }
+  if rule.can_be_misread() and not has_trap(round.labels(), rule) { return none }
   is_shown = match round.exercise {
-    :arrange => is_followed_throughout(round.labels(), rule)
+    :arrange =>
+      round.labels() != round.labels_as_dealt() and is_followed_throughout(round.labels(), rule)
     // Flagging every book finds all the strays, but earns nothing.
     :inspect => round.needless_flags().is_empty()
       and round.corrections().any(it => it.difference.rule == rule)
   }
 
   if is_shown { :right } else { none }
+}
+
+// The rule decides between some two of the books, and the wrong reading would swap them.
+spec fn would_swap_a_pair(shelf: [Label], rule: Rule) -> Bool {
+  any a in shelf {
+    any b in shelf { files_before(a, b) and is_misread_as_first(rule, b, a) }
+  }
+}
+
+fn has_trap(shelf: [Label], rule: Rule) -> Bool {
+  proved require rule.can_be_misread()
+  claim result == would_swap_a_pair(shelf, rule)
+
+  shelf.any(a => shelf.any(b => is_trap_for(rule, a, b)))
+}
+
+fn is_trap_for(rule: Rule, a: Label, b: Label) -> Bool {
+  proved require rule.can_be_misread()
+  claim result == (files_before(a, b) and is_misread_as_first(rule, b, a))
+
+  difference = first_difference(a, b) else return false
+  if difference.rule != rule { return false }
+  (mine, theirs) = (a.mark(difference.segment), b.mark(difference.segment))
+  prove first_difference(b, a) == difference
+  prove difference.segment.allows(mine) and difference.segment.allows(theirs)
+  proof if difference.segment.reading == :whole {
+    filing_laws.whole_numbers_go_by_value(mine, theirs)
+  }
+
+  files_before(a, b) and is_trap(mine, theirs)
 }
 
 // Whether the rule decides between some of the books, and all of those are the right way round.

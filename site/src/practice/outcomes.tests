@@ -1,4 +1,6 @@
 import ../rules/label { Segment }
+import ../rules/filing { Difference }
+import ../rules/parse { parse }
 import ../shelves/deal { deal }
 
 // Someone who knows every rule but `misread` would sort the books by this.
@@ -25,4 +27,49 @@ test "someone who misreads a rule's digits never ticks it on a mixed shelf" {
   rule = each(Rule.class_number, :class_decimal, :cutter_digits, :volume)
   ticks = List.filled_by(200, seed => outcome_for(arranged(deal(:arrange, none, seed), rule), rule))
   expect ticks.count(it => it == :right) == 0
+}
+
+test "a drill that's put in order ticks its rule" (focus: Difference, seed: Int) {
+  expect outcome_for(arranged(deal(:arrange, focus, seed), none), focus.rule) == :right
+}
+
+fn labels_in(texts: Str) -> List<Label> { texts.split(',').list().map(text => parse(text)) }
+
+fn ticked(round: Round) -> Text {
+  Rule.all.filter(rule => outcome_for(round, rule) == :right).map(rule => rule.name).join(" ")
+}
+
+test "a rule on digits needs a pair that it decides, and that the wrong reading would swap" {
+  (texts, ticks) = each(
+    ("Q10,Q9", "class_number"),
+    ("Q10,Q1", ""),
+    ("R10,Q9", "class_letters"),
+    ("Q1.9,Q1.73", "class_decimal"),
+    ("Q1.9,Q1.05", ""),
+    ("Q1.5,Q1.05", ""),
+    ("Q1.5,Q1.09", "class_decimal"),
+    ("Q1 .A1 B9,Q1 .A1 B73", "cutter_digits"),
+    ("Q1 .A9,Q1 .A7", ""),
+    ("Q1 .A9 B9,Q1 .A7 B73", ""),
+    ("Q1 v.3,Q1 v.2,Q2 v.10", ""),
+    ("Q1 v.10,Q1", "nothing_first"),
+    ("Q1 2001,Q1 1999", "year"),
+  )
+  expect ticked(arranged(labels_in(texts), none)) == ticks
+}
+
+test "an inspector needs such a pair too, though the stray needn't be in it" {
+  (texts, ticks) = each(("Q3,Q1,Q2", ""), ("Q3,Q1,Q2,Q10", "class_number"))
+  var round = Round(:inspect, none, labels_in(texts))
+  round.toggle_flag(0)
+  expect ticked(round) == ticks
+}
+
+test "a shelf is as it was dealt if a book is put back, or identical ones change places" {
+  var round = Round(:arrange, none, labels_in("Q9,Q9,Q10,R1"))
+  round.move_book(0, 1)
+  expect ticked(round) == ""
+  round.move_book(0, 3)
+  round.move_book(3, 0)
+  expect ticked(round) == ""
 }

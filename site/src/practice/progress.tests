@@ -6,7 +6,12 @@ const years = Difference { segment: :year, rule: :year }
 
 fn played(texts: [Str], focus: Difference? = none, flags: [Int] = []) -> Round {
   exercise = if flags.is_empty() { Exercise.arrange } else { Exercise.inspect }
-  var round = Round(exercise, focus, texts.map(text => parse(text)))
+  var labels = texts.map(text => parse(text))
+
+  // An arrangement is dealt with its first two books swapped, so that there's something to do.
+  if exercise == :arrange { labels.swap(0, 1) }
+  var round = Round(exercise, focus, labels)
+  round.move_book(0, 1)
   for place in flags { round.toggle_flag(place) }
   round.check()
   round

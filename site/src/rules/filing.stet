@@ -12,6 +12,11 @@ pub type Rule =
   | volume
   | nothing_first
 
+// Whether its digits could be taken the wrong way, a whole number for a decimal or the reverse.
+pub fn Rule.can_be_misread(self) -> Bool {
+  self is :class_number | :class_decimal | :cutter_digits | :volume
+}
+
 // The rule that applies when both labels have a mark in this segment.
 pub table rule_for(segment: Segment) -> Rule {
   :class_letters                  => :class_letters

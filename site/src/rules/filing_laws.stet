@@ -63,6 +63,7 @@ spec fn millionths(mark: [u8]) -> Int {
 pub proof fn whole_numbers_go_by_value(a: [u8], b: [u8]) {
   require Reading.whole.allows(a), Reading.whole.allows(b), a.size <= 4, b.size <= 4
   claim reads_lower(:whole, a, b) == (whole_value(a) < whole_value(b))
+  claim every mark in [a, b] { mark.is_empty() or parsed_int(mark) == whole_value(mark) }
 }
 
 // The same goes for decimals.

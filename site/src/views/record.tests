@@ -12,8 +12,10 @@ fn tallies(tab: BrowserTab) -> List<Text> {
 }
 
 test "each rule keeps a record, to which two tabs both add" {
-  tab = open_tab("/?shelf=Q10,Q9,R1 1999,R1 2001")
-  other = open_tab("/?shelf=Q9,Q10")
+  tab = open_tab("/?shelf=Q10,Q9,R1 2001,R1 1999")
+  other = open_tab("/?shelf=Q10,Q9")
+  move_book(tab, 2, 3)
+  move_book(other, 0, 1)
   tab.double_click("Check the shelf")
   other.click("Check the shelf")
   expect tallies(tab) == ["+", "+-", "", "", "", "+", "", ""]
