@@ -57,6 +57,22 @@ test "a year isn't taken for the digits of a letter that has none" {
   expect advice_for("PS3545 .H 16 B1998 1998") == "PS3545 .H16 B1998 1998"
 }
 
+test "a small v or c isn't taken for a Cutter's letter" {
+  for typed in ["QA76 .P98 v2", "QA76 .P98 v 12", "QA76 v2", "qa76p98v20"] {
+    expect advice_for(typed) == "A Cutter needs a capital there, and a volume is written v.2."
+  }
+
+  expect advice_for("QA76 .P98 c2") == "A Cutter needs a capital there."
+}
+
+test "a capital or a point makes it one, and other small letters need neither" {
+  expect parse("QA76 .P98 V2").marks == ["QA", "76", "", "P", "98", "V", "2", "", ""]
+  expect parse("qa76 .v2").marks == ["QA", "76", "", "V", "2", "", "", "", ""]
+  expect parse("qa76 .p98 l88").marks == ["QA", "76", "", "P", "98", "L", "88", "", ""]
+  expect parse("qa76 .p98 v.2").marks == ["QA", "76", "", "P", "98", "", "", "", "2"]
+  expect parse("v2 .c3.c4").text() == "V2 .C3 C4"
+}
+
 const pieces: List<Text> = ["Q", "a", "V", "v.", ".", " ", "0", "7", "25", "1999", "é", ".B3"]
 
 test "whatever is typed is refused, or reads back as it's printed" (choices: List<u8>) {

@@ -29,3 +29,11 @@ test "a ruling can be drilled" {
   expect tab.texts(css(".focus"))
     == ["These labels agree up to the first Cutter letter. Rule 8: Nothing before something"]
 }
+
+test "a volume without its point gets advice, and isn't filed as a Cutter" {
+  tab = open_tab("/")
+  tab.type("Book A", "QA76 .P98 v12")
+  tab.type("Book B", "QA76 .P98 v.2")
+  expect tab.is_visible("A Cutter needs a capital there, and a volume is written v.2.")
+  expect tab.is_visible("Waiting for two call numbers")
+}
