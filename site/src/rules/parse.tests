@@ -89,3 +89,20 @@ test "four digits that stand alone after the class are a year, unless they follo
   is_volume = start.trim().lower_ascii().ends_with("v.")
   expect found.mark(if is_volume { :volume } else { :year }) == "2013"
 }
+
+test "of all the ways to type a Cutter, just those that look like a volume or a copy are refused" {
+  (start, segment) =
+    each(("Q7", Segment.first_letter), ("Q7.5", :first_letter), ("q7 .b3", :second_letter))
+  (before, after) = (each("", " ", ".", " ."), each("2", " 12", "12 1999"))
+  for code in 0..26 {
+    capital = "{Char(u8('A' + code))}"
+    for letter in [capital, capital.lower_ascii()] {
+      typed = "{start}{before}{letter}{after}"
+      if letter is "v" | "c" and not before.ends_with(".") {
+        expect advice_for(typed).starts_with("A Cutter needs a capital there")
+      } else {
+        expect parse(typed).mark(segment) == capital
+      }
+    }
+  }
+}
