@@ -18,15 +18,13 @@ The brief doesn't settle these. Each says what the page does today, and what els
 
 1. **Should a new shelf ask before it replaces half-done work?** Drill buttons, New mixed shelf and
    a link to the same exercise don't. Nor is what's typed under Which comes first? kept at a reload.
-2. **Are `v2` and `c2` a volume and a copy?** Without the point they're read as the Cutters V2 and
-   C2, so `v12` files before `v2`. They could be refused in lower case.
-3. **Must a drill on class letters have a lone letter and its pair,** such as Q and QA? About one in
+2. **Must a drill on class letters have a lone letter and its pair,** such as Q and QA? About one in
    ten to arrange has none, and can be cleared without knowing that half of the rule.
-4. **Is a drill on a missing year or volume too plain?** Several of its labels are identical, and a
+3. **Is a drill on a missing year or volume too plain?** Several of its labels are identical, and a
    slip among the years or volumes that are there keeps it queued. It could be a shorter shelf.
-5. **Should a link carry its drill?** It has only the labels and the exercise, so whoever opens it
+4. **Should a link carry its drill?** It has only the labels and the exercise, so whoever opens it
    isn't told the rule, and can't clear that drill with it.
-6. **Are copy numbers, work letters or a zero as in `.50` needed?** Real labels that have them are
+5. **Are copy numbers, work letters or a zero as in `.50` needed?** Real labels that have them are
    refused, and a link that has one doesn't say which label is at fault.
 
 ## Using it
@@ -137,6 +135,8 @@ The proofs stop at rules/, shelves/ and practice/, apart from the two about the 
   in `.50`, is refused, so labels that tie are always identical.
 - A space may be typed between a Cutter's letter and its digits, unless there are four of them.
   So `.H 1920` is refused, as a letter with no digits and then a year.
+- Either case will do, except that a small `v` or `c` is a Cutter's letter only just after a point.
+  So `v2` and `c2` are refused, `V2` and `.v2` are Cutters, and `v.2` is a volume.
 - A misplaced book is compared with the nearest staying book that it's on the wrong side of, since
   that's the comparison that went wrong.
 - Flagging a book that can stay isn't counted as an error, or one stray could cost several. It's

@@ -6,6 +6,8 @@ pub type Unreadable =
   | missing(Segment)
   | too_long(Segment)
   | needless_zero(Segment)
+  | small_v
+  | small_c
   | left_over(Text)
 
 pub fn Unreadable.advice(self) -> Text {
@@ -15,6 +17,8 @@ pub fn Unreadable.advice(self) -> Text {
     :needless_zero(segment) if segment.reading == :whole =>
       "The {segment.title} can't start with 0."
     :needless_zero(segment) => "The {segment.title} can't end in 0."
+    :small_v => "A Cutter needs a capital there, and a volume is written v.2."
+    :small_c => "A Cutter needs a capital there."
     :left_over(rest) => "These rules don't cover “{rest}” there."
   }
 }
@@ -50,7 +54,12 @@ fn Scanner.read_cutter(edit self, letter: Segment, number: Segment) {
   if @is_at_volume() or @rest.bytes.skip(start, letters) == start { return }
   @skip(start)
   touches_digits = @rest.bytes.skip(1, digits) > 1
+  typed = @rest[0]
   @read_mark(letter)
+
+  // With no point before them, these more likely mean a volume or a copy.
+  if start == 0 and typed == 'v' { fail Unreadable.small_v }
+  if start == 0 and typed == 'c' { fail Unreadable.small_c }
   if not touches_digits and @is_at_year() { fail Unreadable.missing(number) }
   @read_mark(number)
 }
