@@ -1,4 +1,4 @@
-import test_tabs { open_tab }
+import test_tabs { css, open_tab, wait }
 import ../helpers { move_book, shelf }
 
 with test_tabs
@@ -26,6 +26,22 @@ test "a broken link says so, and deals a shelf anyway" {
   tab = open_tab("/?shelf=Q2,what")
   expect tab.is_visible("That link’s shelf couldn’t be read, so here’s another.")
   expect shelf(tab).size == 8
+}
+
+test "a bad link's warning says what's wrong, and stays until it's dismissed" {
+  (link, fault) = each(
+    ("/?shelf=QA9,QA76.50,QA76%20.P", "Label 2 is “QA76.50”. The class decimal can't end in 0."),
+    ("/?shelf=QA9", "A shelf takes 2 to 12 labels, and this has 1."),
+    ("/?shelf=Q1,Q2&exercise=sort", "There’s no exercise called “sort”. Use arrange or inspect."),
+  )
+  tab = open_tab(link)
+  wait(1m)
+  expect tab.texts(css(".toast[data-kind=warning]"))
+    == ["That link’s shelf couldn’t be read, so here’s another. {fault}"]
+  expect tab.address() == link
+  tab.click("Dismiss")
+  wait(1s)
+  expect tab.count(css(".toast")) == 0
 }
 
 test "a link with a slip in it stays in the address, where it can be mended" {
