@@ -1,4 +1,5 @@
-import test_tabs { css, open_tab, wait }
+import random
+import test_tabs { BrowserTab, css, open_blank_tab, open_tab, wait }
 import ../helpers { move_book, shelf }
 
 with test_tabs
@@ -28,6 +29,10 @@ test "a broken link says so, and deals a shelf anyway" {
   expect shelf(tab).size == 8
 }
 
+fn warning_on(tab: BrowserTab) -> Text {
+  tab.texts(css(".toast[data-kind=warning]")).join("").replace(" ×", "")
+}
+
 test "a bad link's warning says what's wrong, and stays until it's dismissed" {
   (link, fault) = each(
     ("/?shelf=QA9,QA76.50,QA76%20.P", "Label 2 is “QA76.50”. The class decimal can't end in 0."),
@@ -36,8 +41,7 @@ test "a bad link's warning says what's wrong, and stays until it's dismissed" {
   )
   tab = open_tab(link)
   wait(1m)
-  expect tab.texts(css(".toast[data-kind=warning]"))
-    == ["That link’s shelf couldn’t be read, so here’s another. {fault}"]
+  expect warning_on(tab) == "That link’s shelf couldn’t be read, so here’s another. {fault}"
   expect tab.address() == link
   tab.click("Dismiss")
   wait(1s)
@@ -64,4 +68,30 @@ test "a link wins over the shelf that the tab was keeping" {
   tab = open_tab("/?shelf=Q2,Q1")
   tab.visit("/?shelf=R3,R1,R2")
   expect shelf(tab) == ["R3", "R1", "R2"]
+}
+
+const slips: List<Text> = ["oops", "QA", "QA076", "QA76.50", "QA76 .P", "QA76 v2", "Q1 1999 c.2"]
+
+test "a warning names the first bad label, or else the count, or else the exercise" {
+  set_time_limit(120s)
+  var rng = random.new(each(0..2))
+  tab = open_blank_tab()
+  for size in [1, 2, 12, 13] {
+    for slip_count in 0..3 {
+      var labels = List.filled(size, "Q1")
+      for _ in 0..slip_count { labels[rng.below(size)] = slips[rng.below(slips.size)] }
+      exercise = if rng.chance(0.5) { "inspect" } else { "sort" }
+      tab.visit("/?exercise={exercise}&shelf={labels.join(", ")}")
+      warning = warning_on(tab)
+      if labels.find_where(it => it != "Q1") is some(at) {
+        tab.type("Book A", labels[at])
+        advice = tab.texts(css(".compare small"))[0]
+        expect warning.ends_with("another. Label {at + 1} is “{labels[at]}”. {advice}")
+      } else if size is 1 | 13 {
+        expect warning.ends_with("another. A shelf takes 2 to 12 labels, and this has {size}.")
+      } else {
+        expect if exercise == "sort" { warning.contains("“sort”") } else { warning == "" }
+      }
+    }
+  }
 }
