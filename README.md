@@ -38,7 +38,8 @@ The brief doesn't settle these. Each says what the page does today, and what els
 - **Compare** two call numbers of your own, at the foot of the page.
 - **Share** a shelf with Copy link. A trainer can write one of 2 to 12 labels by hand, as in
   `?shelf=QA9,QA76.5,QA76 .B2`, and add `&exercise=inspect` if they like. A link that can't be read
-  stays in the address, to be mended.
+  stays in the address, to be mended. Its warning names the first bad label, or else the wrong count,
+  or else the unknown exercise, and stays until it's dismissed.
 
 The queue and the record stay in the browser. Each exercise keeps its shelf through a reload, or a
 look at the other. A change of drill carries over to the other exercise, unless there's half-done

@@ -71,3 +71,6 @@ main button:not(.primary, .danger, .ghost, .link, .plain, .sortable-handle, [rol
 .index-card > p { margin: 0 }
 .index-card > footer { display: flex; align-items: center; justify-content: space-between; gap: 0.5rem }
 .index-card > footer button { flex: none }
+
+/* A warning quotes a link's text, which mustn't push its Dismiss button off the screen. */
+.toast > :not(button) { max-height: 40vh; overflow-y: auto; overflow-wrap: anywhere }

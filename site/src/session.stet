@@ -17,8 +17,8 @@ live before_reload = storage.slot<Round?>("shelf", none, area: :session, shows_n
 live aside_before_reload =
   storage.slot<Round?>("set_aside", none, area: :session, shows_notice: false)
 
-pub var current =
-  linked_round() else @before_reload.value else new_round(:arrange, @progress.to_drill.first())
+pub var current: Round =
+  (linked_round() catch _ { none }) else @before_reload.value else new_round(:arrange, @progress.to_drill.first())
 
 pub live corrections = @current.corrections()
 
@@ -44,17 +44,19 @@ task keep_for_reload {
 // A link is taken out of the address once it's been used, or a reload would deal it again. One that
 // can't be read stays there, to be mended.
 task use_up_link {
-  if router.query("shelf") is none { return }
-  if linked_round() is none {
-    toasts.show("That link’s shelf couldn’t be read, so here’s another.", kind: :warning)
-  } else {
-    router.replace("?")
+  linked = linked_round() catch problem {
+    warning = "That link’s shelf couldn’t be read, so here’s another. {problem.advice()}"
+    toasts.show(warning, kind: :warning, duration: 0s)
+    return
   }
+
+  if linked is not none { router.replace("?") }
 }
 
+// Returns none if the address has no shelf, and fails if it has one that can't be read.
 fn linked_round() -> Round? {
-  exercise = try Exercise.from_name(router.query("exercise") else "arrange")
-  Round(exercise, none, try links.read_shelf(try router.query("shelf")))
+  labels = links.read_shelf(try router.query("shelf"))
+  Round(links.read_exercise(router.query("exercise") else "arrange"), none, labels)
 }
 
 fn new_round(exercise: Exercise, focus: Difference?) -> Round {

@@ -7,7 +7,10 @@ test "a dealt shelf comes back from its link" (focus: Difference?, seed: Int) {
 }
 
 test "a link needs two to twelve labels that can all be read" {
-  expect read_shelf("Q1,Q2")?.size == 2 and read_shelf("Q1" + ",Q2".repeat(11))?.size == 12
-  expect read_shelf("Q1" + ",Q2".repeat(12)) is none
-  expect read_shelf(each("", "Q1", "Q1,Q2,", "Q1,7,Q2")) is none
+  expect read_shelf("Q1,Q2").size == 2 and read_shelf("Q1" + ",Q2".repeat(11)).size == 12
+  expect read_shelf("Q1" + ",Q2".repeat(12)) fails :wrong_count(13)
+  expect read_shelf("Q1") fails :wrong_count(1)
+  expect read_shelf("") fails :bad_label(0, "", :missing(:class_letters))
+  expect read_shelf("Q1,Q2,") fails :bad_label(2, "", :missing(:class_letters))
+  expect read_shelf("Q1,7,Q2") fails :bad_label(1, "7", :missing(:class_letters))
 }

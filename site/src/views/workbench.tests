@@ -25,7 +25,7 @@ test "a reload doesn't bring back a linked shelf that's been left" {
 
 test "a broken link says so, and deals a shelf anyway" {
   tab = open_tab("/?shelf=Q2,what")
-  expect tab.is_visible("That link’s shelf couldn’t be read, so here’s another.")
+  expect warning_on(tab).starts_with("That link’s shelf couldn’t be read, so here’s another.")
   expect shelf(tab).size == 8
 }
 
@@ -94,4 +94,12 @@ test "a warning names the first bad label, or else the count, or else the exerci
       }
     }
   }
+}
+
+test "a warning can be dismissed on a phone, however long the text that it quotes" {
+  tab = open_tab("/?shelf={"QA76;".repeat(400)}")
+  tab.resize(340, 600)
+  wait(1s)
+  box = tab.bounding_box("Dismiss")
+  expect 0.0 < box.x < 340.0 - box.width and 0.0 < box.y < 600.0 - box.height
 }
