@@ -72,3 +72,13 @@ test "someone who reads volumes digit by digit doesn't pass an inspection on the
   for stray in reverse corrections_for(shelf, [2, 4]) { _ = staying.remove(stray.place) }
   expect staying != staying.sorted()
 }
+
+test "a drill on class letters has two books such as Q and QA" {
+  set_time_limit(120s)
+  (exercise, seeds) = each((Exercise.arrange, 200), (:inspect, 20))
+  focus = Difference { segment: :class_letters, rule: :class_letters }
+  lacking = List
+    .filled_by(seeds, seed => deal(exercise, focus, seed).map(it => copy it.marks[0]))
+    .filter(classes => not classes.any(it => it.size == 2 and classes.has(it[..1])))
+  expect lacking == []
+}
