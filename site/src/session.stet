@@ -17,8 +17,9 @@ live before_reload = storage.slot<Round?>("shelf", none, area: :session, shows_n
 live aside_before_reload =
   storage.slot<Round?>("set_aside", none, area: :session, shows_notice: false)
 
-pub var current: Round =
-  (linked_round() catch _ { none }) else @before_reload.value else new_round(:arrange, @progress.to_drill.first())
+pub var current: Round = (linked_round() catch _ { none })
+  else @before_reload.value
+  else new_round(:arrange, @progress.to_drill.first())
 
 pub live corrections = @current.corrections()
 

@@ -157,7 +157,8 @@ fn has_strays(shelf: [Label], count: Int, focus: Difference?, needs_trap: Bool) 
 fn suits_drill(shelf: [Label], focus: Difference) -> Bool {
   claim if result and drill.is_on_digits(focus) { drill.keeps_trap(shelf, focus.segment) }
 
-  breaks_only(shelf, focus) and (not focus.rule.can_be_misread() or catches_misreader(shelf, focus.segment))
+  breaks_only(shelf, focus)
+    and (not focus.rule.can_be_misread() or catches_misreader(shelf, focus.segment))
 }
 
 // If the two readings disagreed only about the strays, either would lead to the right flags.
