@@ -65,6 +65,15 @@ pub spec fn has_trap_among(shelf: [Label], places: [Int], segment: Segment) -> B
   }
 }
 
+// Two of the books are in classes such as Q and QA.
+pub spec fn has_lone_letter_and_pair(labels: [Label]) -> Bool {
+  any a in labels {
+    any b in labels {
+      lookalikes.are_lone_letter_and_pair(a.mark(:class_letters), b.mark(:class_letters))
+    }
+  }
+}
+
 pub proof fn is_drill_in_any_order(labels: [Label], reordered: [Label], focus: Difference) {
   require is_drill(labels, focus), is_permutation(reordered, labels)
   claim is_drill(reordered, focus)

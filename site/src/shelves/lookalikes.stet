@@ -41,6 +41,10 @@ pub spec fn readings_disagree(a: [u8], b: [u8]) -> Bool {
   reads_lower(:whole, a, b) and reads_lower(:decimal, b, a)
 }
 
+pub spec fn are_lone_letter_and_pair(lone: [u8], pair: [u8]) -> Bool {
+  lone.size == 1 and pair.size == 2 and pair[0] == lone[0]
+}
+
 spec fn are_distinct(marks: [Text]) -> Bool { marks.all_distinct(mark => mark) }
 
 fn candidates(segment: Segment, edit rng: Rng) -> List<Text> {
