@@ -18,13 +18,11 @@ The brief doesn't settle these. Each says what the page does today, and what els
 
 1. **Should a new shelf ask before it replaces half-done work?** Drill buttons, New mixed shelf and
    a link to the same exercise don't. Nor is what's typed under Which comes first? kept at a reload.
-2. **Must a drill on class letters have a lone letter and its pair,** such as Q and QA? About one in
-   ten to arrange has none, and can be cleared without knowing that half of the rule.
-3. **Is a drill on a missing year or volume too plain?** Several of its labels are identical, and a
+2. **Is a drill on a missing year or volume too plain?** Several of its labels are identical, and a
    slip among the years or volumes that are there keeps it queued. It could be a shorter shelf.
-4. **Should a link carry its drill?** It has only the labels and the exercise, so whoever opens it
+3. **Should a link carry its drill?** It has only the labels and the exercise, so whoever opens it
    isn't told the rule, and can't clear that drill with it.
-5. **Are copy numbers, work letters or a zero as in `.50` needed?** Real labels that have them are
+4. **Are copy numbers, work letters or a zero as in `.50` needed?** Real labels that have them are
    refused, and a link that has one doesn't say which label is at fault.
 
 ## Using it
@@ -101,6 +99,7 @@ Dealing, for every seed:
 - **A drill on a class number, a decimal, Cutter digits or a volume** has a pair that the wrong
   reading would swap. On a shelf to inspect, such a pair is among the books that stay, whatever is
   flagged. So no right answer looks right to someone who misreads those digits.
+- **A drill on class letters** has a lone letter and a pair that starts with it, such as Q and QA.
 - **A shelf to arrange has at least three books to move, and one to inspect has one to three.** In a
   drill to inspect, every correction names the drill's segment and rule, whatever is flagged.
 

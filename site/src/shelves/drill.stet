@@ -82,6 +82,7 @@ pub proof fn is_drill_in_any_order(labels: [Label], reordered: [Label], focus: D
 pub fn drill_labels(focus: Difference, size: ShelfSize, edit rng: Rng) -> List<Label> {
   claim result.size == size and is_drill(result, focus)
   claim if is_on_digits(focus) { has_trap(result, focus.segment) }
+  claim if focus.rule == :class_letters { has_lone_letter_and_pair(result) }
   claim never panics
   claim every j in 0..size {
     every i in 0..j {
@@ -93,7 +94,8 @@ pub fn drill_labels(focus: Difference, size: ShelfSize, edit rng: Rng) -> List<L
   stem = full_label(edit rng)
   if focus.rule == :nothing_first { return half_lacking(stem, focus.segment, size, edit rng) }
 
-  marks = lookalikes(focus.segment, edit rng)
+  var marks = lookalikes(focus.segment, edit rng)
+  if focus.segment == :class_letters { marks = lookalikes.led_by_a_lone_letter(marks) }
   var labels = List<Label>()
   for at in 0..size {
     invariant labels.size == at and at <= marks.size and every i in 0..at {

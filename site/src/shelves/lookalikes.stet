@@ -14,6 +14,10 @@ pub fn lookalikes(segment: Segment, edit rng: Rng) -> List<Text> {
 
   claim result.size >= lookalike_count and every mark in result { segment.allows(mark) }
   claim if can_be_misread(segment) { readings_disagree(result[0], result[1]) }
+  claim if segment == :class_letters {
+    any mark in result { mark.size == 2 }
+  }
+
   claim never panics
 
   drawn = candidates(segment, edit rng)
@@ -28,6 +32,22 @@ pub fn lookalikes(segment: Segment, edit rng: Rng) -> List<Text> {
   }
 
   proof pigeonhole(drawn[drawn.size - lookalike_count..], mark => mark, marks)
+  marks
+}
+
+// Returns classes that start with two such as Q and QA, so that the shortest shelf has both.
+pub fn led_by_a_lone_letter(classes: [Text]) -> List<Text> {
+  proved require are_distinct(classes), any mark in classes { mark.size == 2 }
+  proved require every mark in classes { mark != "" and Segment.class_letters.allows(mark) }
+  claim result.size >= classes.size and are_distinct(result)
+  claim every mark in result { mark != "" and Segment.class_letters.allows(mark) }
+  claim are_lone_letter_and_pair(result[0], result[1])
+  claim never panics
+
+  pair = classes.first_where(mark => mark.size == 2) else panic("every class is a lone letter")
+  leaders: List<Text> = [pair[..1], pair]
+  marks = leaders + classes.filter(mark => not leaders.has(mark))
+  proof pigeonhole(classes, mark => mark, marks)
   marks
 }
 
@@ -51,11 +71,24 @@ fn candidates(segment: Segment, edit rng: Rng) -> List<Text> {
   claim every mark in result { mark != "" and segment.allows(mark) }
   claim result.size >= lookalike_count and are_distinct(result[result.size - lookalike_count..])
   claim if can_be_misread(segment) { readings_disagree(result[0], result[1]) }
+  claim if segment == :class_letters {
+    any mark in result { mark.size == 2 }
+  }
+
   claim never panics
 
   prove are_distinct(years)
   match segment {
-    :class_letters => neighbors(subjects.map(subject => subject.0), edit rng)
+    :class_letters => {
+      marks = neighbors(subjects.map(subject => subject.0), edit rng)
+
+      // There are too few lone letters for every mark to be one.
+      proof if not marks.any(mark => mark.size == 2) {
+        pigeonhole(marks, mark => mark, lone_classes)
+      }
+
+      marks
+    }
     :first_letter | :second_letter => neighbors(cutter_letters, edit rng)
     :class_number => digit_strings(rng.sample(digits, 3), 4, edit rng)
     :class_decimal | :first_digits | :second_digits =>
@@ -64,6 +97,8 @@ fn candidates(segment: Segment, edit rng: Rng) -> List<Text> {
     :volume => digit_strings(digits[..2] + rng.sample(digits[2..5], 1), 2, edit rng)
   }
 }
+
+const lone_classes: List<Text> = subjects.map(subject => copy subject.0).filter(it => it.size != 2)
 
 // I and O are left out, since they look like digits on a spine.
 const cutter_letters: List<Text> = "ABCDEFGHJKLMNPQRSTUVWXYZ".bytes.map(letter => "{Char(letter)}")
