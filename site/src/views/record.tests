@@ -77,3 +77,14 @@ test "an untouched shelf earns a cross if it's wrong, and no tick if it's right"
   expect tab.is_visible(verdict) and tallies(tab) == ["", "", "", "", "", "", tally, ""]
   expect tab.texts(css(".queue button")).join("") == queue
 }
+
+test "the record and the queue outlast Show the right order, a bad link and a reload" {
+  is_reloaded = each(false, true)
+  tab = open_tab("/?shelf=Q1 v.10,Q1 v.2")
+  for step in ["Check the shelf", "Show the right order", "/?shelf=QA9,oops"] {
+    if step.starts_with("/") { tab.visit(step) } else { tab.click(step) }
+    if is_reloaded { tab.reload() }
+    expect tallies(tab) == ["", "", "", "", "", "", "-", ""]
+    expect tab.texts(css(".queue button")) == ["volume"]
+  }
+}
