@@ -87,8 +87,9 @@ The queue and the record, each time that a shelf is recorded:
 - **Only a perfect drill on that mistake takes it off.**
 - **A rule's record gains the shelf's outcome,** if it has one, and then drops the oldest if it
   already had five.
-- Only a checked shelf is recorded, and Clear my record acts only after a yes. These two rest on
-  Stet's experimental model of a page.
+- **Nothing can save** but checking a shelf, Clear my record, and the task that
+  keeps the shelves for a reload. Only a checked shelf is recorded, and Clear my record acts only
+  after a yes. These three rest on Stet's experimental model of a page.
 
 Dealing, for every seed:
 
@@ -105,15 +106,15 @@ Dealing, for every seed:
 
 ### Only tested
 
-The proofs stop at rules/, shelves/ and practice/, apart from the two about the page above.
+The proofs stop at rules/, shelves/ and practice/, apart from the three about the page above.
 
 - The tables that say which segments are whole numbers or decimals, which rule each one has, and how
   many books each exercise has.
 - Reading and printing call numbers and links.
 - That the session deals the drill that was asked for, records each checked shelf just once, and
   keeps what two tabs record.
-- All that's saved, restored or put aside. No claim stops other code in the session from overwriting
-  the record.
+- What's saved, restored or put aside, including that the task that keeps the shelves leaves the
+  record alone, and that only Check the shelf checks one.
 - All that the page draws and says, including the counts in the heading, and that a drag doesn't
   carry over to a new shelf.
 - That a book's gap is the nearest that suits it, and that the right order leaves identical labels

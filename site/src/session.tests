@@ -43,3 +43,52 @@ test "each exercise's shelf is as it was left, until another takes its place" wi
     }
   }
 }
+
+// These use each control on the page but Check the shelf and the yes to clearing.
+const other_steps: List<Text> = [
+  "Show the right order",
+  "Show the right order",
+  "Drill the volume",
+  "work",
+  "Copy link",
+  "Inspect",
+  "work",
+  "Arrange",
+  "reload",
+  "decline",
+  "type",
+  "Drill this: missing first Cutter letter",
+  "volume",
+  "Drill rule 2",
+  "New mixed shelf",
+  "Read the filing rules",
+  "/?shelf=Q2,Q1",
+  "/?shelf=Q2,Q1&exercise=inspect",
+  "/?shelf=Q2,oops",
+  "Dismiss",
+  "/",
+]
+
+// This covers what the claim in app.stet can't: keep_for_reload, and a stray call of check.
+test "nothing but a check or a yes to clearing changes the record or the queue" with test_tabs {
+  set_time_limit(120s)
+  tab = open_tab("/?shelf=Q1 v.10,Q1 v.2")
+  tab.click("Check the shelf")
+  recorded = tab.stored(:local, "progress")
+  expect tab.texts(css(".queue button")) == ["volume"]
+  for step in other_steps {
+    match step[..] {
+      "work" if tab.is_visible("Put these books in order") => helpers.move_book(tab, 0, 1)
+      "work" => tab.click(helpers.book_at(1, "button"))
+      "reload" => tab.reload()
+      "decline" => {
+        tab.click("Clear my record")
+        tab.click("Cancel")
+      }
+      "type" => tab.type("Book A", "PS3545")
+      else => if step.starts_with("/") { tab.visit(step) } else { tab.click(step) }
+    }
+
+    expect (step, tab.stored(:local, "progress")) == (step, recorded)
+  }
+}
