@@ -12,18 +12,11 @@ only in Chromium.
     stet prove          # proves the claims
     stet release        # writes the site to site/dist
 
-## Open questions for the owner
+## An open question for the owner
 
-The brief doesn't settle these. Each says what the page does today, and what else it could do.
-
-1. **Should a new shelf ask before it replaces half-done work?** Drill buttons, New mixed shelf and
-   a link to the same exercise don't. Nor is what's typed under Which comes first? kept at a reload.
-2. **Is a drill on a missing year or volume too plain?** Several of its labels are identical, and a
-   slip among the years or volumes that are there keeps it queued. It could be a shorter shelf.
-3. **Should a link carry its drill?** It has only the labels and the exercise, so whoever opens it
-   isn't told the rule, and can't clear that drill with it.
-4. **Are copy numbers, work letters or a zero as in `.50` needed?** Real labels that have them are
-   refused, and a link that has one doesn't say which label is at fault.
+**Should an inspector's tick need its telling pair among the books that stay?** Today the pair may be
+anywhere on the shelf, so it can include a stray that looks misplaced by either reading. An
+inspector who misreads one rule's digits still ticked it on 2 to 19 of 200 mixed shelves, by rule.
 
 ## Using it
 
@@ -39,9 +32,9 @@ The brief doesn't settle these. Each says what the page does today, and what els
   stays in the address, to be mended. Its warning names the first bad label, or else the wrong count,
   or else the unknown exercise, and stays until it's dismissed.
 
-The queue and the record stay in the browser. Each exercise keeps its shelf through a reload, or a
-look at the other. A change of drill carries over to the other exercise, unless there's half-done
-work there.
+The queue and the record stay in the browser, and change only when you check a shelf or agree to
+clear them. Each exercise keeps its shelf through a reload, or a look at the other. A change of
+drill carries over to the other exercise, unless there's half-done work there.
 
 ## The rules that it keeps
 
@@ -87,9 +80,9 @@ The queue and the record, each time that a shelf is recorded:
 - **Only a perfect drill on that mistake takes it off.**
 - **A rule's record gains the shelf's outcome,** if it has one, and then drops the oldest if it
   already had five.
-- **Nothing can save** but checking a shelf, Clear my record, and the task that
-  keeps the shelves for a reload. Only a checked shelf is recorded, and Clear my record acts only
-  after a yes. These three rest on Stet's experimental model of a page.
+- **Nothing can save but checking a shelf, Clear my record,** and the task that keeps the shelves
+  for a reload. Only a checked shelf is recorded, and Clear my record acts only after a yes. These
+  three rest on Stet's experimental model of a page.
 
 Dealing, for every seed:
 
@@ -131,9 +124,14 @@ The proofs stop at rules/, shelves/ and practice/, apart from the three about th
 
 ## Where the brief was silent
 
+- A link that's opened and checked again counts again.
+- A new shelf doesn't ask before it replaces half-done work.
+- What's typed under Which comes first? isn't kept at a reload.
+- A missing segment has its drills too, though several of their labels may be identical.
+- A link has only the labels and the exercise. It carries no drill, and so can't clear one.
 - A label has class letters and a number, and may have a decimal, two Cutters, a year and a volume.
-  Copy numbers, work letters and dates before a Cutter aren't covered. A zero that adds nothing, as
-  in `.50`, is refused, so labels that tie are always identical.
+  Copy numbers, work letters and dates before a Cutter are refused for now. So is a zero that adds
+  nothing, as in `.50`, so labels that tie are always identical.
 - A space may be typed between a Cutter's letter and its digits, unless there are four of them.
   So `.H 1920` is refused, as a letter with no digits and then a year.
 - Either case will do, except that a small `v` or `c` is a Cutter's letter only just after a point.
