@@ -54,7 +54,8 @@ Filing and marking, for any shelf:
 - **A misplaced book's gap suits it,** among the books that stay. The right order has each book
   once, in filing order.
 - **Doing just what the cards say puts the shelf in order.** That's proved of the neighbors and the
-  order that are worked out for each card. Putting them into words is only tested.
+  order that are worked out for each card. Their words, and that they never contradict each other,
+  are only tested.
 
 A checked shelf, whatever is flagged:
 

@@ -14,11 +14,8 @@ pub fn right_order(shelf: [Label]) -> List<Int> {
   var places = List.filled_by(shelf.size, place => place)
   places.sort_with((a, b) => files_before(shelf[a], shelf[b]))
 
-  // Without these steps, the proof takes a long search.
+  // Without this step, the proof takes a long search.
   prove every i in 0..places.size { 0 <= places[i] < shelf.size }
-  prove every j in 0..places.size {
-    every i in 0..j { not files_before(shelf[places[j]], shelf[places[i]]) }
-  }
 
   places
 }

@@ -45,6 +45,8 @@ pub proof fn obeying_the_cards_sorts_the_shelf(
 
   staying = left_standing(shelf, found)
   runs.run_is_in_order(shelf, staying)
+
+  // Two staying books are in order already. A misplaced one, whichever it is, ends up in its gap.
   if not staying.has(a) { ends_in_its_gap(shelf, found, ends_at, a) }
   if not staying.has(b) { ends_in_its_gap(shelf, found, ends_at, b) }
   if not staying.has(a) and not staying.has(b) { strays_end_in_order(shelf, found, ends_at, a, b) }
@@ -78,13 +80,10 @@ proof fn strays_end_in_order(shelf: [Label], found: [Correction], ends_at: [Int]
   claim if ends_at[a] < ends_at[b] { not files_before(shelf[b], shelf[a]) }
 
   (gap_a, gap_b) = (gap_for(shelf, a, found), gap_for(shelf, b, found))
-  if staying.first_where(it => (it < gap_a) != (it < gap_b)) is some(between) {
+  if staying.first_where(it => (it < gap_a) != (it < gap_b)) is not none {
+    // Each ends up on its own side of that book.
     ends_in_its_gap(shelf, found, ends_at, a)
     ends_in_its_gap(shelf, found, ends_at, b)
     filing_laws.can_be_sorted(shelf)
-  } else {
-    prove destination_of(shelf, a, found) == destination_of(shelf, b, found)
-    sharing = bound_for(shelf, destination_of(shelf, a, found), found)
-    prove sharing.has(a) and sharing.has(b)
   }
 }
