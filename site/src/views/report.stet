@@ -50,6 +50,9 @@ view NeedlessFlagCard(place: Int) {
 
   <li class="index-card">
     <h3><span>"Book {place + 1} can stay"</span></h3>
+    if session.corrections.size == shelf.size - 1 {
+      <p>"No other book stays, so the rest are placed around this one."</p>
+    }
     if staying_left_of(shelf, place, session.corrections) is some(left) {
       <StayingPair left={left} right={place}/>
     }

@@ -220,6 +220,14 @@ test "a book that can stay is compared with a staying book on each side" {
   expect tab.texts(css(".needless mark")) == ["125", "2", "2", "98"]
 }
 
+test "the only book that stays has none to be compared with, and its card says so" {
+  (labels, is_alone) = each(("Q2,Q1", true), ("Q2,Q1,Q3", false))
+  tab = open_tab("/?exercise=inspect&shelf={labels}")
+  for step in ["Flag Q2", "Flag Q1", "Check the shelf"] { tab.click(step) }
+  expect tab.count(css(".needless li")) == 1 and tab.count(css(".needless dl")) == Int(not is_alone)
+  expect tab.is_visible("No other book stays, so the rest are placed around this one.") == is_alone
+}
+
 // Returns the lines that the cards of the needless flags should have, on a shelf in class Q.
 fn expected_cards(numbers: [Int], staying: [Int], flags: [Int]) -> List<Text> {
   var lines = List<Text>()
