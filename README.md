@@ -12,11 +12,32 @@ only in Chromium.
     stet prove          # proves the claims
     stet release        # writes the site to site/dist
 
-## An open question for the owner
+## What a label has
 
-**Should an inspector's tick need its telling pair among the books that stay?** Today the pair may be
-anywhere on the shelf, so it can include a stray that looks misplaced by either reading. An
-inspector who misreads one rule's digits still ticked it on 2 to 19 of 200 mixed shelves, by rule.
+The segments are compared in this order. All but the first two may be missing, and then rule 8
+decides.
+
+| Segment | As in | Rule |
+|-|-|-|
+| Class letters, number and decimal | `QA76.73` | 1, 2 and 3 |
+| First Cutter, and its work letters | `.P98 Ha` | 4 and 5, and 9 |
+| Second Cutter, and its work letters | `L88x` | 4 and 5, and 9 |
+| Year, and its letter | `2013b` | 6, and 9 |
+| Volume, issue, part and copy | `v.2 no.3 pt.1 c.2` | 7 |
+
+- Work letters are one to three letters after a Cutter. A single one must touch its digits, as a
+  year letter must touch the year.
+- A volume may be typed `vol. 2`, and a copy `copy 2`. With their point, `v.`, `vol.`, `no.`, `pt.`
+  and `c.` are never work letters or a year letter. If they're out of order, the refusal gives the
+  order.
+- Spellings that print alike are identical labels, and every printed label reads back as itself.
+- Work letters, year letters, issues, parts and copies are a label's *extras*. Each has a drill, and
+  another for when it's missing. An invented label has at most two of them.
+- At least half of the mixed shelves have neighbors that an extra decides. At least 60% of those to
+  arrange catch someone who misreads a rule's digits, for each of rules 2, 3, 5 and 7.
+- An inspector ticks one of those four rules only if the wrong reading would swap two books that stay.
+- Labels that were accepted before there were extras are read, printed and filed as they were, and
+  the records, queues, shelves and links of that time still work.
 
 ## Using it
 
@@ -130,9 +151,8 @@ The proofs stop at rules/, shelves/ and practice/, apart from the three about th
 - What's typed under Which comes first? isn't kept at a reload.
 - A missing segment has its drills too, though several of their labels may be identical.
 - A link has only the labels and the exercise. It carries no drill, and so can't clear one.
-- A label has class letters and a number, and may have a decimal, two Cutters, a year and a volume.
-  Copy numbers, work letters and dates before a Cutter are refused for now. So is a zero that adds
-  nothing, as in `.50`, so labels that tie are always identical.
+- A date before a Cutter is refused. So is a zero that adds nothing, as in `.50` or `c.02`, so labels
+  that tie are always identical.
 - A space may be typed between a Cutter's letter and its digits, unless there are four of them.
   So `.H 1920` is refused, as a letter with no digits and then a year.
 - Either case will do, except that a small `v` or `c` is a Cutter's letter only just after a point.
