@@ -17,14 +17,16 @@ pub spec fn is_misread_as_first(rule: Rule, a: Label, b: Label) -> Bool {
   }
 }
 
-// A shelf that's arranged by misreading one rule's digits never ticks that rule.
+// Misreading one rule's digits never ticks that rule. Whoever does so leaves no two books that look
+// the wrong way round to them, apart from any that they flag.
 pub proof fn misreading_earns_no_tick(round: Round, rule: Rule) {
   spec shelf = round.labels()
 
-  require round.exercise == :arrange
   require rule is :class_number | :class_decimal | :cutter_digits | :volume
   require every j in 0..shelf.size {
-    every i in 0..j { not is_misread_as_first(rule, shelf[j], shelf[i]) }
+    every i in 0..j {
+      round.flagged.has(i) or round.flagged.has(j) or not is_misread_as_first(rule, shelf[j], shelf[i])
+    }
   }
 
   claim outcome_for(round, rule) != :right

@@ -3,6 +3,7 @@ import json { Json }
 import ../rules/filing { Rule, files_before, first_difference, is_trap }
 import ../rules/filing_laws
 import ../rules/label { Label }
+import ../rules/reshelving { staying_places }
 import ./outcome_laws { is_misread_as_first }
 import ./round { Round }
 
@@ -14,8 +15,17 @@ pub fn outcome_for(round: Round, rule: Rule) -> Outcome? {
   spec is_blamed = any error in round.errors() { error.difference.rule == rule }
   claim (result == :wrong) == is_blamed
 
+  // An inspector's pair has to be among the books that stay, since a stray may look misplaced by
+  // either reading.
+  spec shelf = round.labels()
+  spec telling = if round.exercise == :inspect {
+    round.staying()
+  } else {
+    range_list(0, shelf.size)
+  }
+
   spec can_earn =
-    not is_blamed and (not rule.can_be_misread() or would_swap_a_pair(round.labels(), rule))
+    not is_blamed and (not rule.can_be_misread() or would_swap_a_pair(shelf, telling, rule))
   claim if round.exercise == :arrange {
     (result == :right)
       == (can_earn and is_kept(round.labels(), rule) and round.labels() != round.labels_as_dealt())
@@ -31,7 +41,7 @@ pub fn outcome_for(round: Round, rule: Rule) -> Outcome? {
   }
 
   if round.errors().any(it => it.difference.rule == rule) { return :wrong }
-  if rule.can_be_misread() and not has_trap(round.labels(), rule) { return none }
+  if rule.can_be_misread() and not has_trap(round, rule) { return none }
   is_shown = match round.exercise {
     :arrange =>
       round.labels() != round.labels_as_dealt() and is_followed_throughout(round.labels(), rule)
@@ -44,17 +54,24 @@ pub fn outcome_for(round: Round, rule: Rule) -> Outcome? {
 }
 
 // The rule decides between some two of the books, and the wrong reading would swap them.
-spec fn would_swap_a_pair(shelf: [Label], rule: Rule) -> Bool {
-  any a in shelf {
-    any b in shelf { files_before(a, b) and is_misread_as_first(rule, b, a) }
+spec fn would_swap_a_pair(shelf: [Label], places: [Int], rule: Rule) -> Bool {
+  any a in places {
+    any b in places {
+      files_before(shelf[a], shelf[b]) and is_misread_as_first(rule, shelf[b], shelf[a])
+    }
   }
 }
 
-fn has_trap(shelf: [Label], rule: Rule) -> Bool {
+fn has_trap(round: Round, rule: Rule) -> Bool {
   proved require rule.can_be_misread()
-  claim result == would_swap_a_pair(shelf, rule)
 
-  shelf.any(a => shelf.any(b => is_trap_for(rule, a, b)))
+  shelf = round.labels()
+  places = match round.exercise {
+    :arrange => List.filled_by(shelf.size, place => place)
+    :inspect => staying_places(shelf, round.corrections())
+  }
+
+  places.any(a => places.any(b => is_trap_for(rule, shelf[a], shelf[b])))
 }
 
 fn is_trap_for(rule: Rule, a: Label, b: Label) -> Bool {

@@ -1,3 +1,4 @@
+import ../rules/corrections { corrections_for }
 import ../rules/label { Segment }
 import ../rules/filing { Difference }
 import ../rules/parse { parse }
@@ -29,6 +30,32 @@ test "someone who misreads a rule's digits never ticks it on a mixed shelf" {
   expect ticks.count(it => it == :right) == 0
 }
 
+// Flags the fewest books that leave the rest in order, as someone who misreads that rule sees it.
+fn inspected(dealt: [Label], misread: Rule?) -> Round {
+  keys = dealt.map(label => sort_key(label, misread))
+  in_order = keys.sorted()
+  ranks = keys.map(it => parse("Q{1 + (in_order.find(it) else panic("a key is lost"))}"))
+  var round = Round(:inspect, none, dealt)
+  for stray in corrections_for(ranks) { round.toggle_flag(stray.place) }
+  round.check()
+  round
+}
+
+test "nor does an inspector who misreads them" {
+  set_time_limit(120s)
+  for seed in 0..60 {
+    shelf = deal(:inspect, none, seed)
+    for rule in [Rule.class_number, :class_decimal, :cutter_digits, :volume] {
+      expect (seed, outcome_for(inspected(shelf, rule), rule)) != (seed, some(:right))
+    }
+  }
+}
+
+test "a drill that's inspected rightly ticks its rule" (focus: Difference, seed: Int) {
+  set_time_limit(120s)
+  expect outcome_for(inspected(deal(:inspect, focus, seed), none), focus.rule) == :right
+}
+
 test "a drill that's put in order ticks its rule" (focus: Difference, seed: Int) {
   expect outcome_for(arranged(deal(:arrange, focus, seed), none), focus.rule) == :right
 }
@@ -58,8 +85,8 @@ test "a rule on digits needs a pair that it decides, and that the wrong reading 
   expect ticked(arranged(labels_in(texts), none)) == ticks
 }
 
-test "an inspector needs such a pair too, though the stray needn't be in it" {
-  (texts, ticks) = each(("Q3,Q1,Q2", ""), ("Q3,Q1,Q2,Q10", "class_number"))
+test "an inspector needs such a pair among the books that stay" {
+  (texts, ticks) = each(("Q3,Q1,Q2", ""), ("Q10,Q1,Q2", ""), ("Q3,Q1,Q2,Q10", "class_number"))
   var round = Round(:inspect, none, labels_in(texts))
   round.toggle_flag(0)
   expect ticked(round) == ticks

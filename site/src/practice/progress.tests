@@ -49,9 +49,10 @@ test "a rule that's broken earns nothing, even if no correction names it" {
 }
 
 test "an inspector is credited for a stray, unless they flagged more than it" {
-  expect outcome_for(played(["Q10", "Q8", "Q9"], flags: [0]), :class_number) == :right
-  expect outcome_for(played(["Q10", "Q8", "Q9"], flags: [0, 1, 2]), :class_number) is none
-  expect outcome_for(played(["Q10", "Q8", "Q9"], flags: [1, 2]), :class_number) == :wrong
+  shelf = ["Q10", "Q8", "Q9", "Q11"]
+  expect outcome_for(played(shelf, flags: [0]), :class_number) == :right
+  expect outcome_for(played(shelf, flags: [0, 1, 2]), :class_number) is none
+  expect outcome_for(played(shelf, flags: [1, 2]), :class_number) == :wrong
 }
 
 test "a mistake that's made again goes to the front, and a failed drill stays" {

@@ -83,7 +83,7 @@ pub fn staying_right_of(shelf: [Label], gap: Int, corrections: [Correction]) -> 
   staying_places(shelf, corrections).filter(it => it >= gap).min()
 }
 
-fn staying_places(shelf: [Label], corrections: [Correction]) -> List<Int> {
+pub fn staying_places(shelf: [Label], corrections: [Correction]) -> List<Int> {
   claim result == left_standing(shelf, corrections)
 
   List

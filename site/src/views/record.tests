@@ -88,3 +88,12 @@ test "the record and the queue outlast Show the right order, a bad link and a re
     expect tab.texts(css(".queue button")) == ["volume"]
   }
 }
+
+test "an inspector's tick needs a pair that stays, and that the wrong reading would swap" {
+  (labels, stray, tally) =
+    each(("Q1 v.10,Q1 v.1,Q1 v.2", "Q1 v.10", ""), ("Q1 v.2,Q1 v.10,Q1 v.1", "Q1 v.1", "+"))
+  tab = open_tab("/?shelf={labels}&exercise=inspect")
+  for step in ["Flag {stray}", "Check the shelf"] { tab.click(step) }
+  expect tab.is_visible("You found the misplaced book")
+  expect tallies(tab) == ["", "", "", "", "", "", tally, ""]
+}

@@ -114,7 +114,12 @@ test "nothing gives the answer away before the shelf is checked" {
 
 test "a needless flag costs the praise and the credit, but isn't an error" {
   is_careful = each(true, false)
-  tab = if is_careful { inspected([0, 4]) } else { inspected([0, 4, 6]) }
+
+  // The added books stay, and misreading either rule would swap two of them.
+  tab = open_tab("{to_inspect},S9,S10 .B73,S10 .B9")
+  for place in [0, 4] { tab.click(book_at(place, "button")) }
+  if not is_careful { tab.click(book_at(6, "button")) }
+  tab.click("Check the shelf")
   expect tab.count(css("#heading.success")) == Int(is_careful)
   expect tab.count(css(".outcomes .right")) == 2 * Int(is_careful)
   expect tab.count(css(".outcomes .wrong, .queue")) == 0
