@@ -1,14 +1,16 @@
-.corrections, .needless {
+.report {
   display: grid;
   grid-template-columns: repeat(auto-fill, minmax(min(22rem, 100%), 1fr));
   gap: 0.9rem;
-  margin: 0;
-  padding: 0;
-  list-style: none;
 }
 
-.needless { align-items: start }
-ol:empty { display: none }
+/* The cards of both lists share one grid, so that the second list goes on in the same row. */
+ol { display: contents; list-style: none }
+ol:empty, .report:not(:has(li)) { display: none }
+
+/* A card with two comparisons is tall, and mustn't stretch the others in its row. */
+.report:has(.needless li) { align-items: start }
+
 li { margin: 0 }
 .sharing { font-weight: 600 }
 .stray { color: var(--red-ink) }

@@ -8,12 +8,14 @@ import ./explanation { Explanation }
 
 pub view Report() {
   if captions.needless_flags(session.current) is some(note) { <p class="alert warning">{note}</p> }
-  <ol class="corrections" aria-label="Corrections">
-    for correction in session.corrections { <CorrectionCard correction={correction}/> }
-  </ol>
-  <ol class="needless" aria-label="Needless flags">
-    for place in session.current.needless_flags() { <NeedlessFlagCard place={place}/> }
-  </ol>
+  <div class="report">
+    <ol class="corrections" aria-label="Corrections">
+      for correction in session.corrections { <CorrectionCard correction={correction}/> }
+    </ol>
+    <ol class="needless" aria-label="Needless flags">
+      for place in session.current.needless_flags() { <NeedlessFlagCard place={place}/> }
+    </ol>
+  </div>
 }
 
 view CorrectionCard(correction: Correction) {

@@ -218,6 +218,16 @@ test "a needless flag gets a card after the corrections, which says why the book
   expect tab.has_text(css(".focus"), "first Cutter digits") and tab.count(css(".needless")) == 0
 }
 
+test "that card follows the corrections in the same row, or goes under them on a phone" {
+  tab = with_needless_flag(1)
+  tab.resize(1280, 800)
+  [correction, staying] = tab.bounding_boxes(css(".report li")) else panic("a card is missing")
+  expect staying.y == correction.y and staying.x > correction.x + correction.width
+  tab.resize(390, 800)
+  [above, below] = tab.bounding_boxes(css(".report li")) else panic("a card is missing")
+  expect below.x == above.x and below.y > above.y + above.height
+}
+
 test "a book that can stay is compared with a staying book on each side" {
   tab = with_needless_flag(1)
   expect tab.texts(css(".needless h3")) == ["Book 2 can stay"]
