@@ -25,7 +25,9 @@ pub proof fn misreading_earns_no_tick(round: Round, rule: Rule) {
   require rule is :class_number | :class_decimal | :cutter_digits | :volume
   require every j in 0..shelf.size {
     every i in 0..j {
-      round.flagged.has(i) or round.flagged.has(j) or not is_misread_as_first(rule, shelf[j], shelf[i])
+      round.flagged.has(i)
+        or round.flagged.has(j)
+        or not is_misread_as_first(rule, shelf[j], shelf[i])
     }
   }
 

@@ -25,7 +25,7 @@ pub type Round {
     every i in 0..j { @flagged[i] != @flagged[j] }
   }
 
-pub Round is Json
+pub Round is Json { is_saved = true }
 
 pub fn Round.new(exercise: Exercise, focus: Difference?, labels: [Label]) -> Round {
   claim result.exercise == exercise and result.focus == focus and result.labels() == labels

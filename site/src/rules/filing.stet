@@ -19,13 +19,13 @@ pub fn Rule.can_be_misread(self) -> Bool {
 
 // The rule that applies when both labels have a mark in this segment.
 pub table rule_for(segment: Segment) -> Rule {
-  :class_letters                  => :class_letters
-  :class_number                   => :class_number
-  :class_decimal                  => :class_decimal
-  :first_letter or :second_letter => :cutter_letter
-  :first_digits or :second_digits => :cutter_digits
-  :year                           => :year
-  :volume                         => :volume
+  :class_letters                             => :class_letters
+  :class_number                              => :class_number
+  :class_decimal                             => :class_decimal
+  :first_letter or :second_letter            => :cutter_letter
+  :first_digits or :second_digits            => :cutter_digits
+  :year                                      => :year
+  :volume or :issue or :part or :copy_number => :volume
 }
 
 // Where two labels first differ, and the rule that settles it.
@@ -33,11 +33,8 @@ pub data Difference { segment: Segment, rule: Rule } where can_decide(rule, segm
 pub Difference is Json
 pub Rule is Json
 
-// Every label has its class, and one that lacks a Cutter's digits already differs at its letter.
 fn can_decide(rule: Rule, segment: Segment) -> Bool {
-  rule == rule_for(segment)
-    or (rule == :nothing_first
-      and segment is :class_decimal | :first_letter | :second_letter | :year | :volume)
+  rule == rule_for(segment) or (rule == :nothing_first and segment.can_be_missing())
 }
 
 pub fn first_difference(a: Label, b: Label) -> Difference? {

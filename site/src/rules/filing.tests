@@ -29,6 +29,9 @@ test "the first segment that differs is named, with its rule" {
   expect named("QA76 .P2 L88", "QA76 .P2 L9") == "second_digits by cutter_digits"
   expect named("QA76 1999 v.9", "QA76 2013 v.1") == "year by year"
   expect named("QA76 v.2", "QA76 v.10") == "volume by volume"
+  expect named("QA76 v.2 no.9 c.3", "QA76 v.2 no.10 c.1") == "issue by volume"
+  expect named("QA76 pt.2", "QA76 pt.10") == "part by volume"
+  expect named("QA76 c.2", "QA76 c.10") == "copy_number by volume"
   expect named("QA76 .P2 1999", "qa76p2 1999") == "identical"
 }
 
@@ -36,6 +39,8 @@ test "a segment that one label lacks is settled by nothing before something" {
   expect named("QA76.1 .A1", "QA76 .Z9") == "class_decimal by nothing_first"
   expect named("QA76 .P2 2013", "QA76 .P2 A9 1950") == "second_letter by nothing_first"
   expect named("QA76 2013", "QA76 2013 v.1") == "volume by nothing_first"
+  expect named("QA76 pt.9", "QA76 no.1") == "issue by nothing_first"
+  expect named("QA76", "QA76 c.1") == "copy_number by nothing_first"
 }
 
 test "a trap is a pair that the wrong reading would swap" {

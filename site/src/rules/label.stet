@@ -1,4 +1,4 @@
-// A spine label in the style of the Library of Congress, such as QA76.73 .P98 L88 2013 v.2.
+// A spine label in the style of the Library of Congress, such as QA76.73 .P98 L88 2013 v.2 c.3.
 import json { Json }
 
 pub type Reading = letters | whole | decimal
@@ -15,15 +15,56 @@ pub table Segment | title: Str             | reading: Reading | prefix: Str | lo
   second_digits   | "second Cutter digits" | :decimal         | ""          | 6
   year            | "year"                 | :whole           | " "         | 4
   volume          | "volume"               | :whole           | " v."       | 4
+  issue           | "issue"                | :whole           | " no."      | 4
+  part            | "part"                 | :whole           | " pt."      | 4
+  copy_number     | "copy"                 | :whole           | " c."       | 4
 }
 
 pub Segment is Json
 
 pub const segment_count = Segment.all.size
 
+// These are the rarer segments, of which a believable label has only a few.
+pub fn Segment.is_extra(self) -> Bool { self is :issue | :part | :copy_number }
+
+// Whether two labels can first differ in that one of them lacks it. Every label has its class, and
+// one that lacks a Cutter's digits already differs at its letter.
+pub fn Segment.can_be_missing(self) -> Bool {
+  self is not :class_letters | :class_number | :first_digits | :second_digits
+}
+
 // There's a mark for every segment, which is empty where the label has nothing.
 pub data Label { marks: List<Text> } where marks.size == segment_count and is_well_formed(marks)
-pub Label is Json
+
+pub Label is Json {
+  version = 2
+  fn upgrade(take old: LabelV1) -> Label { Label { marks: with_empty_extras(old.marks) } }
+}
+
+// This is a label as it was saved before there were extras.
+data LabelV1 { marks: List<Text> }
+  where marks.size == 9 and is_well_formed(with_empty_extras(marks))
+
+pub LabelV1 is Json
+
+fn with_empty_extras(marks: [Text]) -> List<Text> {
+  require marks.size == 9
+
+  [
+    marks[0],
+    marks[1],
+    marks[2],
+    marks[3],
+    marks[4],
+    marks[5],
+    marks[6],
+    marks[7],
+    marks[8],
+    "",
+    "",
+    "",
+  ]
+}
 
 pub fn Label.mark(self, segment: Segment) -> Str { @marks[Int(segment)] }
 

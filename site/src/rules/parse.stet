@@ -8,6 +8,7 @@ pub type Unreadable =
   | needless_zero(Segment)
   | small_v
   | small_c
+  | out_of_order
   | left_over(Text)
 
 pub fn Unreadable.advice(self) -> Text {
@@ -18,7 +19,10 @@ pub fn Unreadable.advice(self) -> Text {
       "The {segment.title} can't start with 0."
     :needless_zero(segment) => "The {segment.title} can't end in 0."
     :small_v => "A Cutter needs a capital there, and a volume is written v.2."
-    :small_c => "A Cutter needs a capital there."
+    :small_c => "A Cutter needs a capital there, and a copy is written c.2."
+    :out_of_order => "The order is volume, issue, part, copy, as in v.2 no.3 pt.1 c.2."
+    :left_over(rest) if rest.starts_with("c") and starts_with_digit(unicode.trim(rest[1..])) =>
+      "These rules don't cover “{rest}” there. A copy is written c.2."
     :left_over(rest) => "These rules don't cover “{rest}” there."
   }
 }
@@ -27,13 +31,21 @@ const letters = ascii_set_where(c => c is 'A'..='Z' | 'a'..='z')
 const digits = ascii_set_where(c => c is '0'..='9')
 const year_size = 4
 
+// The point tells the volume "v.2" from the Cutter "V2".
+const number_words: List<(Text, Segment)> = [
+  ("v.", :volume), ("vol.", :volume), ("no.", :issue), ("pt.", :part), ("c.", :copy_number),
+  ("copy", :copy_number),
+]
+
+fn starts_with_digit(text: Str) -> Bool { text.bytes.skip(0, digits) > 0 }
+
 pub fn parse(text: Str) -> Label {
   var scanner = Scanner { rest: unicode.trim(text) }
   scanner.read_class()
   scanner.read_cutter(:first_letter, :first_digits)
   scanner.read_cutter(:second_letter, :second_digits)
   scanner.read_year()
-  scanner.read_volume()
+  scanner.read_numbers()
   if not scanner.rest.is_empty() { fail Unreadable.left_over(scanner.rest) }
   Label { marks: scanner.marks }
 }
@@ -51,7 +63,7 @@ fn Scanner.read_class(edit self) {
 
 fn Scanner.read_cutter(edit self, letter: Segment, number: Segment) {
   start = if @rest.starts_with(".") { 1 } else { 0 }
-  if @is_at_volume() or @rest.bytes.skip(start, letters) == start { return }
+  if @number_word() is not none or @rest.bytes.skip(start, letters) == start { return }
   @skip(start)
   touches_digits = @rest.bytes.skip(1, digits) > 1
   typed = @rest[0]
@@ -70,14 +82,19 @@ fn Scanner.read_year(edit self) {
 
 fn Scanner.is_at_year(self) -> Bool { @rest.bytes.skip(0, digits) == year_size }
 
-fn Scanner.read_volume(edit self) {
-  if not @is_at_volume() { return }
-  @skip("v.".size)
-  @read_mark(:volume)
+// Reads the volume, the issue, the part and the copy.
+fn Scanner.read_numbers(edit self) {
+  while @number_word() is some((word, segment)) {
+    if not @marks[Int(segment)].is_empty() { return }
+    if @marks[Int(segment)..].any(mark => not mark.is_empty()) { fail Unreadable.out_of_order }
+    @skip(word.size)
+    @read_mark(segment)
+  }
 }
 
-// The point tells the volume "v.2" from the Cutter "V2".
-fn Scanner.is_at_volume(self) -> Bool { @rest.lower_ascii().starts_with("v.") }
+fn Scanner.number_word(self) -> (Text, Segment)? {
+  number_words.first_where(((word, _)) => @rest.lower_ascii().starts_with(word))
+}
 
 fn Scanner.read_mark(edit self, segment: Segment) {
   size = @rest.bytes.skip(0, if segment.reading == :letters { letters } else { digits })

@@ -1,12 +1,22 @@
+// Returns the marks of a label that should have no extras, with those left out.
+fn plain_marks(text: Str) -> List<Text> {
+  found = parse(text)
+  expect Segment.all.all(it => not it.is_extra() or found.mark(it) == "")
+  Segment.all.filter(it => not it.is_extra()).map(it => copy found.marks[Int(it)])
+}
+
 test "a full call number has a mark in every segment" {
-  full = parse("QA76.73 .P98 L88 2013 v.2")
-  expect full.marks == ["QA", "76", "73", "P", "98", "L", "88", "2013", "2"]
-  expect full.text() == "QA76.73 .P98 L88 2013 v.2"
+  plain = "QA76.73 .P98 L88 2013 v.2"
+  expect plain_marks(plain) == ["QA", "76", "73", "P", "98", "L", "88", "2013", "2"]
+  expect parse(plain).text() == plain
+  full = "QA76.73 .P98 L88 2013 v.2 no.3 pt.1 c.4"
+  expect parse(full).marks.join(" ") == "QA 76 73 P 98 L 88 2013 2 3 1 4"
+  expect parse(full).text() == full
 }
 
 test "a segment that's left out is empty" {
-  expect parse("Q9").marks == ["Q", "9", "", "", "", "", "", "", ""]
-  expect parse("Q9 .B3 v.12").marks == ["Q", "9", "", "B", "3", "", "", "", "12"]
+  expect plain_marks("Q9") == ["Q", "9", "", "", "", "", "", "", ""]
+  expect plain_marks("Q9 .B3 v.12") == ["Q", "9", "", "B", "3", "", "", "", "12"]
   expect parse("Q9 1999").text() == "Q9 1999"
 }
 
@@ -21,7 +31,7 @@ test "a space that's pasted from a catalog is a space" {
 }
 
 test "a Cutter that starts with V isn't a volume" {
-  expect parse("Q9 V2 v.2").marks == ["Q", "9", "", "V", "2", "", "", "", "2"]
+  expect plain_marks("Q9 V2 v.2") == ["Q", "9", "", "V", "2", "", "", "", "2"]
 }
 
 fn advice_for(text: Str) -> Text {
@@ -37,7 +47,8 @@ test "what can't be read gets advice" {
   expect advice_for("QA076") == "The class number can't start with 0."
   expect advice_for("QA76.50") == "The class decimal can't end in 0."
   expect advice_for("QA76 .P9 201") == "These rules don't cover “201” there."
-  expect advice_for("QA76 .P9 2013 c.2") == "These rules don't cover “c.2” there."
+  expect advice_for("QA76 .P9 2013 suppl.2") == "These rules don't cover “suppl.2” there."
+  expect advice_for("G1019 1970 .T5") == "These rules don't cover “.T5” there."
   expect advice_for("QA76é") == "These rules don't cover “é” there."
 }
 
@@ -62,15 +73,40 @@ test "a small v or c isn't taken for a Cutter's letter" {
     expect advice_for(typed) == "A Cutter needs a capital there, and a volume is written v.2."
   }
 
-  expect advice_for("QA76 .P98 c2") == "A Cutter needs a capital there."
+  expect advice_for("QA76 .P98 c2") == "A Cutter needs a capital there, and a copy is written c.2."
+  expect advice_for("QA76 .P98 2013 c2")
+    == "These rules don't cover “c2” there. A copy is written c.2."
 }
 
 test "a capital or a point makes it one, and other small letters need neither" {
-  expect parse("QA76 .P98 V2").marks == ["QA", "76", "", "P", "98", "V", "2", "", ""]
-  expect parse("qa76 .v2").marks == ["QA", "76", "", "V", "2", "", "", "", ""]
-  expect parse("qa76 .p98 l88").marks == ["QA", "76", "", "P", "98", "L", "88", "", ""]
-  expect parse("qa76 .p98 v.2").marks == ["QA", "76", "", "P", "98", "", "", "", "2"]
+  expect plain_marks("QA76 .P98 V2") == ["QA", "76", "", "P", "98", "V", "2", "", ""]
+  expect plain_marks("qa76 .v2") == ["QA", "76", "", "V", "2", "", "", "", ""]
+  expect plain_marks("qa76 .p98 l88") == ["QA", "76", "", "P", "98", "L", "88", "", ""]
+  expect plain_marks("qa76 .p98 v.2") == ["QA", "76", "", "P", "98", "", "", "", "2"]
   expect parse("v2 .c3.c4").text() == "V2 .C3 C4"
+}
+
+test advice_for {
+  "QA76 .P98 vol. 2"             => "QA76 .P98 v.2"
+  "QA76 .P98 2013v.2"            => "QA76 .P98 2013 v.2"
+  "QA76 .P98c.2"                 => "QA76 .P98 c.2"
+  "QA76 C.2"                     => "QA76 c.2"
+  "qa76VOL.2NO.3PT.1COPY4"       => "QA76 v.2 no.3 pt.1 c.4"
+  "QA76 .P98 no. 1998 copy 1234" => "QA76 .P98 no.1998 c.1234"
+  "QA76 .P98 c.02"               => "The copy can't start with 0."
+  "QA76 .P98 no.12345"           => "That's too long for the issue."
+  "QA76 .P98 pt."                => "This needs its part."
+  "QA76 .P98 v.1 v.2"            => "These rules don't cover “v.2” there."
+}
+
+test "a volume, an issue, a part and a copy are refused out of order, with the order" {
+  numbers = ["v.1", "no.1", "pt.1", "c.2"]
+  for at, later in numbers {
+    for earlier in numbers[..at] {
+      expect advice_for("QA76 .P98 {later} {earlier}")
+        == "The order is volume, issue, part, copy, as in v.2 no.3 pt.1 c.2."
+    }
+  }
 }
 
 const pieces: List<Text> = ["Q", "a", "V", "v.", ".", " ", "0", "7", "25", "1999", "é", ".B3"]

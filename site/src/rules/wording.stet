@@ -11,7 +11,7 @@ pub table title_of(rule: Rule) -> Str {
   :cutter_letter => "Cutter letters are alphabetical"
   :cutter_digits => "Cutter digits are decimals"
   :year          => "Earlier years come first"
-  :volume        => "Volumes are whole numbers"
+  :volume        => "Volumes, issues, parts and copies are whole numbers"
   :nothing_first => "Nothing before something"
 }
 
@@ -28,7 +28,7 @@ pub table statement_of(rule: Rule) -> Str {
   :cutter_letter => "A Cutter is a letter and some digits. Its letter counts first."
   :cutter_digits => "Imagine a point before the digits, in both Cutters: .125, .2, .98."
   :year          => "The editions of a book go from oldest to newest."
-  :volume        => "Count them, as you do the class number. Volume 2 is before volume 10."
+  :volume        => "Count them, as you do the class number. Volume 2 is before volume 10, and c.2 before c.10."
   :nothing_first => "A label that lacks a segment goes before one that has it, whatever follows."
 }
 

@@ -3,7 +3,7 @@ import random { Rng }
 import ../rules/corrections { corrections_for, left_standing }
 import ../rules/filing { Difference, is_first_difference }
 import ../rules/label { Label, Segment }
-import ./invent { agree_up_to, full_label, relative, without }
+import ./invent { Extras, agree_up_to, full_label, relative, without }
 import ./lookalikes { lookalikes }
 
 pub type ShelfSize = Int where 8 <= it <= lookalikes.lookalike_count and it % 2 == 0
@@ -91,7 +91,8 @@ pub fn drill_labels(focus: Difference, size: ShelfSize, edit rng: Rng) -> List<L
     }
   }
 
-  stem = full_label(edit rng)
+  extras = extras_for(focus.segment, edit rng)
+  stem = full_label(extras, edit rng)
   if focus.rule == :nothing_first { return half_lacking(stem, focus.segment, size, edit rng) }
 
   var marks = lookalikes(focus.segment, edit rng)
@@ -102,18 +103,25 @@ pub fn drill_labels(focus: Difference, size: ShelfSize, edit rng: Rng) -> List<L
       agree_up_to(labels[i], stem, focus.segment) and labels[i].mark(focus.segment) == marks[i]
     }
 
-    labels.push(relative(stem, focus.segment, marks[at], edit rng))
+    labels.push(relative(stem, focus.segment, marks[at], extras, edit rng))
   }
 
   labels
+}
+
+// A drill on an extra gets a later one too, to mislead anyone who reads past the first difference.
+fn extras_for(segment: Segment, edit rng: Rng) -> Extras {
+  if not segment.is_extra() { return [] }
+  later = rng.choice(Segment.all.filter(it => it.is_extra() and Int(it) > Int(segment)))
+    else return [segment]
+  [segment, later]
 }
 
 // Returns pairs of labels, of which one has the segment and the other lacks it. The pairs differ in
 // which later segments they lack, so that the same rule decides there too. Only when those choices
 // run out do they get different marks.
 fn half_lacking(stem: Label, segment: Segment, size: ShelfSize, edit rng: Rng) -> List<Label> {
-  proved require invent.is_full(stem),
-    segment is :class_decimal | :first_letter | :second_letter | :year | :volume
+  proved require stem.mark(segment) != "", segment.can_be_missing()
   claim never panics
   claim result.size == size and is_half_lacking(result, stem, segment)
   claim 2 * result.count(it => it.mark(segment) == "") == size
@@ -145,7 +153,9 @@ fn every_ending(stem: Label, segment: Segment) -> List<Label> {
 
   var endings: List<Label> = [stem]
   for later in invent.optional_segments {
-    if Int(later) > Int(segment) { endings += endings.map(ending => without(ending, later)) }
+    if Int(later) > Int(segment) {
+      endings += endings.filter(it => it.mark(later) != "").map(it => without(it, later))
+    }
   }
 
   endings

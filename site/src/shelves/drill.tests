@@ -13,13 +13,19 @@ test "one segment decides between every two books of a drill" (segment: Segment,
 }
 
 test "a drill on digits can't be passed by reading them the wrong way" (seed: Int) {
-  segment = each(Segment.class_number, :class_decimal, :first_digits, :second_digits, :volume)
+  segment = each(
+    Segment.class_number, :class_decimal, :first_digits, :second_digits, :volume, :issue, :part,
+    :copy_number,
+  )
   labels = ordinary_drill(segment, seed)
   expect is_trap(labels[0].mark(segment), labels[1].mark(segment))
 }
 
 test "half the books lack the segment in a drill on nothing before something" (seed: Int) {
-  segment = each(Segment.class_decimal, :first_letter, :second_letter, :year, :volume)
+  segment = each(
+    Segment.class_decimal, :first_letter, :second_letter, :year, :volume, :issue, :part,
+    :copy_number,
+  )
   var rng = random.new(seed)
   labels = drill_labels(Difference { segment, rule: :nothing_first }, 12, edit rng)
   expect labels.count(it => it.mark(segment).is_empty()) == 6

@@ -4,38 +4,58 @@ import ../rules/label { Label, Segment }
 import ./lookalikes { lookalikes }
 
 // The segments that an invented label may go without. It keeps its first Cutter, as most books do.
-pub const optional_segments: List<Segment> = [:class_decimal, :second_letter, :year, :volume]
+pub const optional_segments: List<Segment> =
+  Segment.all.filter(it => it.can_be_missing() and it != :first_letter)
 
-// Returns a label that has a mark in every segment.
-pub fn full_label(edit rng: Rng) -> Label {
-  claim is_full(result)
+// The extras that one shelf's labels may have. With more, a label wouldn't be believable.
+pub type Extras = List<Segment> where it.size <= 2
+
+pub fn is_in_use(segment: Segment, extras: Extras) -> Bool {
+  not segment.is_extra() or extras.has(segment)
+}
+
+// Returns a label that has a mark in every segment that's in use.
+pub fn full_label(extras: Extras, edit rng: Rng) -> Label {
+  claim is_full(result, extras)
   claim never panics
 
   var marks = List<Text>()
   for done, segment in Segment.all {
-    invariant marks.size == done
-      and every at in 0..done { marks[at] != "" and Segment.all[at].allows(marks[at]) }
+    invariant marks.size == done and every at in 0..done {
+      (marks[at] != "") == is_in_use(Segment.all[at], extras) and Segment.all[at].allows(marks[at])
+    }
 
-    marks.push(pick(lookalikes(segment, edit rng), edit rng))
+    marks.push(
+      if is_in_use(segment, extras) { pick(lookalikes(segment, edit rng), edit rng) } else { "" }
+    )
   }
 
   Label { marks }
 }
 
-pub spec fn is_full(it: Label) -> Bool {
-  every mark in it.marks { mark != "" }
+pub spec fn is_full(it: Label, extras: Extras) -> Bool {
+  every segment: Segment { (it.mark(segment) != "") == is_in_use(segment, extras) }
 }
 
 // Returns a label that agrees with `parent` up to `segment`, and has `mark` there. The rest is
 // random, so that it misleads anyone who reads past the first difference.
-pub fn relative(parent: Label, segment: Segment, mark: Str, edit rng: Rng) -> Label {
+pub fn relative(
+  parent: Label,
+  segment: Segment,
+  mark: Str,
+  extras: Extras,
+  edit rng: Rng,
+) -> Label {
   proved require parent.mark(segment) != "", mark != "", segment.allows(mark)
+  proved require is_in_use(segment, extras)
   claim agree_up_to(result, parent, segment) and result.mark(segment) == mark
   claim never panics
 
-  var child = splice(parent, segment, mark, full_label(edit rng))
+  var child = splice(parent, segment, mark, full_label(extras, edit rng))
   for later in optional_segments {
-    if Int(later) > Int(segment) and rng.chance(chance_of_lacking(later)) {
+    if Int(later) > Int(segment)
+        and is_in_use(later, extras)
+        and rng.chance(chance_of_lacking(later)) {
       child = without(child, later)
     }
   }
@@ -64,7 +84,7 @@ pub fn splice(start: Label, segment: Segment, mark: Str, ending: Label) -> Label
 
 // Leaves out a segment, along with any later ones that make no sense without it.
 pub fn without(whole: Label, segment: Segment) -> Label {
-  proved require segment is :class_decimal | :first_letter | :second_letter | :year | :volume
+  proved require segment.can_be_missing()
   claim agree_up_to(result, whole, segment) and result.mark(segment) == ""
   claim never panics
 

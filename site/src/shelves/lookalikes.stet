@@ -94,7 +94,8 @@ fn candidates(segment: Segment, edit rng: Rng) -> List<Text> {
     :class_decimal | :first_digits | :second_digits =>
       digit_strings(rng.sample(digits, 3), 3, edit rng)
     :year => rng.sample(years, lookalike_count)
-    :volume => digit_strings(digits[..2] + rng.sample(digits[2..5], 1), 2, edit rng)
+    :volume | :issue | :part | :copy_number =>
+      digit_strings(digits[..2] + rng.sample(digits[2..5], 1), 2, edit rng)
   }
 }
 

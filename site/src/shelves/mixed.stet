@@ -3,7 +3,7 @@ import random { Rng }
 import ../rules/filing { Rule, first_difference, is_trap, rule_for }
 import ../rules/label { Label, Segment }
 import ./drill { ShelfSize }
-import ./invent { full_label, pick, relative, without }
+import ./invent { Extras, full_label, pick, relative, without }
 import ./lookalikes { lookalikes }
 import ./variety { is_varied, tries }
 
@@ -15,7 +15,8 @@ pub fn mixed_labels(size: ShelfSize, edit rng: Rng) -> List<Label> {
 
   rules = rng.sample(Rule.all, Rule.all.size)
   has_twins = rng.chance(chance_of_twins)
-  var labels: List<Label> = [full_label(edit rng)]
+  extras: Extras = [pick([Segment.issue, :part, :copy_number], edit rng)]
+  var labels: List<Label> = [full_label(extras, edit rng)]
   for at in 1..size {
     // The first four branches try four rules, which is enough to make the shelf varied.
     invariant every earlier in 1..min(at, 5) { tries(labels, rules[earlier]) }
@@ -24,7 +25,7 @@ pub fn mixed_labels(size: ShelfSize, edit rng: Rng) -> List<Label> {
     next = if is_twin {
       pick(labels, edit rng)
     } else {
-      branch(labels, rules[at % rules.size], edit rng)
+      branch(labels, rules[at % rules.size], extras, edit rng)
     }
 
     labels.push(next)
@@ -34,20 +35,20 @@ pub fn mixed_labels(size: ShelfSize, edit rng: Rng) -> List<Label> {
   labels
 }
 
-fn branch(labels: [Label], rule: Rule, edit rng: Rng) -> Label {
-  proved require labels.size > 0, invent.is_full(labels[0])
+fn branch(labels: [Label], rule: Rule, extras: Extras, edit rng: Rng) -> Label {
+  proved require labels.size > 0, invent.is_full(labels[0], extras)
   claim any earlier in labels { first_difference(earlier, result)?.rule == rule }
   claim never panics
 
-  segment = pick(segments_for(rule), edit rng)
+  segment = pick(segments_for(rule).filter(it => invent.is_in_use(it, extras)), edit rng)
   parent = pick(labels.filter(it => not it.mark(segment).is_empty()), edit rng)
   mark = parent.mark(segment)
   if rule == :nothing_first {
-    return without(relative(parent, segment, mark, edit rng), segment)
+    return without(relative(parent, segment, mark, extras, edit rng), segment)
   }
 
   rivals = lookalikes(segment, edit rng).filter(it => it != mark)
-  relative(parent, segment, closest_rival(segment, mark, rivals), edit rng)
+  relative(parent, segment, closest_rival(segment, mark, rivals), extras, edit rng)
 }
 
 // The segments at which a rule is drilled.

@@ -1,6 +1,7 @@
 import test_tabs { BrowserTab, css, open_tab }
 import ../helpers { book_at, move_book, shelf }
 import ../rules/corrections { corrections_for }
+import ../rules/label { Segment }
 import ../rules/parse { parse }
 
 with test_tabs
@@ -105,4 +106,37 @@ test "a perfect inspection clears its drill, and keeps one that another tab queu
   expect tab.count(css("#heading.success")) == 1 and other.count(css("#heading.success")) == 0
   expect tab.texts(css(".queue button")) == ["class number", "first Cutter digits"]
   expect other.texts(css(".queue button")) == ["class number", "first Cutter digits"]
+}
+
+// Sorts by the value of a whole number, without the page's own rules.
+fn sort_by_number(tab: BrowserTab, segment: Segment) {
+  for place in 0..8 {
+    values = marks_on_shelf(tab).map(marks => marks[Int(segment)].to_int() else 0)
+    move_book(tab, values.find(values.sorted()[place]) else place, place)
+  }
+}
+
+test "a mistake on copies is rule 7's, but only a drill on copies clears it" {
+  set_time_limit(120s)
+  tab = open_tab("/?shelf=Q1 .A1 c.10,Q1 .A1 c.2,Q1 .A1 c.3")
+  tab.click("Check the shelf")
+  expect tab.texts(css(".report h3")) == ["Book 1 belongs at the end, after book 3"]
+  expect tab.texts(css(".report :is(dt, .reason strong, .citation)"))
+    == ["Book 2", "Book 1", "copy", "Rule 7: Volumes, issues, parts and copies are whole numbers"]
+  expect tab.name_of(css(".rules > li:nth-child(7) .outcomes")) == "Your latest shelves: wrong"
+  expect tab.texts(css(".queue button")) == ["copy"]
+
+  tab.type("Book A", "Q1 v.2")
+  tab.type("Book B", "Q1 v.10")
+  tab.click("Drill this: volume")
+  sort_by_number(tab, :volume)
+  tab.click("Check the shelf")
+  expect tab.is_visible("Every book is in its place")
+    and tab.texts(css(".queue button")) == ["copy"]
+
+  tab.click("Drill the copy")
+  expect Set.of(shelf(tab).map(text => copy text.cut_text(" c.").0)).size == 1
+  sort_by_number(tab, :copy_number)
+  tab.click("Check the shelf")
+  expect tab.is_visible("Every book is in its place") and tab.count(css(".queue")) == 0
 }

@@ -7,7 +7,7 @@ test "the page states all eight rules, and highlights what decides each example"
   expect tab.texts(css(".rules li:nth-child(5) mark")) == ["125", "2", "98"]
   expect tab.texts(css(".rules li:nth-child(8) mark")) == ["none", "A"]
   expect tab.texts(css(".read-decimal b")) == [".73", "98", "88"]
-  expect tab.texts(css(".read-whole b")) == ["76", "2013", "v.2"]
+  expect tab.texts(css(".read-whole b")) == ["76", "2013", "v.2", "no.3", "pt.1", "c.2"]
 }
 
 test "each rule's card says how its segment is read" with test_tabs {
@@ -19,7 +19,7 @@ test "each rule's card says how its segment is read" with test_tabs {
     ("alphabetical", "letter counts first"),
     ("are decimals", "a point before the digits"),
     ("Earlier years", "oldest to newest"),
-    ("whole numbers", "2 is before volume 10"),
+    ("Volumes, issues, parts and copies are whole numbers", "2 is before volume 10"),
     ("Nothing before", "lacks a segment goes before"),
   ]
   (titles, statements) = (tab.texts(css(".rules h3")), tab.texts(css(".rules p")))

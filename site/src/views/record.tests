@@ -1,5 +1,5 @@
 import test_tabs { BrowserTab, css, open_tab }
-import ../helpers { move_book }
+import ../helpers { move_book, shelf }
 
 with test_tabs
 
@@ -90,10 +90,38 @@ test "the record and the queue outlast Show the right order, a bad link and a re
 }
 
 test "an inspector's tick needs a pair that stays, and that the wrong reading would swap" {
-  (labels, stray, tally) =
-    each(("Q1 v.10,Q1 v.1,Q1 v.2", "Q1 v.10", ""), ("Q1 v.2,Q1 v.10,Q1 v.1", "Q1 v.1", "+"))
+  (labels, stray, tally) = each(
+    ("Q1 v.10,Q1 v.1,Q1 v.2", "Q1 v.10", ""),
+    ("Q1 v.2,Q1 v.10,Q1 v.1", "Q1 v.1", "+"),
+    ("Q1 pt.2,Q1 pt.10,Q1 pt.1", "Q1 pt.1", "+"),
+  )
   tab = open_tab("/?shelf={labels}&exercise=inspect")
   for step in ["Flag {stray}", "Check the shelf"] { tab.click(step) }
   expect tab.is_visible("You found the misplaced book")
   expect tallies(tab) == ["", "", "", "", "", "", tally, ""]
+}
+
+// These are as the page saved them before there were extras.
+const old_progress = `{"to_drill":[{"segment":"volume","rule":"volume"}],"attempts":[{"rule":"volume","outcome":"wrong"}]}`
+const old_shelf = `{"exercise":"arrange","books":[{"id":0,"label":{"marks":["Q","1","","A","1","B","2","1999","10"]}},{"id":2,"label":{"marks":["Q","1","","A","1","","","",""]}},{"id":1,"label":{"marks":["Q","1","","A","1","B","2","1999","2"]}}],"flagged":[],"is_checked":false}`
+const old_inspection = `{"exercise":"inspect","focus":{"segment":"year","rule":"nothing_first"},"books":[{"id":0,"label":{"marks":["Q","1","5","","","","","1999",""]}},{"id":1,"label":{"marks":["Q","1","5","","","","","","3"]}}],"flagged":[1],"is_checked":false}`
+
+test "the record, the queue and the shelves that were saved before there were extras come back" {
+  tab = open_tab("/")
+  tab.store(:local, "progress", old_progress)
+  tab.store(:session, "shelf", old_shelf)
+  tab.store(:session, "set_aside", old_inspection)
+
+  // The second reload reads what this page saved in their place.
+  for _ in 0..2 {
+    tab.reload()
+    expect tallies(tab) == ["", "", "", "", "", "", "-", ""]
+    expect tab.texts(css(".queue button")) == ["volume"]
+    expect shelf(tab) == ["Q1 .A1 B2 1999 v.10", "Q1 .A1", "Q1 .A1 B2 1999 v.2"]
+    tab.click("Inspect")
+    expect shelf(tab) == ["Q1.5 1999", "Q1.5 v.3"]
+      and tab.has_text(css(".focus"), "up to the year.")
+    expect tab.attribute("Flag Q1.5 v.3", "aria-pressed") == "true"
+    tab.click("Arrange")
+  }
 }

@@ -3,7 +3,7 @@ import ../shelves/covers { cover_for }
 
 const sticker_lines: List<List<Segment>> = [
   [:class_letters], [:class_number], [:class_decimal], [:first_letter, :first_digits],
-  [:second_letter, :second_digits], [:year], [:volume],
+  [:second_letter, :second_digits], [:year], [:volume], [:issue], [:part], [:copy_number],
 ]
 
 // A book as it stands on a shelf. A screen reader gets just its call number.

@@ -70,7 +70,7 @@ test "a link wins over the shelf that the tab was keeping" {
   expect shelf(tab) == ["R3", "R1", "R2"]
 }
 
-const slips: List<Text> = ["oops", "QA", "QA076", "QA76.50", "QA76 .P", "QA76 v2", "Q1 1999 c.2"]
+const slips: List<Text> = ["oops", "QA", "QA076", "QA76.50", "QA76 .P", "QA76 v2", "Q1 c.2 v.1"]
 
 test "a warning names the first bad label, or else the count, or else the exercise" {
   set_time_limit(120s)
