@@ -15,7 +15,7 @@ pub type Progress {
   attempts: List<Attempt> = [],
 }
   // Nothing is queued twice.
-  // allow(slow-guard): There are only twenty drills, so a longer list soon has a repeat.
+  // allow(slow-guard): There are only 26 drills, so a longer list soon has a repeat.
   claim every j in 0..@to_drill.size {
     every i in 0..j { @to_drill[i] != @to_drill[j] }
   }

@@ -35,6 +35,26 @@ test "either of two swapped neighbors may be the one to move" {
   expect marked(swapped, [2]) == ["2/1 first_digits cutter_digits"]
 }
 
+test "on a shelf with extras, two swapped neighbors are one correction, at their first difference" {
+  in_order = [
+    "QA76 .B43", "QA76 .B43 c.2", "QA76 .B43 c.10", "QA76 .B43 pt.1", "QA76 .B43 no.3",
+    "QA76 .B43 v.2", "QA76 .B43 1998 v.2", "QA76 .B43 1998b", "QA76 .B43 A1", "QA76 .B43 Ha",
+    "QA76 .B43x", "QA76 .B432",
+  ]
+  differences = [
+    "copy_number nothing_first", "copy_number volume", "part nothing_first", "issue nothing_first",
+    "volume nothing_first", "year nothing_first", "year_letter nothing_first",
+    "second_letter nothing_first", "first_work nothing_first", "first_work work_letters",
+    "first_digits cutter_digits",
+  ]
+  expect marked(in_order) == []
+  for at, difference in differences {
+    var swapped = copy in_order
+    swapped.swap(at, at + 1)
+    expect marked(swapped, [at]) == ["{at}/{at + 1} {difference}"]
+  }
+}
+
 // Tries every set of books that could stay.
 fn fewest_by_brute_force(numbers: [Int]) -> Int {
   var most = 0

@@ -11,6 +11,7 @@ pub type Rule =
   | year
   | volume
   | nothing_first
+  | work_letters
 
 // Whether its digits could be taken the wrong way, a whole number for a decimal or the reverse.
 pub fn Rule.can_be_misread(self) -> Bool {
@@ -19,13 +20,14 @@ pub fn Rule.can_be_misread(self) -> Bool {
 
 // The rule that applies when both labels have a mark in this segment.
 pub table rule_for(segment: Segment) -> Rule {
-  :class_letters                             => :class_letters
-  :class_number                              => :class_number
-  :class_decimal                             => :class_decimal
-  :first_letter or :second_letter            => :cutter_letter
-  :first_digits or :second_digits            => :cutter_digits
-  :year                                      => :year
-  :volume or :issue or :part or :copy_number => :volume
+  :class_letters                              => :class_letters
+  :class_number                               => :class_number
+  :class_decimal                              => :class_decimal
+  :first_letter or :second_letter             => :cutter_letter
+  :first_digits or :second_digits             => :cutter_digits
+  :year                                       => :year
+  :volume or :issue or :part or :copy_number  => :volume
+  :first_work or :second_work or :year_letter => :work_letters
 }
 
 // Where two labels first differ, and the rule that settles it.

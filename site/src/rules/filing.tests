@@ -32,6 +32,10 @@ test "the first segment that differs is named, with its rule" {
   expect named("QA76 v.2 no.9 c.3", "QA76 v.2 no.10 c.1") == "issue by volume"
   expect named("QA76 pt.2", "QA76 pt.10") == "part by volume"
   expect named("QA76 c.2", "QA76 c.10") == "copy_number by volume"
+  expect named("PZ7 .R7 Ha B9", "PZ7 .R7 Har A1") == "first_work by work_letters"
+  expect named("PZ7 .R7 A1 Ha", "PZ7 .R7 A1x") == "second_work by work_letters"
+  expect named("Q1 1920a c.2", "Q1 1920b") == "year_letter by work_letters"
+  expect named("Q1 1920b", "Q1 1921") == "year by year"
   expect named("QA76 .P2 1999", "qa76p2 1999") == "identical"
 }
 
@@ -39,6 +43,8 @@ test "a segment that one label lacks is settled by nothing before something" {
   expect named("QA76.1 .A1", "QA76 .Z9") == "class_decimal by nothing_first"
   expect named("QA76 .P2 2013", "QA76 .P2 A9 1950") == "second_letter by nothing_first"
   expect named("QA76 2013", "QA76 2013 v.1") == "volume by nothing_first"
+  expect named("QA76 .B43 A1", "QA76 .B43 Ha") == "first_work by nothing_first"
+  expect named("Q1 1920 v.2", "Q1 1920b") == "year_letter by nothing_first"
   expect named("QA76 pt.9", "QA76 no.1") == "issue by nothing_first"
   expect named("QA76", "QA76 c.1") == "copy_number by nothing_first"
 }

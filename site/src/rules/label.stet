@@ -1,4 +1,4 @@
-// A spine label in the style of the Library of Congress, such as QA76.73 .P98 L88 2013 v.2 c.3.
+// A spine label in the style of the Library of Congress, such as QA76.73 .P98 Ha 2013b v.2 c.3.
 import json { Json }
 
 pub type Reading = letters | whole | decimal
@@ -11,9 +11,12 @@ pub table Segment | title: Str             | reading: Reading | prefix: Str | lo
   class_decimal   | "class decimal"        | :decimal         | "."         | 6
   first_letter    | "first Cutter letter"  | :letters         | " ."        | 1
   first_digits    | "first Cutter digits"  | :decimal         | ""          | 6
+  first_work      | "first work letters"   | :letters         | " "         | 3
   second_letter   | "second Cutter letter" | :letters         | " "         | 1
   second_digits   | "second Cutter digits" | :decimal         | ""          | 6
+  second_work     | "second work letters"  | :letters         | " "         | 3
   year            | "year"                 | :whole           | " "         | 4
+  year_letter     | "year letter"          | :letters         | ""          | 1
   volume          | "volume"               | :whole           | " v."       | 4
   issue           | "issue"                | :whole           | " no."      | 4
   part            | "part"                 | :whole           | " pt."      | 4
@@ -25,7 +28,11 @@ pub Segment is Json
 pub const segment_count = Segment.all.size
 
 // These are the rarer segments, of which a believable label has only a few.
-pub fn Segment.is_extra(self) -> Bool { self is :issue | :part | :copy_number }
+pub fn Segment.is_extra(self) -> Bool {
+  self is :first_work | :second_work | :year_letter | :issue | :part | :copy_number
+}
+
+pub fn Segment.is_work_letters(self) -> Bool { self is :first_work | :second_work }
 
 // Whether two labels can first differ in that one of them lacks it. Every label has its class, and
 // one that lacks a Cutter's digits already differs at its letter.
@@ -50,27 +57,34 @@ pub LabelV1 is Json
 fn with_empty_extras(marks: [Text]) -> List<Text> {
   require marks.size == 9
 
-  [
-    marks[0],
-    marks[1],
-    marks[2],
-    marks[3],
-    marks[4],
-    marks[5],
-    marks[6],
-    marks[7],
-    marks[8],
-    "",
-    "",
-    "",
-  ]
+  no_mark: List<Text> = [""]
+  marks[..5]
+    + no_mark
+    + marks[5..7]
+    + no_mark
+    + marks[7..8]
+    + no_mark
+    + marks[8..]
+    + List.filled(3, "")
 }
 
 pub fn Label.mark(self, segment: Segment) -> Str { @marks[Int(segment)] }
 
+// Marks are kept in capitals, so that they compare alike however they're printed: x, Ha or QA.
+pub fn Label.spelled(self, segment: Segment) -> Text {
+  mark = @mark(segment)
+  if not segment.is_extra() { return mark }
+  if mark.size <= 1 { mark.lower_ascii() } else { mark[..1] + mark[1..].lower_ascii() }
+}
+
+// A single work letter touches its Cutter.
+pub fn Label.prefix(self, segment: Segment) -> Str {
+  if segment.is_work_letters() and @mark(segment).size == 1 { "" } else { segment.prefix }
+}
+
 // Returns the mark with the spacing and punctuation that go before it.
 pub fn Label.printed(self, segment: Segment) -> Text {
-  if @mark(segment).is_empty() { "" } else { "{segment.prefix}{@mark(segment)}" }
+  if @mark(segment).is_empty() { "" } else { "{@prefix(segment)}{@spelled(segment)}" }
 }
 
 pub fn Label.text(self) -> Text { Segment.all.map(segment => @printed(segment)).join("") }
@@ -87,7 +101,7 @@ pub fn Reading.allows(self, mark: [u8]) -> Bool {
 pub fn Segment.allows(self, mark: Str) -> Bool { mark.size <= @longest and @reading.allows(mark) }
 
 // Every label has a class. A Cutter has both its letter and its digits, and there's no second
-// Cutter without a first.
+// Cutter without a first. Work letters need their Cutter, and a year letter its year.
 fn is_well_formed(marks: [Text]) -> Bool {
   require marks.size == segment_count
 
@@ -97,6 +111,9 @@ fn is_well_formed(marks: [Text]) -> Bool {
     and has(marks, :first_letter) == has(marks, :first_digits)
     and has(marks, :second_letter) == has(marks, :second_digits)
     and (has(marks, :first_letter) or not has(marks, :second_letter))
+    and (has(marks, :first_letter) or not has(marks, :first_work))
+    and (has(marks, :second_letter) or not has(marks, :second_work))
+    and (has(marks, :year) or not has(marks, :year_letter))
 }
 
 fn has(marks: [Text], segment: Segment) -> Bool { not marks[Int(segment)].is_empty() }

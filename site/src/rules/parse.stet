@@ -42,15 +42,19 @@ fn starts_with_digit(text: Str) -> Bool { text.bytes.skip(0, digits) > 0 }
 pub fn parse(text: Str) -> Label {
   var scanner = Scanner { rest: unicode.trim(text) }
   scanner.read_class()
-  scanner.read_cutter(:first_letter, :first_digits)
-  scanner.read_cutter(:second_letter, :second_digits)
+  scanner.read_cutter(:first_letter, :first_digits, :first_work)
+  scanner.read_cutter(:second_letter, :second_digits, :second_work)
   scanner.read_year()
   scanner.read_numbers()
   if not scanner.rest.is_empty() { fail Unreadable.left_over(scanner.rest) }
   Label { marks: scanner.marks }
 }
 
-type Scanner { rest: Str, marks: List<Text> = List.filled(label.segment_count, "") }
+type Scanner {
+  rest: Str,
+  is_after_space: Bool = false,
+  marks: List<Text> = List.filled(label.segment_count, ""),
+}
 
 fn Scanner.read_class(edit self) {
   @read_mark(:class_letters)
@@ -61,7 +65,7 @@ fn Scanner.read_class(edit self) {
   }
 }
 
-fn Scanner.read_cutter(edit self, letter: Segment, number: Segment) {
+fn Scanner.read_cutter(edit self, letter: Segment, number: Segment, work: Segment) {
   start = if @rest.starts_with(".") { 1 } else { 0 }
   if @number_word() is not none or @rest.bytes.skip(start, letters) == start { return }
   @skip(start)
@@ -74,10 +78,24 @@ fn Scanner.read_cutter(edit self, letter: Segment, number: Segment) {
   if start == 0 and typed == 'c' { fail Unreadable.small_c }
   if not touches_digits and @is_at_year() { fail Unreadable.missing(number) }
   @read_mark(number)
+  if @is_at_trailing_letters() { @read_mark(work) }
 }
 
 fn Scanner.read_year(edit self) {
-  if @is_at_year() { @read_mark(:year) }
+  if not @is_at_year() { return }
+  @read_mark(:year)
+  if not @is_after_space and @is_at_trailing_letters() { @read_mark(:year_letter) }
+}
+
+// Whether the letters here belong to the digits before them, and don't start a segment such as
+// "c.2" or "L88". Only a year's digits may come next, and a single letter mustn't touch those.
+fn Scanner.is_at_trailing_letters(self) -> Bool {
+  size = @rest.bytes.skip(0, letters)
+  if size == 0 or @number_word() is not none { return false }
+  touches_digits = starts_with_digit(@rest[size..])
+  digits_next = unicode.trim(@rest[size..]).bytes.skip(0, digits)
+  if size > 1 { return not touches_digits or digits_next == year_size }
+  not @is_after_space and not touches_digits and (digits_next == 0 or digits_next == year_size)
 }
 
 fn Scanner.is_at_year(self) -> Bool { @rest.bytes.skip(0, digits) == year_size }
@@ -106,4 +124,8 @@ fn Scanner.read_mark(edit self, segment: Segment) {
   @skip(size)
 }
 
-fn Scanner.skip(edit self, size: Int) { @rest = unicode.trim(@rest[size..]) }
+fn Scanner.skip(edit self, size: Int) {
+  after = @rest[size..]
+  @rest = unicode.trim(after)
+  @is_after_space = @rest.size < after.size
+}

@@ -9,8 +9,8 @@ test "a full call number has a mark in every segment" {
   plain = "QA76.73 .P98 L88 2013 v.2"
   expect plain_marks(plain) == ["QA", "76", "73", "P", "98", "L", "88", "2013", "2"]
   expect parse(plain).text() == plain
-  full = "QA76.73 .P98 L88 2013 v.2 no.3 pt.1 c.4"
-  expect parse(full).marks.join(" ") == "QA 76 73 P 98 L 88 2013 2 3 1 4"
+  full = "QA76.73 .P98 Ha L88x 2013b v.2 no.3 pt.1 c.4"
+  expect parse(full).marks.join(" ") == "QA 76 73 P 98 HA L 88 X 2013 B 2 3 1 4"
   expect parse(full).text() == full
 }
 
@@ -53,7 +53,7 @@ test "what can't be read gets advice" {
 }
 
 test "each segment can be as long as its limit, and no longer" {
-  longest = "KFN9999.123456 .A123456 B123456 1999 v.1234"
+  longest = "KFN9999.123456 .A123456 Abc B123456 Abc 1999b v.1234 no.1234 pt.1234 c.1234"
   expect advice_for(longest) == longest
   expect advice_for("KFNA1") == "That's too long for the class letters."
   expect advice_for("Q1.1234567") == "That's too long for the class decimal."
@@ -87,16 +87,35 @@ test "a capital or a point makes it one, and other small letters need neither" {
 }
 
 test advice_for {
-  "QA76 .P98 vol. 2"             => "QA76 .P98 v.2"
-  "QA76 .P98 2013v.2"            => "QA76 .P98 2013 v.2"
-  "QA76 .P98c.2"                 => "QA76 .P98 c.2"
-  "QA76 C.2"                     => "QA76 c.2"
-  "qa76VOL.2NO.3PT.1COPY4"       => "QA76 v.2 no.3 pt.1 c.4"
-  "QA76 .P98 no. 1998 copy 1234" => "QA76 .P98 no.1998 c.1234"
-  "QA76 .P98 c.02"               => "The copy can't start with 0."
-  "QA76 .P98 no.12345"           => "That's too long for the issue."
-  "QA76 .P98 pt."                => "This needs its part."
-  "QA76 .P98 v.1 v.2"            => "These rules don't cover “v.2” there."
+  "pz7.r79835 HA 1998"                      => "PZ7 .R79835 Ha 1998"
+  "pz7.r79835har1998"                       => "PZ7 .R79835 Har 1998"
+  "qa76.b43X 1998B vol. 2 no.3 pt.1 copy 2" => "QA76 .B43x 1998b v.2 no.3 pt.1 c.2"
+  "qa76.p98l 88"                            => "QA76 .P98 L88"
+  "qa76.p98l1988"                           => "QA76 .P98 L1988"
+  "qa76.p98l 1988"                          => "QA76 .P98l 1988"
+  "PZ7 .R7 No 1998"                         => "PZ7 .R7 No 1998"
+  "PZ7 .R7 No. 1998"                        => "PZ7 .R7 no.1998"
+  "QA76 .P98v 1998c c.2"                    => "QA76 .P98v 1998c c.2"
+  "QA76 Ha"                                 => "That's too long for the first Cutter letter."
+  "QA76 .P98 H 1920"                        => "This needs its second Cutter digits."
+  "QA76 .P98 L88 x"                         => "These rules don't cover “x” there."
+  "QA76 .P98 Harr"                          => "That's too long for the first work letters."
+  "QA76 .P98 LB8"                           => "That's too long for the second Cutter letter."
+  "QA76 .P98 sec.2"                         => "These rules don't cover “.2” there."
+  "QA76 .P98 1920 b"                        => "These rules don't cover “b” there."
+  "QA76 .P98 1920ab"                        => "That's too long for the year letter."
+  "QA76 .P98c2"                             => "A Cutter needs a capital there, and a copy is written c.2."
+  "QA76 .P98 1920c2"                        => "These rules don't cover “c2” there. A copy is written c.2."
+  "QA76 .P98 vol. 2"                        => "QA76 .P98 v.2"
+  "QA76 .P98 2013v.2"                       => "QA76 .P98 2013 v.2"
+  "QA76 .P98c.2"                            => "QA76 .P98 c.2"
+  "QA76 C.2"                                => "QA76 c.2"
+  "qa76VOL.2NO.3PT.1COPY4"                  => "QA76 v.2 no.3 pt.1 c.4"
+  "QA76 .P98 no. 1998 copy 1234"            => "QA76 .P98 no.1998 c.1234"
+  "QA76 .P98 c.02"                          => "The copy can't start with 0."
+  "QA76 .P98 no.12345"                      => "That's too long for the issue."
+  "QA76 .P98 pt."                           => "This needs its part."
+  "QA76 .P98 v.1 v.2"                       => "These rules don't cover “v.2” there."
 }
 
 test "a volume, an issue, a part and a copy are refused out of order, with the order" {

@@ -13,6 +13,7 @@ pub table title_of(rule: Rule) -> Str {
   :year          => "Earlier years come first"
   :volume        => "Volumes, issues, parts and copies are whole numbers"
   :nothing_first => "Nothing before something"
+  :work_letters  => "Work letters and year letters are alphabetical"
 }
 
 pub fn citation(rule: Rule) -> Text { "Rule {number_of(rule)}: {title_of(rule)}" }
@@ -30,6 +31,7 @@ pub table statement_of(rule: Rule) -> Str {
   :year          => "The editions of a book go from oldest to newest."
   :volume        => "Count them, as you do the class number. Volume 2 is before volume 10, and c.2 before c.10."
   :nothing_first => "A label that lacks a segment goes before one that has it, whatever follows."
+  :work_letters  => "After a Cutter or a year, go letter by letter: Ha, Har, Hb, and 1920a, 1920b."
 }
 
 // Each rule's examples are in order, and that rule decides between them.
@@ -42,13 +44,14 @@ pub table examples_of(rule: Rule) -> List<Text> {
   :year          => ["QA76 .P2 1987", "QA76 .P2 2004", "QA76 .P2 2013"]
   :volume        => ["QA76 .P2 v.2", "QA76 .P2 v.9", "QA76 .P2 v.10"]
   :nothing_first => ["QA76 .P2 2013", "QA76 .P2 A1 1950"]
+  :work_letters  => ["PZ7 .R7 Ha", "PZ7 .R7 Har", "PZ7 .R7 Hb"]
 }
 
 // Says why `first` files before `second`, given where they first differ.
 pub fn reason(first: Label, second: Label, difference: Difference) -> Text {
-  (low, high) = (first.mark(difference.segment), second.mark(difference.segment))
+  (low, high) = (first.spelled(difference.segment), second.spelled(difference.segment))
   match difference.rule {
-    :class_letters | :cutter_letter => "Alphabetically, {low} comes before {high}."
+    :class_letters | :cutter_letter | :work_letters => "Alphabetically, {low} comes before {high}."
     :class_number | :volume => whole_reason(low, high)
     :class_decimal | :cutter_digits => decimal_reason(low, high)
     :year => "{low} is earlier than {high}."

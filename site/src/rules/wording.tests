@@ -16,6 +16,7 @@ fn why(first: Str, second: Str) -> Text {
 
 test "a reason quotes the two marks" {
   expect why("Q9", "QA1") == "Alphabetically, Q comes before QA."
+  expect why("Q1 .B2 HA", "Q1 .B2X") == "Alphabetically, Ha comes before x."
   expect why("Q7", "Q76") == "As whole numbers, 7 is less than 76."
   expect why("Q1.2", "Q1.735") == "As decimals, .200 is less than .735."
   expect why("Q1 1999", "Q1 2001") == "1999 is earlier than 2001."

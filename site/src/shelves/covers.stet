@@ -27,8 +27,8 @@ const cloth_hues: List<Int> = [20, 32, 55, 80, 130, 160, 195, 235, 260, 310, 355
 
 pub fn cover_for(label: Label) -> Cover {
   // A new edition keeps its title, but gets a new binding.
-  var work = random.new(hash(label.marks[..Int(Segment.year)]))
-  var edition = random.new(hash(label.marks[..Int(Segment.volume)]))
+  var work = random.new(hash_up_to(label, :year))
+  var edition = random.new(hash_up_to(label, :volume))
   Cover {
     title: pick(title_patterns, edit work).replace("*", topic_of(label)),
     hue: pick(cloth_hues, edit edition),
@@ -46,7 +46,10 @@ fn topic_of(label: Label) -> Text {
   "Things"
 }
 
-fn hash(marks: [Text]) -> u32 {
+// An extra that's missing is left out, so that a book in an old link keeps its cover.
+fn hash_up_to(label: Label, end: Segment) -> u32 {
+  segments = Segment.all[..Int(end)].filter(it => not it.is_extra() or label.mark(it) != "")
+  marks = segments.map(it => label.mark(it))
   var sum: u32 = 0
   for byte in marks.join(" ").bytes { sum = sum *% 31 +% u32(byte) }
   sum

@@ -22,6 +22,10 @@ pub fn deal(exercise: Exercise, focus: Difference?, seed: Int) -> List<Label> {
   claim if focus is some(difference) { is_drill(result, difference) }
   claim if focus is some(it) and drill.is_on_digits(it) { drill.has_trap(result, it.segment) }
   claim if focus?.rule == :class_letters { drill.has_lone_letter_and_pair(result) }
+  claim if focus is some(it) and drill.is_on_work_letters(it) {
+    drill.has_mark_and_its_start(result, it.segment)
+  }
+
   claim if exercise == :arrange { corrections_for(result).size >= 3 }
   claim every flagged: [Int] {
     if exercise == :inspect {

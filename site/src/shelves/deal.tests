@@ -1,5 +1,6 @@
 import ../rules/corrections { corrections_for }
 import ../rules/filing { Rule, files_before, first_difference }
+import ../rules/label { Segment }
 
 test "a shelf to arrange has at least three books to move" (focus: Difference?, seed: Int) {
   shelf = deal(:arrange, focus, seed)
@@ -68,7 +69,7 @@ test "a drill's strays break its rule, whichever book is flagged" {
 
 test "someone who reads volumes digit by digit doesn't pass an inspection on them" {
   shelf = deal(:inspect, Difference { segment: :volume, rule: :volume }, 83)
-  var staying = shelf.map(it => copy it.marks[8])
+  var staying = shelf.map(it => copy it.marks[Int(Segment.volume)])
   for stray in reverse corrections_for(shelf, [2, 4]) { _ = staying.remove(stray.place) }
   expect staying != staying.sorted()
 }
@@ -81,4 +82,12 @@ test "a drill on class letters has two books such as Q and QA" {
     .filled_by(seeds, seed => deal(exercise, focus, seed).map(it => copy it.marks[0]))
     .filter(classes => not classes.any(it => it.size == 2 and classes.has(it[..1])))
   expect lacking == []
+}
+
+test "a drill on work letters has two books such as Ha and Har" (exercise: Exercise, seed: Int) {
+  set_time_limit(120s)
+  segment = each(Segment.first_work, :second_work)
+  shelf = deal(exercise, Difference { segment, rule: :work_letters }, seed)
+  marks = shelf.map(it => it.spelled(segment))
+  expect marks.any(it => it.size == 3 and marks.has(it[..2]))
 }

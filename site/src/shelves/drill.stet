@@ -74,6 +74,17 @@ pub spec fn has_lone_letter_and_pair(labels: [Label]) -> Bool {
   }
 }
 
+// Two of the books have marks such as Ha and Har.
+pub spec fn has_mark_and_its_start(labels: [Label], segment: Segment) -> Bool {
+  any a in labels {
+    any b in labels { lookalikes.is_start_of(a.mark(segment), b.mark(segment)) }
+  }
+}
+
+pub spec fn is_on_work_letters(focus: Difference) -> Bool {
+  focus.rule != :nothing_first and focus.segment.is_work_letters()
+}
+
 pub proof fn is_drill_in_any_order(labels: [Label], reordered: [Label], focus: Difference) {
   require is_drill(labels, focus), is_permutation(reordered, labels)
   claim is_drill(reordered, focus)
@@ -83,6 +94,7 @@ pub fn drill_labels(focus: Difference, size: ShelfSize, edit rng: Rng) -> List<L
   claim result.size == size and is_drill(result, focus)
   claim if is_on_digits(focus) { has_trap(result, focus.segment) }
   claim if focus.rule == :class_letters { has_lone_letter_and_pair(result) }
+  claim if is_on_work_letters(focus) { has_mark_and_its_start(result, focus.segment) }
   claim never panics
   claim every j in 0..size {
     every i in 0..j {

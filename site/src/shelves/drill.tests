@@ -23,8 +23,8 @@ test "a drill on digits can't be passed by reading them the wrong way" (seed: In
 
 test "half the books lack the segment in a drill on nothing before something" (seed: Int) {
   segment = each(
-    Segment.class_decimal, :first_letter, :second_letter, :year, :volume, :issue, :part,
-    :copy_number,
+    Segment.class_decimal, :first_letter, :first_work, :second_work, :year_letter, :second_letter,
+    :year, :volume, :issue, :part, :copy_number,
   )
   var rng = random.new(seed)
   labels = drill_labels(Difference { segment, rule: :nothing_first }, 12, edit rng)

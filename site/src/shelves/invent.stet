@@ -88,7 +88,12 @@ pub fn without(whole: Label, segment: Segment) -> Label {
   claim agree_up_to(result, whole, segment) and result.mark(segment) == ""
   claim never panics
 
-  last = if segment is :first_letter | :second_letter { Segment.second_digits } else { segment }
+  last = match segment {
+    :first_letter | :second_letter => Segment.second_work
+    :year => Segment.year_letter
+    else => segment
+  }
+
   Label {
     marks: List.filled_by(label.segment_count, at => if Int(segment) <= at <= Int(last) {
       ""

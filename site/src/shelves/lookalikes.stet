@@ -14,6 +14,7 @@ pub fn lookalikes(segment: Segment, edit rng: Rng) -> List<Text> {
 
   claim result.size >= lookalike_count and every mark in result { segment.allows(mark) }
   claim if can_be_misread(segment) { readings_disagree(result[0], result[1]) }
+  claim if segment.is_work_letters() { is_start_of(result[0], result[1]) }
   claim if segment == :class_letters {
     any mark in result { mark.size == 2 }
   }
@@ -65,12 +66,18 @@ pub spec fn are_lone_letter_and_pair(lone: [u8], pair: [u8]) -> Bool {
   lone.size == 1 and pair.size == 2 and pair[0] == lone[0]
 }
 
+// As Ha is of Har.
+pub spec fn is_start_of(short: [u8], long: [u8]) -> Bool {
+  0 < short.size < long.size and long[..short.size] == short
+}
+
 spec fn are_distinct(marks: [Text]) -> Bool { marks.all_distinct(mark => mark) }
 
 fn candidates(segment: Segment, edit rng: Rng) -> List<Text> {
   claim every mark in result { mark != "" and segment.allows(mark) }
   claim result.size >= lookalike_count and are_distinct(result[result.size - lookalike_count..])
   claim if can_be_misread(segment) { readings_disagree(result[0], result[1]) }
+  claim if segment.is_work_letters() { is_start_of(result[0], result[1]) }
   claim if segment == :class_letters {
     any mark in result { mark.size == 2 }
   }
@@ -93,6 +100,12 @@ fn candidates(segment: Segment, edit rng: Rng) -> List<Text> {
     :class_number => digit_strings(rng.sample(digits, 3), 4, edit rng)
     :class_decimal | :first_digits | :second_digits =>
       digit_strings(rng.sample(digits, 3), 3, edit rng)
+    :first_work | :second_work => {
+      long = long_work_letters[rng.below(long_work_letters.size)]
+      leaders: List<Text> = [long[..2], long]
+      leaders + rng.sample(work_letters, lookalike_count)
+    }
+    :year_letter => rng.sample(year_letters, lookalike_count)
     :year => rng.sample(years, lookalike_count)
     :volume | :issue | :part | :copy_number =>
       digit_strings(digits[..2] + rng.sample(digits[2..5], 1), 2, edit rng)
@@ -103,6 +116,15 @@ const lone_classes: List<Text> = subjects.map(subject => copy subject.0).filter(
 
 // I and O are left out, since they look like digits on a spine.
 const cutter_letters: List<Text> = "ABCDEFGHJKLMNPQRSTUVWXYZ".bytes.map(letter => "{Char(letter)}")
+const year_letters: List<Text> = "ABCDEFGHJKMN".bytes.map(letter => "{Char(letter)}")
+
+// Most are the starts of titles. They have few initials, so that later letters often decide.
+const work_letters: List<Text> = [
+  "A", "AB", "AL", "ALI", "AN", "ANN", "H", "HA", "HAL", "HAR", "HE", "HEN", "HO", "HOU", "M", "MA",
+  "MAG", "MAR", "MI", "MO", "MOO", "S", "SE", "SEA", "SEC", "ST", "STO", "X",
+]
+
+const long_work_letters: List<Text> = work_letters.filter(it => it.size == 3)
 const years: List<Text> = List.filled_by(64, i => "{1961 + i}")
 const digits: List<Text> = List.filled_by(9, i => "{1 + i}")
 

@@ -15,7 +15,10 @@ pub fn mixed_labels(size: ShelfSize, edit rng: Rng) -> List<Label> {
 
   rules = rng.sample(Rule.all, Rule.all.size)
   has_twins = rng.chance(chance_of_twins)
-  extras: Extras = [pick([Segment.issue, :part, :copy_number], edit rng)]
+  extras: Extras = [
+    pick([Segment.first_work, :second_work, :year_letter], edit rng),
+    pick([Segment.issue, :part, :copy_number], edit rng),
+  ]
   var labels: List<Label> = [full_label(extras, edit rng)]
   for at in 1..size {
     // The first four branches try four rules, which is enough to make the shelf varied.
@@ -37,6 +40,7 @@ pub fn mixed_labels(size: ShelfSize, edit rng: Rng) -> List<Label> {
 
 fn branch(labels: [Label], rule: Rule, extras: Extras, edit rng: Rng) -> Label {
   proved require labels.size > 0, invent.is_full(labels[0], extras)
+  proved require any extra in extras { rule_for(extra) == :work_letters }
   claim any earlier in labels { first_difference(earlier, result)?.rule == rule }
   claim never panics
 

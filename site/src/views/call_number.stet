@@ -4,11 +4,11 @@ import ../rules/label { Label, Segment }
 pub view CallNumber(label: Label, deciding: Segment?) {
   <code>
     for segment in Segment.all {
-      mark = label.mark(segment)
+      mark = label.spelled(segment)
       if deciding == segment and mark.is_empty() {
         " " <mark class="nothing">"none"</mark>
       } else if deciding == segment {
-        {segment.prefix} <mark>{mark}</mark>
+        {label.prefix(segment)} <mark>{mark}</mark>
       } else {
         <span class.ignored={deciding is some(it) and Int(segment) > Int(it)}>
           {label.printed(segment)}

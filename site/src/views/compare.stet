@@ -23,7 +23,9 @@ pub view Compare() {
         <Ruling a={a} b={b}/>
       } else {
         <h3>"Waiting for two call numbers"</h3>
-        <p>"They can be as short as Q9, or as long as QA76.73 .P98 L88 2013 v.2."</p>
+        <p>
+          "They can be as short as Q9, or as long as QA76.73 .P98 Ha L88x 2013b v.2 no.3 pt.1 c.2."
+        </p>
       }
     </div>
   </section>
@@ -38,7 +40,7 @@ view CallNumberField(name: Str, edit text: Text) {
       aria-label={name}
       value={edit @text}
       aria-invalid={@problem is not none}
-      maxlength="60"
+      maxlength="120"
       autocomplete="off"
       spellcheck="false"
     />

@@ -37,3 +37,21 @@ test "a volume without its point gets advice, and isn't filed as a Cutter" {
   expect tab.is_visible("A Cutter needs a capital there, and a volume is written v.2.")
   expect tab.is_visible("Waiting for two call numbers")
 }
+
+test "extras are shown as they're printed, however they were typed" {
+  tab = open_tab("/")
+  tab.type("Book A", "pz7.r79835 HA 1998")
+  tab.type("Book B", "qa76.b43X 1998B vol. 2 no.3 pt.1 copy 2")
+  expect tab.texts(css(".compare code"))
+    == ["PZ7 .R79835 Ha 1998", "QA76 .B43x 1998b v.2 no.3 pt.1 c.2"]
+  tab.type("Book A", "QA76 .P98 vol. 2")
+  tab.type("Book B", "QA76 .P98 v.2")
+  expect tab.is_visible("The two labels are identical.")
+}
+
+test "the longest label can be typed in full" {
+  longest = "KFN9999.123456 .A123456 Abc B123456 Abc 1999b vol. 1234 no. 1234 pt. 1234 copy 1234"
+  tab = open_tab("/")
+  tab.type("Book A", longest)
+  expect tab.texts(css(".compare code"))[0].ends_with("1999b v.1234 no.1234 pt.1234 c.1234")
+}

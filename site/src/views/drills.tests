@@ -44,9 +44,10 @@ test "each correction starts its own drill, which carries over to inspecting" {
   tab = after_two_mistakes()
   tab.click("Drill this: missing year")
   tab.click("Inspect")
+  year = Int(Segment.year)
   labels = marks_on_shelf(tab)
-  expect labels.all(marks => marks[..7] == labels[0][..7])
-  expect labels.count(marks => marks[7] == "") == 6
+  expect labels.all(marks => marks[..year] == labels[0][..year])
+  expect labels.count(marks => marks[year] == "") == 6
 }
 
 test "the queue is there at the next visit, which opens on its first drill" {

@@ -7,7 +7,7 @@ import ../session
 import ./call_number { CallNumber }
 import ./record { RecentOutcomes, RecordNote }
 
-const specimen = example("QA76.73 .P98 L88 2013 v.2 no.3 pt.1 c.2")
+const specimen = example("QA76.73 .P98 Ha L88x 2013b v.2 no.3 pt.1 c.2")
 
 fn example(text: Str) -> Label {
   parse(text) catch _ { panic("an example is misspelled") }

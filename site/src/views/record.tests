@@ -5,7 +5,7 @@ with test_tabs
 
 // Returns each rule's record, as in "+-" for one right and one wrong.
 fn tallies(tab: BrowserTab) -> List<Text> {
-  List.filled_by(8, at => {
+  List.filled_by(9, at => {
     card = ".rules > li:nth-child({at + 1})"
     "+".repeat(tab.count(css("{card} .right"))) + "-".repeat(tab.count(css("{card} .wrong")))
   })
@@ -18,7 +18,7 @@ test "each rule keeps a record, to which two tabs both add" {
   move_book(other, 0, 1)
   tab.double_click("Check the shelf")
   other.click("Check the shelf")
-  expect tallies(tab) == ["+", "+-", "", "", "", "+", "", ""]
+  expect tallies(tab) == ["+", "+-", "", "", "", "+", "", "", ""]
   expect tab.name_of(css(".rules > li:nth-child(2) .outcomes"))
     == "Your latest shelves: wrong, right"
   expect tab.count(css(".rules > li:nth-child(2) .wrong + .right")) == 1
@@ -39,7 +39,7 @@ test "the record is cleared only after a yes" {
 
 test "each rule's card starts a drill on that rule" {
   tab = open_tab("/")
-  for number in 1..=8 {
+  for number in 1..=9 {
     tab.click("Drill rule {number}")
     expect tab.has_text(css(".focus"), "Rule {number}:") and tab.is_focused(css("#heading"))
   }
@@ -64,7 +64,7 @@ test "volumes are ticked only if reading them digit by digit would have swapped 
   move_book(tab, 0, 1)
   tab.click("Check the shelf")
   expect tab.is_visible("Every book is in its place")
-  expect tallies(tab) == ["", "", "", "", "", "", tally, ""]
+  expect tallies(tab) == ["", "", "", "", "", "", tally, "", ""]
 }
 
 test "an untouched shelf earns a cross if it's wrong, and no tick if it's right" {
@@ -74,7 +74,7 @@ test "an untouched shelf earns a cross if it's wrong, and no tick if it's right"
   )
   tab = open_tab("/?shelf={labels}")
   tab.click("Check the shelf")
-  expect tab.is_visible(verdict) and tallies(tab) == ["", "", "", "", "", "", tally, ""]
+  expect tab.is_visible(verdict) and tallies(tab) == ["", "", "", "", "", "", tally, "", ""]
   expect tab.texts(css(".queue button")).join("") == queue
 }
 
@@ -84,7 +84,7 @@ test "the record and the queue outlast Show the right order, a bad link and a re
   for step in ["Check the shelf", "Show the right order", "/?shelf=QA9,oops"] {
     if step.starts_with("/") { tab.visit(step) } else { tab.click(step) }
     if is_reloaded { tab.reload() }
-    expect tallies(tab) == ["", "", "", "", "", "", "-", ""]
+    expect tallies(tab) == ["", "", "", "", "", "", "-", "", ""]
     expect tab.texts(css(".queue button")) == ["volume"]
   }
 }
@@ -98,7 +98,7 @@ test "an inspector's tick needs a pair that stays, and that the wrong reading wo
   tab = open_tab("/?shelf={labels}&exercise=inspect")
   for step in ["Flag {stray}", "Check the shelf"] { tab.click(step) }
   expect tab.is_visible("You found the misplaced book")
-  expect tallies(tab) == ["", "", "", "", "", "", tally, ""]
+  expect tallies(tab) == ["", "", "", "", "", "", tally, "", ""]
 }
 
 // These are as the page saved them before there were extras.
@@ -115,7 +115,7 @@ test "the record, the queue and the shelves that were saved before there were ex
   // The second reload reads what this page saved in their place.
   for _ in 0..2 {
     tab.reload()
-    expect tallies(tab) == ["", "", "", "", "", "", "-", ""]
+    expect tallies(tab) == ["", "", "", "", "", "", "-", "", ""]
     expect tab.texts(css(".queue button")) == ["volume"]
     expect shelf(tab) == ["Q1 .A1 B2 1999 v.10", "Q1 .A1", "Q1 .A1 B2 1999 v.2"]
     tab.click("Inspect")
@@ -124,4 +124,26 @@ test "the record, the queue and the shelves that were saved before there were ex
     expect tab.attribute("Flag Q1.5 v.3", "aria-pressed") == "true"
     tab.click("Arrange")
   }
+}
+
+test "work letters are rule 9's, which has its own record" {
+  link = "/?shelf=PZ7 .R7 Hb,PZ7 .R7 Ha,PZ7 .R7 Har"
+  tab = open_tab(link)
+  tab.click("Check the shelf")
+  expect tab.texts(css(".report :is(h3, dt, code, mark, .reason, .citation)")) == [
+    "Book 1 belongs at the end, after book 3",
+    "Book 2",
+    "PZ7 .R7 Ha",
+    "Ha",
+    "Book 1",
+    "PZ7 .R7 Hb",
+    "Hb",
+    "They first differ at the first work letters. Alphabetically, Ha comes before Hb.",
+    "Rule 9: Work letters and year letters are alphabetical",
+  ]
+  expect tab.texts(css(".queue button")) == ["first work letters"]
+  tab.visit(link)
+  move_book(tab, 0, 2)
+  tab.click("Check the shelf")
+  expect tallies(tab) == ["", "", "", "", "", "", "", "", "+-"]
 }

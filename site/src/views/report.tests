@@ -89,6 +89,13 @@ test "a sticker shows where its deciding segment is missing" {
   expect tab.texts(css(".misplaced .sticker > *")) == ["Q", "1", "none", ".B2"]
 }
 
+test "a single letter stays on its sticker's line, and the other extras get their own" {
+  tab = open_tab("/?shelf=Q1 .A1x B2 Ha 1920b c.2,Q1 .A1x B2 Ha 1920 no.3,Q1 .A1x B2 Ha 1920a")
+  tab.click("Check the shelf")
+  expect tab.texts(book_at(0, ".sticker > *")) == ["Q", "1", ".A1x", "B2", "Ha", "1920b", "c.2"]
+  expect tab.texts(css(".deciding")) == ["b"]
+}
+
 test "a shelf that's right shows what put each book after the one before" {
   tab = open_tab("/?shelf=Q9,Q10,Q10 1999")
   tab.click("Check the shelf")

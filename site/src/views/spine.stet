@@ -1,16 +1,28 @@
 import ../rules/label { Label, Segment }
 import ../shelves/covers { cover_for }
 
-const sticker_lines: List<List<Segment>> = [
-  [:class_letters], [:class_number], [:class_decimal], [:first_letter, :first_digits],
-  [:second_letter, :second_digits], [:year], [:volume], [:issue], [:part], [:copy_number],
-]
+// After the class, what's printed without a space stays on one line. A missing segment gets a line
+// only if it's highlighted.
+fn sticker_lines(label: Label, highlight: Segment?) -> List<List<Segment>> {
+  var lines = List<List<Segment>>()
+  for segment in Segment.all {
+    if label.mark(segment).is_empty() {
+      if highlight == segment { lines.push([segment]) }
+    } else if Int(segment) > Int(Segment.class_decimal) and label.prefix(segment) == "" {
+      lines[lines.size - 1].push(segment)
+    } else {
+      lines.push([segment])
+    }
+  }
+
+  lines
+}
 
 // A book as it stands on a shelf. A screen reader gets just its call number.
 pub view Spine(label: Label, highlight: Segment? = none) {
   live cover = cover_for(label)
-
-  live longest_line = sticker_lines.map(line => line.sum(it => label.printed(it).trim().size)).max()
+  live lines = sticker_lines(label, highlight)
+  live longest_line = @lines.map(line => line.sum(it => label.printed(it).trim().size)).max()
 
   <span
     class="spine trim-{@cover.trim.name}"
@@ -21,9 +33,9 @@ pub view Spine(label: Label, highlight: Segment? = none) {
   >
     <span class="title"><span>{@cover.title}</span></span>
     <span class="sticker" style.--longest-line={@longest_line}>
-      for at, line in sticker_lines key at {
+      for at, line in @lines key at {
         if label.mark(line[0]).is_empty() {
-          if highlight == line[0] { <span><i class="deciding">"none"</i></span> }
+          <span><i class="deciding">"none"</i></span>
           continue
         }
 
