@@ -30,6 +30,14 @@ test "someone who misreads a rule's digits never ticks it on a mixed shelf" {
   expect ticks.count(it => it == :right) == 0
 }
 
+test "they're caught on at least 60% of mixed shelves" {
+  set_time_limit(120s)
+  shelves = List.filled_by(400, seed => deal(:arrange, none, seed))
+  for rule in [Rule.class_number, :class_decimal, :cutter_digits, :volume] {
+    expect shelves.count(it => outcome_for(arranged(it, rule), rule) == :wrong) >= 240
+  }
+}
+
 // Flags the fewest books that leave the rest in order, as someone who misreads that rule sees it.
 fn inspected(dealt: [Label], misread: Rule?) -> Round {
   keys = dealt.map(label => sort_key(label, misread))
@@ -41,7 +49,7 @@ fn inspected(dealt: [Label], misread: Rule?) -> Round {
   round
 }
 
-test "nor does an inspector who misreads them" {
+test "an inspector who misreads a rule's digits never ticks it either" {
   set_time_limit(120s)
   for seed in 0..60 {
     shelf = deal(:inspect, none, seed)

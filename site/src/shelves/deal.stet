@@ -6,6 +6,7 @@ import ../rules/filing { Difference }
 import ../rules/label { Label }
 import ./disorder
 import ./drill { ShelfSize, drill_labels, is_drill }
+import ./invent
 import ./mixed { mixed_labels }
 import ./variety
 
@@ -19,6 +20,7 @@ pub Exercise is Json
 // With a focus, the shelf is a drill on that segment and rule. Without one, it mixes the rules.
 pub fn deal(exercise: Exercise, focus: Difference?, seed: Int) -> List<Label> {
   claim result.size == exercise.shelf_size
+  claim every label in result { invent.is_believable(label) }
   claim if focus is some(difference) { is_drill(result, difference) }
   claim if focus is some(it) and drill.is_on_digits(it) { drill.has_trap(result, it.segment) }
   claim if focus?.rule == :class_letters { drill.has_lone_letter_and_pair(result) }

@@ -48,6 +48,44 @@ test "a mixed shelf tries most of the rules" (seed: Int) {
   expect rules_between_neighbors(deal(:arrange, none, seed)).size >= 5
 }
 
+const extras: List<Segment> = [:first_work, :second_work, :year_letter, :issue, :part, :copy_number]
+
+test "on at least half of the mixed shelves, an extra decides between two neighbors" {
+  size = each(Exercise.arrange, :inspect).shelf_size
+  var decided = 0, seen = Set<Segment>()
+  for seed in 0..200 {
+    var rng = random.new(seed), shelf = mixed_labels(size, edit rng)
+    shelf.sort_with(files_before)
+    deciding = List
+      .filled_by(size - 1, at => first_difference(shelf[at], shelf[at + 1])?.segment)
+      .filter_map(it => it)
+      .filter(it => extras.has(it))
+    decided += Int(not deciding.is_empty())
+    for segment in deciding { seen.add(segment) }
+  }
+
+  expect decided >= 100 and seen.size == 6
+}
+
+test "no invented label has more than two extras" (focus: Difference?, seed: Int) {
+  for label in deal(:arrange, focus, seed) + deal(:arrange, none, seed) {
+    expect extras.count(it => label.mark(it) != "") <= 2
+  }
+}
+
+test "each of the 26 drills can be dealt in both exercises" {
+  set_time_limit(120s)
+  exercise = each(Exercise.arrange, :inspect)
+  drills = Rule.all.flat_map(rule => mixed.segments_for(rule)
+      .map(segment => Difference { segment, rule }))
+    + [Difference { segment: :first_letter, rule: :nothing_first }]
+  expect Set.of(drills).size == 26
+  for seed, focus in drills {
+    expect corrections_for(deal(exercise, focus, seed))
+      .any(it => exercise == :arrange or it.difference == focus)
+  }
+}
+
 test "some mixed shelves have identical labels, and some don't" {
   sizes = List.filled_by(20, seed => Set.of(deal(:arrange, none, seed)).size)
   expect sizes.has(7) and sizes.has(8)

@@ -10,6 +10,12 @@ pub const optional_segments: List<Segment> =
 // The extras that one shelf's labels may have. With more, a label wouldn't be believable.
 pub type Extras = List<Segment> where it.size <= 2
 
+// It has at most two of the extras.
+pub spec fn is_believable(book: Label) -> Bool {
+  extras: [Segment] = [:first_work, :second_work, :year_letter, :issue, :part, :copy_number]
+  extras.count(it => book.mark(it) != "") <= 2
+}
+
 pub fn is_in_use(segment: Segment, extras: Extras) -> Bool {
   not segment.is_extra() or extras.has(segment)
 }

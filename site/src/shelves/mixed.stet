@@ -8,6 +8,7 @@ import ./lookalikes { lookalikes }
 import ./variety { is_varied, tries }
 
 const chance_of_twins = 0.4
+const most_redraws = 8
 
 // Each new label branches from an earlier one, at a segment where the next rule applies.
 pub fn mixed_labels(size: ShelfSize, edit rng: Rng) -> List<Label> {
@@ -28,7 +29,7 @@ pub fn mixed_labels(size: ShelfSize, edit rng: Rng) -> List<Label> {
     next = if is_twin {
       pick(labels, edit rng)
     } else {
-      branch(labels, rules[at % rules.size], extras, edit rng)
+      telling_branch(labels, rules[at % rules.size], extras, edit rng)
     }
 
     labels.push(next)
@@ -36,6 +37,25 @@ pub fn mixed_labels(size: ShelfSize, edit rng: Rng) -> List<Label> {
 
   proof variety.four_rules_take_variety(labels, rules[1..5])
   labels
+}
+
+// A rule on digits should catch someone who misreads them. Some marks can't, such as volume 1, which
+// is first by either reading, so the branch is then drawn again.
+fn telling_branch(labels: [Label], rule: Rule, extras: Extras, edit rng: Rng) -> Label {
+  claim any earlier in labels { first_difference(earlier, result)?.rule == rule }
+
+  var child = branch(labels, rule, extras, edit rng)
+  for _ in 0..most_redraws {
+    if not rule.can_be_misread() or labels.any(it => are_a_trap(it, child, rule)) { break }
+    child = branch(labels, rule, extras, edit rng)
+  }
+
+  child
+}
+
+fn are_a_trap(a: Label, b: Label, rule: Rule) -> Bool {
+  difference = first_difference(a, b) else return false
+  difference.rule == rule and is_trap(a.mark(difference.segment), b.mark(difference.segment))
 }
 
 fn branch(labels: [Label], rule: Rule, extras: Extras, edit rng: Rng) -> Label {
