@@ -128,7 +128,9 @@ test "a volume, an issue, a part and a copy are refused out of order, with the o
   }
 }
 
-const pieces: List<Text> = ["Q", "a", "V", "v.", ".", " ", "0", "7", "25", "1999", "é", ".B3"]
+const pieces: List<Text> = [
+  "Q", "a", "V", "v.", ".", " ", "0", "7", "25", "1999", "é", ".B3", "c", "no", "copy",
+]
 
 test "whatever is typed is refused, or reads back as it's printed" (choices: List<u8>) {
   typed = "Q7" + choices.map(choice => pieces[Int(choice) % pieces.size]).join("")
@@ -136,13 +138,55 @@ test "whatever is typed is refused, or reads back as it's printed" (choices: Lis
   expect parse(found.text()) == found
 }
 
-test "four digits that stand alone after the class are a year, unless they follow v." (
+// Returns every way to follow one of `starts` with one of `endings`.
+fn joined(starts: [Text], endings: [Text]) -> List<Text> {
+  starts.flat_map(start => endings.map(ending => start + ending))
+}
+
+// These are the marks that are likeliest to be taken for their neighbors. Commas part them here.
+test "every label reads back as it's printed, even if its letters look like other segments" {
+  set_time_limit(120s)
+  work = joined(["V,2,", "C,1998,"], [",", "X,", "V,", "C,", "NO,", "PT,", "VOL,", "COP,"])
+  cutters = joined(work, work + [",,,"]) + [",,,,,,"]
+  years: List<Text> = [",,", "1998,,", "1998,B,", "1998,V,", "1998,C,"]
+  numbers = each(",,,", "1998,,,", ",2,,", ",,2,", ",,,2", "1,2,3,4")
+  for written in joined(cutters, years) {
+    printed = Label { marks: "Q,7,,{written}{numbers}".split(',').list().map(it => copy it) }
+    expect parse(printed.text()) == printed
+  }
+}
+
+// Each pair is a way that a segment could be typed before there were extras, and how it's printed.
+test "a label with no extras is read as it was, however its parts are run together" {
+  (first, second, year, volume) = (
+    each((".b43", " .B43"), (" C 4", " .C4"), ("p1998", " .P1998")),
+    each(
+      ("", ""),
+      ("x5", " X5"),
+      ("l 88", " L88"),
+      ("l1988", " L1988"),
+      ("n 19885", " N19885"),
+      ("C2", " C2"),
+      ("V 2", " V2"),
+      (".v2", " V2"),
+      (" .c 2", " C2"),
+    ),
+    each("", " 2013"),
+    each(("", ""), ("v.2", " v.2"), ("V. 1998", " v.1998")),
+  )
+  typed = "qa76{first.0}{second.0}{year}{volume.0}"
+  expect plain_marks(typed)[7] == year.trim()
+  expect parse(typed).text() == "QA76{first.1}{second.1}{year}{volume.1}"
+}
+
+test "four digits that stand alone after the class are a year, unless they follow a word such as v." (
   choices: [u8; 3],
 ) {
   start = "Q7" + choices.map(choice => pieces[Int(choice) % pieces.size]).join("")
   found = parse("{start} 2013") catch _ { return }
-  is_volume = start.trim().lower_ascii().ends_with("v.")
-  expect found.mark(if is_volume { :volume } else { :year }) == "2013"
+  words = [("v.", Segment.volume), ("no.", :issue), ("c.", :copy_number), ("copy", :copy_number)]
+  word = words.first_where(it => start.trim().lower_ascii().ends_with(it.0))
+  expect found.mark(word.map(it => it.1) else :year) == "2013"
 }
 
 test "of all the ways to type a Cutter, just those that look like a volume or a copy are refused" {

@@ -48,6 +48,21 @@ test "a bad link's warning says what's wrong, and stays until it's dismissed" {
   expect tab.count(css(".toast")) == 0
 }
 
+test "a link is refused for each label that typing would refuse" {
+  set_time_limit(120s)
+  tab = open_blank_tab()
+  for slip in [
+    "QA76 Ha", "QA76 .P98 H 1920", "QA76 .P98 Harr", "QA76 .P98 1920 b", "QA76 .P98 1920ab",
+    "QA76 .P98 c.02", "QA76 .P98 c2", "G1019 1970 .T5", "QA76 .P98 c.2 v.1",
+  ] {
+    tab.visit("/?shelf=Q1,{slip}")
+    tab.type("Book A", slip)
+    advice = tab.texts(css(".compare small"))[0]
+    expect tab.is_visible("Waiting for two call numbers") and shelf(tab).size == 8
+    expect warning_on(tab).ends_with("Label 2 is “{slip}”. {advice}")
+  }
+}
+
 test "a link with a slip in it stays in the address, where it can be mended" {
   link = "/?shelf=QA9,QA76.50,QA100"
   expect open_tab(link).address() == link
