@@ -1,6 +1,8 @@
 .bookcase {
   --columns: var(--books);
-  --book-height: 20rem;
+  /* The books grow with their stickers, which have room for seven lines or more. */
+  --more-lines: max(0, var(--most-lines, 0) - 7);
+  --book-height: calc(20rem + var(--more-lines) * 1.4rem);
   --shelf-width: calc(var(--columns) * 6.25rem);
   --headroom: 3.5rem;
   --plank: 1.3rem;
@@ -85,7 +87,7 @@
 
 /* A finger takes a book by its label, which leaves the rest of the spine to scroll by. */
 @media (pointer: coarse) {
-  .shelf :global(.sortable-handle) { top: 48% }
+  .shelf :global(.sortable-handle) { top: calc(48% - var(--more-lines) * 0.65rem) }
 }
 
 button.plain {
@@ -156,7 +158,7 @@ button.plain:hover :global(.spine) { translate: 0 -0.25rem }
 }
 
 @media (max-width: 42rem) {
-  .bookcase { --columns: 4; --book-height: 14rem; --headroom: 1.9rem; border-width: 0.4rem 0.4rem 0 }
+  .bookcase { --columns: 4; --book-height: calc(14rem + var(--more-lines) * 1.25rem); --headroom: 1.9rem; border-width: 0.4rem 0.4rem 0 }
   .bookcase :global(.arrows), .shelf::before, .shelf::after { display: none }
   .slip { top: -1.8rem }
 }

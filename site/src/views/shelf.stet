@@ -4,7 +4,7 @@ import ../rules/filing { first_difference }
 import ../rules/reshelving { right_order }
 import ../session
 import ./arrows { Arrows }
-import ./spine { Spine }
+import ./spine { Spine, most_sticker_lines }
 
 pub view ShelfToArrange() {
   <Bookcase>
@@ -93,6 +93,7 @@ view Bookcase(children: view()) {
     class="bookcase"
     class.long={session.current.books.size > 8}
     style.--books={session.current.books.size}
+    style.--most-lines={most_sticker_lines(session.current.labels())}
   >
     children()
   </div>

@@ -52,7 +52,7 @@
   --characters: max(5, var(--longest-line));
   display: flex;
   flex-direction: column;
-  height: 9.3em;
+  height: calc(9.3em + var(--more-lines) * 1.24em);
   margin-inline: 9%;
   padding: 0.3em 0 0.3em max(3%, 41% - var(--characters) * 0.5ch);
   border-radius: 3px;

@@ -1,3 +1,4 @@
+import ../rules/filing { first_difference }
 import ../rules/label { Label, Segment }
 import ../shelves/covers { cover_for }
 
@@ -16,6 +17,11 @@ fn sticker_lines(label: Label, highlight: Segment?) -> List<List<Segment>> {
   }
 
   lines
+}
+
+// This has room for any highlight, so that the shelf doesn't grow when it's checked.
+pub fn most_sticker_lines(shelf: [Label]) -> Int? {
+  shelf.flat_map(a => shelf.map(b => sticker_lines(a, first_difference(a, b)?.segment).size)).max()
 }
 
 // A book as it stands on a shelf. A screen reader gets just its call number.
