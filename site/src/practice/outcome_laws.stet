@@ -1,6 +1,7 @@
 // Who must never get a tick. Nothing here runs.
 import ../rules/filing { Rule, first_difference }
 import ../rules/label { Label }
+import ../rules/runs
 import ./outcomes { outcome_for }
 import ./round { Round }
 
@@ -32,6 +33,11 @@ pub proof fn misreading_earns_no_tick(round: Round, rule: Rule) {
   }
 
   claim outcome_for(round, rule) != :right
+
+  runs.run_is_in_order(shelf, round.staying())
+  prove every place in round.staying() {
+    round.needless_flags().has(place) or not round.flagged.has(place)
+  }
 }
 
 // That's so even if books were moved and put back, or identical ones changed places.

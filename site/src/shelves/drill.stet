@@ -92,6 +92,7 @@ pub proof fn is_drill_in_any_order(labels: [Label], reordered: [Label], focus: D
 
 pub fn drill_labels(focus: Difference, size: ShelfSize, edit rng: Rng) -> List<Label> {
   claim result.size == size and is_drill(result, focus)
+  claim every label in result { invent.is_believable(label) }
   claim if is_on_digits(focus) { has_trap(result, focus.segment) }
   claim if focus.rule == :class_letters { has_lone_letter_and_pair(result) }
   claim if is_on_work_letters(focus) { has_mark_and_its_start(result, focus.segment) }
@@ -137,6 +138,7 @@ fn half_lacking(stem: Label, segment: Segment, size: ShelfSize, edit rng: Rng) -
   claim never panics
   claim result.size == size and is_half_lacking(result, stem, segment)
   claim 2 * result.count(it => it.mark(segment) == "") == size
+  claim every label in result { invent.has_no_more_than(label, stem) }
 
   marks = lookalikes(segment, edit rng)
   var endings = every_ending(stem, segment)
@@ -162,6 +164,7 @@ spec fn is_half_lacking(labels: [Label], stem: Label, segment: Segment) -> Bool 
 
 fn every_ending(stem: Label, segment: Segment) -> List<Label> {
   claim result.size > 0 and every ending in result { ending.mark(segment) == stem.mark(segment) }
+  claim every ending in result { invent.has_no_more_than(ending, stem) }
 
   var endings: List<Label> = [stem]
   for later in invent.optional_segments {

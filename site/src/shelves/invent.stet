@@ -20,6 +20,15 @@ pub fn is_in_use(segment: Segment, extras: Extras) -> Bool {
   not segment.is_extra() or extras.has(segment)
 }
 
+pub spec fn keeps_to(book: Label, extras: Extras) -> Bool {
+  every segment: Segment { book.mark(segment) == "" or is_in_use(segment, extras) }
+}
+
+// It has no segment that `other` lacks.
+pub spec fn has_no_more_than(book: Label, other: Label) -> Bool {
+  every segment: Segment { book.mark(segment) == "" or other.mark(segment) != "" }
+}
+
 // Returns a label that has a mark in every segment that's in use.
 pub fn full_label(extras: Extras, edit rng: Rng) -> Label {
   claim is_full(result, extras)
@@ -55,6 +64,7 @@ pub fn relative(
   proved require parent.mark(segment) != "", mark != "", segment.allows(mark)
   proved require is_in_use(segment, extras)
   claim agree_up_to(result, parent, segment) and result.mark(segment) == mark
+  claim if keeps_to(parent, extras) { keeps_to(result, extras) }
   claim never panics
 
   var child = splice(parent, segment, mark, full_label(extras, edit rng))
@@ -80,6 +90,10 @@ pub fn splice(start: Label, segment: Segment, mark: Str, ending: Label) -> Label
   proved require start.mark(segment) != "", ending.mark(segment) != ""
   proved require mark != "", segment.allows(mark)
   claim agree_up_to(result, start, segment) and result.mark(segment) == mark
+  claim every other: Segment {
+    result.mark(other) == "" or start.mark(other) != "" or ending.mark(other) != ""
+  }
+
   claim never panics
 
   at = Int(segment)
@@ -92,6 +106,7 @@ pub fn splice(start: Label, segment: Segment, mark: Str, ending: Label) -> Label
 pub fn without(whole: Label, segment: Segment) -> Label {
   proved require segment.can_be_missing()
   claim agree_up_to(result, whole, segment) and result.mark(segment) == ""
+  claim has_no_more_than(result, whole)
   claim never panics
 
   last = match segment {

@@ -3,7 +3,7 @@ import random { Rng }
 import ../rules/filing { Rule, first_difference, is_trap, rule_for }
 import ../rules/label { Label, Segment }
 import ./drill { ShelfSize }
-import ./invent { Extras, full_label, pick, relative, without }
+import ./invent { Extras, full_label, keeps_to, pick, relative, without }
 import ./lookalikes { lookalikes }
 import ./variety { is_varied, tries }
 
@@ -13,6 +13,7 @@ const most_redraws = 8
 // Each new label branches from an earlier one, at a segment where the next rule applies.
 pub fn mixed_labels(size: ShelfSize, edit rng: Rng) -> List<Label> {
   claim result.size == size and is_varied(result)
+  claim every label in result { invent.is_believable(label) }
 
   rules = rng.sample(Rule.all, Rule.all.size)
   has_twins = rng.chance(chance_of_twins)
@@ -24,6 +25,7 @@ pub fn mixed_labels(size: ShelfSize, edit rng: Rng) -> List<Label> {
   for at in 1..size {
     // The first four branches try four rules, which is enough to make the shelf varied.
     invariant every earlier in 1..min(at, 5) { tries(labels, rules[earlier]) }
+    invariant every label in labels { keeps_to(label, extras) }
 
     is_twin = has_twins and at == size - 1
     next = if is_twin {
@@ -39,10 +41,12 @@ pub fn mixed_labels(size: ShelfSize, edit rng: Rng) -> List<Label> {
   labels
 }
 
-// A rule on digits should catch someone who misreads them. Some marks can't, such as volume 1, which
-// is first by either reading, so the branch is then drawn again.
+// A rule on digits should catch someone who misreads them. Some marks can't, such as volume 1,
+// which is first by either reading, so the branch is then drawn again.
 fn telling_branch(labels: [Label], rule: Rule, extras: Extras, edit rng: Rng) -> Label {
+  proved require can_branch(labels, extras)
   claim any earlier in labels { first_difference(earlier, result)?.rule == rule }
+  claim keeps_to(result, extras)
 
   var child = branch(labels, rule, extras, edit rng)
   for _ in 0..most_redraws {
@@ -59,8 +63,8 @@ fn are_a_trap(a: Label, b: Label, rule: Rule) -> Bool {
 }
 
 fn branch(labels: [Label], rule: Rule, extras: Extras, edit rng: Rng) -> Label {
-  proved require labels.size > 0, invent.is_full(labels[0], extras)
-  proved require any extra in extras { rule_for(extra) == :work_letters }
+  proved require can_branch(labels, extras)
+  claim keeps_to(result, extras)
   claim any earlier in labels { first_difference(earlier, result)?.rule == rule }
   claim never panics
 
@@ -73,6 +77,14 @@ fn branch(labels: [Label], rule: Rule, extras: Extras, edit rng: Rng) -> Label {
 
   rivals = lookalikes(segment, edit rng).filter(it => it != mark)
   relative(parent, segment, closest_rival(segment, mark, rivals), extras, edit rng)
+}
+
+// The first label has a segment for every rule, and no label has extras that it lacks.
+spec fn can_branch(labels: [Label], extras: Extras) -> Bool {
+  labels.size > 0
+    and invent.is_full(labels[0], extras)
+    and (any extra in extras { rule_for(extra) == :work_letters })
+    and every label in labels { keeps_to(label, extras) }
 }
 
 // The segments at which a rule is drilled.
