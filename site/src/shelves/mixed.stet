@@ -25,6 +25,8 @@ pub fn mixed_labels(size: ShelfSize, edit rng: Rng) -> List<Label> {
   for at in 1..size {
     // The first four branches try four rules, which is enough to make the shelf varied.
     invariant every earlier in 1..min(at, 5) { tries(labels, rules[earlier]) }
+
+    // The whole shelf shares two extras, so no label can have a third.
     invariant every label in labels { keeps_to(label, extras) }
 
     is_twin = has_twins and at == size - 1
