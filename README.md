@@ -1,8 +1,8 @@
 # Putting the Shelf in Order
 
 A drill for library trainees, on call numbers in the Library of Congress style, such as
-`QA76.73 .P98 L88 2013 v.2`. Some of those digits are whole numbers and some are decimals. The page
-finds the rule behind each book that you misplace, and builds a shelf where that rule decides.
+`QA76.73 .P98 L88 2013b v.2 c.3`. Some of those digits are whole numbers and some are decimals. The
+page finds the rule behind each book that you misplace, and builds a shelf where that rule decides.
 
 It's written in Stet and has no server. Stet's pages are experimental, and this one has been tried
 only in Chromium.
@@ -90,9 +90,9 @@ A checked shelf, whatever is flagged:
   for it just when it decides some pairs and they're all the right way round, and an inspection just
   when a stray that breaks it was found, with no needless flag. Flagging every book earns nothing.
   The next two rules are the only exceptions.
-- **The class number, the decimal, Cutter digits and volumes** earn a tick only if the shelf has a
-  pair that the rule decides and the wrong reading would swap. So a shelf that's arranged by
-  misreading one rule's digits never ticks that rule.
+- **Rules 2, 3, 5 and 7, on digits,** earn a tick only if the shelf has a pair that the rule decides
+  and the wrong reading would swap. For an inspector, both must be books that stay. So misreading one
+  rule's digits never ticks that rule, in either exercise.
 - **An arrangement whose labels are just as they were dealt earns no ticks.** Remembering how they
   were dealt is only tested.
 
@@ -112,10 +112,12 @@ Dealing, for every seed:
 - **A drill's labels agree right up to its segment,** and its rule decides between every two of them.
   In a drill on "nothing before something", half of them lack the segment, and it decides between
   each of those and each of the others.
-- **A drill on a class number, a decimal, Cutter digits or a volume** has a pair that the wrong
-  reading would swap. On a shelf to inspect, such a pair is among the books that stay, whatever is
-  flagged. So no right answer looks right to someone who misreads those digits.
+- **A drill on a class number, a decimal, Cutter digits, a volume, an issue, a part or a copy** has a
+  pair that the wrong reading would swap. On a shelf to inspect, such a pair is among the books that
+  stay, whatever is flagged. So no right answer looks right to someone who misreads those digits.
 - **A drill on class letters** has a lone letter and a pair that starts with it, such as Q and QA.
+  One on work letters has a pair where one starts the other, such as Ha and Har.
+- **No label has more than two extras.**
 - **A shelf to arrange has at least three books to move, and one to inspect has one to three.** In a
   drill to inspect, every correction names the drill's segment and rule, whatever is flagged.
 
@@ -123,19 +125,22 @@ Dealing, for every seed:
 
 The proofs stop at rules/, shelves/ and practice/, apart from the three about the page above.
 
-- The tables that say which segments are whole numbers or decimals, which rule each one has, and how
-  many books each exercise has.
-- Reading and printing call numbers and links.
+- The tables that give the segments' order, which of them are whole numbers or decimals, which rule
+  each one has, and how many books each exercise has.
+- Reading and printing call numbers and links, including that a printed label reads back, and that
+  older spellings are read as they were.
 - That the session deals the drill that was asked for, records each checked shelf just once, and
   keeps what two tabs record.
-- What's saved, restored or put aside, including that the task that keeps the shelves leaves the
-  record alone, and that only Check the shelf checks one.
+- What's saved, restored or put aside, including what was saved before there were extras, that the
+  task that keeps the shelves leaves the record alone, and that only Check the shelf checks one.
 - All that the page draws and says, including the counts in the heading, and that a drag doesn't
   carry over to a new shelf.
 - That a book's gap is the nearest that suits it, and that the right order leaves identical labels
   as they stood.
 - That shelves vary: a mixed one to arrange tries at least five rules, the number of strays changes,
   and a stray is often where misreading its digits would put it.
+- How often a mixed shelf has neighbors that an extra decides, and how often it catches a misreader.
+  Over 1,000 shelves to arrange, that last is 71 to 74%, by rule.
 
 ### Checked as it runs
 
@@ -157,6 +162,13 @@ The proofs stop at rules/, shelves/ and practice/, apart from the three about th
   So `.H 1920` is refused, as a letter with no digits and then a year.
 - Either case will do, except that a small `v` or `c` is a Cutter's letter only just after a point.
   So `v2` and `c2` are refused, `V2` and `.v2` are Cutters, and `v.2` is a volume.
+- A single letter that touches the digits after it is never a work letter. So `.P98x1998` has the
+  second Cutter X1998, and `.P98x 1998` has a work letter and a year.
+- Letters that run together are one word. So `1920bc.2` is refused, or else `sec.2` would be read as
+  the work letters Se and copy 2.
+- Work letters are compared by their letters alone, so `.B43 Ha` comes before `.B43x`.
+- A drill on an extra also has one later extra, if there is one, and the other drills have none. A
+  mixed shelf has one extra of letters and one of numbers.
 - A misplaced book is compared with the nearest staying book that it's on the wrong side of, since
   that's the comparison that went wrong.
 - Flagging a book that can stay isn't counted as an error, or one stray could cost several. It's
