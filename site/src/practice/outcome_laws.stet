@@ -1,5 +1,5 @@
 // Who must never get a tick. Nothing here runs.
-import ../rules/filing { Rule, first_difference }
+import ../rules/filing { Rule, files_before, first_difference }
 import ../rules/label { Label }
 import ../rules/runs
 import ./outcomes { outcome_for }
@@ -34,9 +34,17 @@ pub proof fn misreading_earns_no_tick(round: Round, rule: Rule) {
 
   claim outcome_for(round, rule) != :right
 
+  // With no needless flag, the telling pair is unflagged, so it's in order by both readings.
+  if outcome_for(round, rule) != :right { return }
+  telling = outcomes.telling_places(round)
   runs.run_is_in_order(shelf, round.staying())
-  prove every place in round.staying() {
-    round.needless_flags().has(place) or not round.flagged.has(place)
+  prove every place in telling { 0 <= place < shelf.size and not round.flagged.has(place) }
+  prove every a in telling {
+    every b in telling {
+      if files_before(shelf[a], shelf[b]) and first_difference(shelf[b], shelf[a])?.rule == rule {
+        a < b
+      }
+    }
   }
 }
 

@@ -15,17 +15,9 @@ pub fn outcome_for(round: Round, rule: Rule) -> Outcome? {
   spec is_blamed = any error in round.errors() { error.difference.rule == rule }
   claim (result == :wrong) == is_blamed
 
-  // An inspector's pair has to be among the books that stay, since a stray may look misplaced by
-  // either reading.
-  spec shelf = round.labels()
-  spec telling = if round.exercise == :inspect {
-    round.staying()
-  } else {
-    range_list(0, shelf.size)
-  }
-
-  spec can_earn =
-    not is_blamed and (not rule.can_be_misread() or would_swap_a_pair(shelf, telling, rule))
+  spec can_earn = not is_blamed
+    and (not rule.can_be_misread()
+      or would_swap_a_pair(round.labels(), telling_places(round), rule))
   claim if round.exercise == :arrange {
     (result == :right)
       == (can_earn and is_kept(round.labels(), rule) and round.labels() != round.labels_as_dealt())
@@ -53,6 +45,12 @@ pub fn outcome_for(round: Round, rule: Rule) -> Outcome? {
   if is_shown { :right } else { none }
 }
 
+// An inspector's pair has to be among the books that stay, since a stray may look misplaced by
+// either reading.
+pub spec fn telling_places(round: Round) -> [Int] {
+  if round.exercise == :inspect { round.staying() } else { range_list(0, round.books.size) }
+}
+
 // The rule decides between some two of the books, and the wrong reading would swap them.
 spec fn would_swap_a_pair(shelf: [Label], places: [Int], rule: Rule) -> Bool {
   any a in places {
@@ -64,6 +62,7 @@ spec fn would_swap_a_pair(shelf: [Label], places: [Int], rule: Rule) -> Bool {
 
 fn has_trap(round: Round, rule: Rule) -> Bool {
   proved require rule.can_be_misread()
+  claim result == would_swap_a_pair(round.labels(), telling_places(round), rule)
 
   shelf = round.labels()
   places = match round.exercise {
