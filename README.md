@@ -12,6 +12,13 @@ only in Chromium.
     stet prove          # proves the claims
     stet release        # writes the site to site/dist
 
+## An open question
+
+The ticket files a range by its first number, and doesn't say what happens when two start alike, as
+`v.1`, `v.1-3` and `v.1-12` do. They can't tie, since two different labels must have one right order,
+and a correction must name the first segment where they differ. So the one that ends sooner comes
+first, under rule 7, whatever follows: `v.1 no.9` is before `v.1-3 no.2`. Is that the library's rule?
+
 ## What a label has
 
 The segments are compared in this order. All but the first two may be missing, and then rule 8
@@ -30,14 +37,19 @@ decides.
 - A volume may be typed `vol. 2`, and a copy `copy 2`. With their point, `v.`, `vol.`, `no.`, `pt.`
   and `c.` are never work letters or a year letter. If they're out of order, the refusal gives the
   order.
+- A volume, an issue or a part may be a *range*, such as `v.1-3`, but a copy or a year can't. It's
+  typed with a hyphen or a dash (–), with or without spaces. Each number has a volume's limits on
+  digits, and the second must be greater than the first.
+- A range files by its first number, as a whole number, under rule 7. So `v.9-10` comes after `v.3`
+  and before `v.11`. No drill is on ranges, and no invented label has one.
 - Spellings that print alike are identical labels, and every printed label reads back as itself.
 - Work letters, year letters, issues, parts and copies are a label's *extras*. Each has a drill, and
   another for when it's missing. An invented label has at most two of them.
 - At least half of the mixed shelves have neighbors that an extra decides. At least 60% of those to
   arrange catch someone who misreads a rule's digits, for each of rules 2, 3, 5 and 7.
 - An inspector ticks one of those four rules only if the wrong reading would swap two books that stay.
-- Labels that were accepted before there were extras are read, printed and filed as they were, and
-  the records, queues, shelves and links of that time still work.
+- Labels that were accepted before there were extras or ranges are read, printed and filed as they
+  were, and the records, queues, shelves and links of that time still work.
 
 ## Using it
 
