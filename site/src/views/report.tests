@@ -62,6 +62,21 @@ test "an arrow leads from each misplaced book to its gap" {
   expect tab.attribute(css(".arrows .head:last-child"), "d") == "M 300 58 l -7 -12 h 14 z"
 }
 
+// A head's box is the same whether or not it's cut off, but the pointer finds only what shows.
+test "an arrow to either end of the shelf shows the half of its head that's past the books" {
+  (labels, gap) = each(("Q2,Q3,Q4,Q1", 0), ("Q4,Q1,Q2,Q3", 4), ("Q2,Q2,Q2,Q2,Q2,Q2,Q2,Q1", 0))
+  tab = open_tab("/?shelf={labels}")
+  tab.resize(each(673, 1280), 800)
+  tab.click("Check the shelf")
+  bookcase = tab.bounding_box(css(".bookcase"))
+  book = tab.bounding_boxes(css(".shelf > li"))[0]
+  head = tab.bounding_box(css(".arrows .head"))
+  expect (head.x + head.width / 2.0 - book.x - F64(gap) * book.width).abs() < 1.0
+  outer_corner = head.x + head.width * (if gap == 0 { 0.2 } else { 0.8 })
+  tab.point_at(css(".bookcase"), outer_corner - bookcase.x, head.y + 1.0 - bookcase.y)
+  expect tab.count(css(".head:hover")) == 1
+}
+
 test "the right order can be shown, without changing the marking" {
   tab = open_tab(two_strays)
   dealt = shelf(tab)
