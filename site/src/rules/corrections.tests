@@ -55,6 +55,28 @@ test "on a shelf with extras, two swapped neighbors are one correction, at their
   }
 }
 
+test "so are two swapped neighbors on a shelf of bound volumes" {
+  in_order = [
+    "Q1 .N2", "Q1 .N2 v.1-2", "Q1 .N2 v.3", "Q1 .N2 v.9-10", "Q1 .N2 v.11", "Q1 .N2 v.12 no.1-6",
+    "Q1 .N2 v.12 no.7-12", "Q1 .N2 v.100-101",
+  ]
+  differences = [
+    "volume nothing_first",
+    "volume volume",
+    "volume volume",
+    "volume volume",
+    "volume volume",
+    "issue volume",
+    "volume volume",
+  ]
+  expect marked(in_order) == []
+  for at, difference in differences {
+    var swapped = copy in_order
+    swapped.swap(at, at + 1)
+    expect marked(swapped, [at]) == ["{at}/{at + 1} {difference}"]
+  }
+}
+
 // Tries every set of books that could stay.
 fn fewest_by_brute_force(numbers: [Int]) -> Int {
   var most = 0

@@ -61,7 +61,15 @@ pub spec fn is_first_difference(a: Label, b: Label, difference: Difference) -> B
 // Of two identical labels, neither files before the other.
 pub fn files_before(a: Label, b: Label) -> Bool {
   segment = first_difference(a, b)?.segment else return false
-  reads_lower(segment.reading, a.mark(segment), b.mark(segment))
+  (mine, theirs) = deciding_parts(a.mark(segment), b.mark(segment))
+  reads_lower(segment.reading, mine, theirs)
+}
+
+// Returns what's compared of two marks, which is all of them unless one is a range. Then it's their
+// first numbers, or in a tie their second ones, which is empty for a single number.
+pub fn deciding_parts(a: Str, b: Str) -> (Str, Str) {
+  ((first_a, second_a), (first_b, second_b)) = (a.cut('-'), b.cut('-'))
+  if first_a != first_b { (first_a, first_b) } else { (second_a else "", second_b else "") }
 }
 
 // Decimals are compared a place at a time from the left, just as words are. So are whole numbers,

@@ -49,6 +49,35 @@ test "a segment that one label lacks is settled by nothing before something" {
   expect named("QA76", "QA76 c.1") == "copy_number by nothing_first"
 }
 
+fn ruling(a: Str, b: Str) -> Text {
+  "{if files_before(parse(a), parse(b)) { "before" } else { "not before" }} at {named(a, b)}"
+}
+
+test "a range files by its first number, after the segments before it" {
+  expect ruling("Q1 pt.1-9", "Q1 pt.2") == "before at part by volume"
+  expect ruling("Q1 v.2", "Q1 v.2 no.1-6") == "before at issue by nothing_first"
+  expect ruling("Q1 1998 v.7-9", "Q1 1999 v.1-3") == "before at year by year"
+}
+
+test "of two that start alike, the one that ends sooner is first, whatever follows" {
+  expect ruling("Q1 v.1 no.9", "Q1 v.1-3 no.2") == "before at volume by volume"
+  expect ruling("Q1 v.1-9 c.2", "Q1 v.1-10") == "before at volume by volume"
+  expect ruling("Q1 v.1-3 no.9", "Q1 v.1-3 no.10") == "before at issue by volume"
+}
+
+test "single numbers and ranges file as their values do" {
+  word = each("v.", "no.", "pt.")
+  ends = [1, 2, 9, 10, 11, 100, 101, 9999]
+  spans = ends.flat_map(first => ends.filter(last => last >= first).map(last => (first, last)))
+  labels = spans.map(((first, last)) => {
+    parse(if first == last { "Q1 {word}{first}" } else { "Q1 {word}{first}-{last}" })
+  })
+
+  for i, a in labels {
+    for j, b in labels { expect files_before(a, b) == (spans[i] < spans[j]) }
+  }
+}
+
 test "a trap is a pair that the wrong reading would swap" {
   expect is_trap("9", "76") and is_trap("73", "9")
   expect not is_trap("7", "76") and not is_trap("2", "73")

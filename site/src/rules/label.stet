@@ -34,6 +34,9 @@ pub fn Segment.is_extra(self) -> Bool {
 
 pub fn Segment.is_work_letters(self) -> Bool { self is :first_work | :second_work }
 
+// Several of these may be bound in one book, whose mark is then a range such as 1-3.
+pub fn Segment.can_be_range(self) -> Bool { self is :volume | :issue | :part }
+
 // Whether two labels can first differ in that one of them lacks it. Every label has its class, and
 // one that lacks a Cutter's digits already differs at its letter.
 pub fn Segment.can_be_missing(self) -> Bool {
@@ -98,7 +101,21 @@ pub fn Reading.allows(self, mark: [u8]) -> Bool {
   }
 }
 
-pub fn Segment.allows(self, mark: Str) -> Bool { mark.size <= @longest and @reading.allows(mark) }
+pub fn Segment.allows(self, mark: Str) -> Bool {
+  @allows_single(mark) or (@can_be_range() and @allows_range(mark))
+}
+
+fn Segment.allows_single(self, mark: [u8]) -> Bool {
+  mark.size <= @longest and @reading.allows(mark)
+}
+
+fn Segment.allows_range(self, mark: [u8]) -> Bool {
+  (first, some(second)) = mark.cut('-') else return false
+  not first.is_empty()
+    and @allows_single(first)
+    and @allows_single(second)
+    and (first.size, first) < (second.size, second)
+}
 
 // Every label has a class. A Cutter has both its letter and its digits, and there's no second
 // Cutter without a first. Work letters need their Cutter, and a year letter its year.

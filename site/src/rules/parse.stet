@@ -6,6 +6,8 @@ pub type Unreadable =
   | missing(Segment)
   | too_long(Segment)
   | needless_zero(Segment)
+  | open_range
+  | range_not_rising
   | small_v
   | small_c
   | out_of_order
@@ -18,6 +20,8 @@ pub fn Unreadable.advice(self) -> Text {
     :needless_zero(segment) if segment.reading == :whole =>
       "The {segment.title} can't start with 0."
     :needless_zero(segment) => "The {segment.title} can't end in 0."
+    :open_range => "A range needs both of its numbers, as in v.1-3."
+    :range_not_rising => "In a range, the second number must be greater than the first."
     :small_v => "A Cutter needs a capital there, and a volume is written v.2."
     :small_c => "A Cutter needs a capital there, and a copy is written c.2."
     :out_of_order => "The order is volume, issue, part, copy, as in v.2 no.3 pt.1 c.2."
@@ -30,6 +34,7 @@ pub fn Unreadable.advice(self) -> Text {
 const letters = ascii_set_where(c => c is 'A'..='Z' | 'a'..='z')
 const digits = ascii_set_where(c => c is '0'..='9')
 const year_size = 4
+const dashes: List<Text> = ["-", "–"]
 
 // The point tells the volume "v.2" from the Cutter "V2".
 const number_words: List<(Text, Segment)> = [
@@ -106,9 +111,26 @@ fn Scanner.read_numbers(edit self) {
     if not @marks[Int(segment)].is_empty() { return }
     if @marks[Int(segment)..].any(mark => not mark.is_empty()) { fail Unreadable.out_of_order }
     @skip(word.size)
-    @read_mark(segment)
+    if segment.can_be_range() { @read_number_or_range(segment) } else { @read_mark(segment) }
   }
 }
+
+fn Scanner.read_number_or_range(edit self, segment: Segment) {
+  if @dash() is not none { fail Unreadable.open_range }
+  @read_mark(segment)
+  dash = @dash() else return
+  @skip(dash.size)
+  if not starts_with_digit(@rest) { fail Unreadable.open_range }
+
+  // Each of the two is read as a mark, and so has a single number's limits.
+  first = @marks[Int(segment)]
+  @read_mark(segment)
+  range = "{first}-{@marks[Int(segment)]}"
+  if not segment.allows(range) { fail Unreadable.range_not_rising }
+  @marks[Int(segment)] = range
+}
+
+fn Scanner.dash(self) -> Text? { dashes.first_where(dash => @rest.starts_with(dash)) }
 
 fn Scanner.number_word(self) -> (Text, Segment)? {
   number_words.first_where(((word, _)) => @rest.lower_ascii().starts_with(word))

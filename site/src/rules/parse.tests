@@ -118,6 +118,43 @@ test advice_for {
   "QA76 .P98 v.1 v.2"                       => "These rules don't cover “v.2” there."
 }
 
+test "a range is printed with a hyphen, however it was typed" {
+  (word, dash) = (each("v.", "no.", "pt."), each("-", "–", " -", "– ", " - ", "\u{a0}–\u{2009}"))
+  expect advice_for("Q1 {word}9{dash}10 c.2") == "Q1 {word}9-10 c.2"
+}
+
+test advice_for {
+  "qa76.p98 VOL. 1 – 3"           => "QA76 .P98 v.1-3"
+  "q1.n2v.12no.7-12c.2"           => "Q1 .N2 v.12 no.7-12 c.2"
+  "Q1 v.1-9999no.9998-9999pt.1-2" => "Q1 v.1-9999 no.9998-9999 pt.1-2"
+  "Q1 v.7- 2013"                  => "Q1 v.7-2013"
+  "Q1 v.3-3"                      => "In a range, the second number must be greater than the first."
+  "Q1 v.10-9"                     => "In a range, the second number must be greater than the first."
+  "Q1 v.3-"                       => "A range needs both of its numbers, as in v.1-3."
+  "Q1 v.-3"                       => "A range needs both of its numbers, as in v.1-3."
+  "Q1 v.3 – no.4"                 => "A range needs both of its numbers, as in v.1-3."
+  "Q1 v.1--3"                     => "A range needs both of its numbers, as in v.1-3."
+  "Q1 v.1-03"                     => "The volume can't start with 0."
+  "Q1 no.0-3"                     => "The issue can't start with 0."
+  "Q1 v.1-10000"                  => "That's too long for the volume."
+  "Q1 pt.10000-10001"             => "That's too long for the part."
+  "Q1 v.1-2-3"                    => "These rules don't cover “-3” there."
+  "Q1 c.1-2"                      => "These rules don't cover “-2” there."
+  "Q1 1998-99"                    => "These rules don't cover “-99” there."
+  "Q1 1998-1999"                  => "These rules don't cover “-1999” there."
+  "Q1-2"                          => "These rules don't cover “-2” there."
+}
+
+test "a range is taken just if its second number is greater" {
+  ends = [1, 2, 9, 10, 11, 19, 20, 99, 100, 101, 999, 1000, 9999]
+  for first in ends {
+    for second in ends {
+      typed = "Q1 v.{first}-{second}"
+      expect (advice_for(typed) == typed) == (second > first)
+    }
+  }
+}
+
 test "a volume, an issue, a part and a copy are refused out of order, with the order" {
   numbers = ["v.1", "no.1", "pt.1", "c.2"]
   for at, later in numbers {
@@ -129,7 +166,8 @@ test "a volume, an issue, a part and a copy are refused out of order, with the o
 }
 
 const pieces: List<Text> = [
-  "Q", "a", "V", "v.", ".", " ", "0", "7", "25", "1999", "é", ".B3", "c", "no", "copy",
+  "Q", "a", "V", "v.", ".", " ", "0", "7", "25", "1999", "é", ".B3", "c", "no", "copy", "-", "–",
+  "v.7-",
 ]
 
 test "whatever is typed is refused, or reads back as it's printed" (choices: List<u8>) {
@@ -149,7 +187,8 @@ test "every label reads back as it's printed, even if its letters look like othe
   work = joined(["V,2,", "C,1998,"], [",", "X,", "V,", "C,", "NO,", "PT,", "VOL,", "COP,"])
   cutters = joined(work, work + [",,,"]) + [",,,,,,"]
   years: List<Text> = [",,", "1998,,", "1998,B,", "1998,V,", "1998,C,"]
-  numbers = each(",,,", "1998,,,", ",2,,", ",,2,", ",,,2", "1,2,3,4")
+  numbers =
+    each(",,,", "1998,,,", ",2,,", ",,2,", ",,,2", "1,2,3,4", "1998-1999,,,", ",1-1998,9-10,4")
   for written in joined(cutters, years) {
     printed = Label { marks: "Q,7,,{written}{numbers}".split(',').list().map(it => copy it) }
     expect parse(printed.text()) == printed
@@ -179,11 +218,16 @@ test "a label with no extras is read as it was, however its parts are run togeth
   expect parse(typed).text() == "QA76{first.1}{second.1}{year}{volume.1}"
 }
 
-test "four digits that stand alone after the class are a year, unless they follow a word such as v." (
+test "four digits that stand alone after the class are a year, unless they follow a word such as v. or a dash" (
   choices: [u8; 3],
 ) {
   start = "Q7" + choices.map(choice => pieces[Int(choice) % pieces.size]).join("")
   found = parse("{start} 2013") catch _ { return }
+  if dashes.any(dash => start.trim().ends_with(dash)) {
+    expect found.text().ends_with("-2013")
+    return
+  }
+
   words = [("v.", Segment.volume), ("no.", :issue), ("c.", :copy_number), ("copy", :copy_number)]
   word = words.first_where(it => start.trim().lower_ascii().ends_with(it.0))
   expect found.mark(word.map(it => it.1) else :year) == "2013"

@@ -49,9 +49,22 @@ test "extras are shown as they're printed, however they were typed" {
   expect tab.is_visible("The two labels are identical.")
 }
 
+test "a range is shown as it's printed, and one that doesn't rise gets advice" {
+  tab = open_tab("/")
+  tab.type("Book A", "qa76.p98 VOL. 1 – 3")
+  tab.type("Book B", "q1.n2v.12no.7-12c.2")
+  expect tab.texts(css(".compare code")) == ["Q1 .N2 v.12 no.7-12 c.2", "QA76 .P98 v.1-3"]
+  tab.type("Book A", each("Q1 v.3-3", "Q1 v.10-9"))
+  expect tab.is_visible("In a range, the second number must be greater than the first.")
+  expect tab.is_visible("Waiting for two call numbers")
+}
+
 test "the longest label can be typed in full" {
   longest = "KFN9999.123456 .A123456 Abc B123456 Abc 1999b vol. 1234 no. 1234 pt. 1234 copy 1234"
   tab = open_tab("/")
   tab.type("Book A", longest)
   expect tab.texts(css(".compare code"))[0].ends_with("1999b v.1234 no.1234 pt.1234 c.1234")
+  tab.type("Book A", longest.replace(". 1234", ". 1234 – 5678"))
+  expect tab.texts(css(".compare code"))[0]
+    .ends_with("v.1234-5678 no.1234-5678 pt.1234-5678 c.1234")
 }
