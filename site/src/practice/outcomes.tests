@@ -9,7 +9,11 @@ fn sort_key(label: Label, misread: Rule?) -> List<Text> {
   Segment.all.map(segment => {
     mark = label.mark(segment)
     is_counted = (segment.reading == :whole) != (filing.rule_for(segment) == misread)
-    if is_counted and mark != "" { mark.pad_start(6, '0') } else { copy mark }
+    if is_counted and mark != "" {
+      mark.split('-').list().map(number => number.pad_start(6, '0')).join(" ")
+    } else {
+      copy mark
+    }
   })
 }
 
@@ -88,13 +92,25 @@ test "a rule on digits needs a pair that it decides, and that the wrong reading 
     ("Q1 .A9 B9,Q1 .A7 B73", ""),
     ("Q1 v.3,Q1 v.2,Q2 v.10", ""),
     ("Q1 v.10,Q1", "nothing_first"),
+    ("Q1 v.10-12,Q1 v.7-9", "volume"),
+    ("Q1 no.10,Q1 no.9-10", "volume"),
+    ("Q1 pt.1-12,Q1 pt.1-6", "volume"),
+    ("Q1 v.2-9,Q1 v.1-10", ""),
+    ("Q1 v.10,Q1 v.1-9", ""),
+    ("Q1 v.9-10,Q1 v.9", ""),
     ("Q1 2001,Q1 1999", "year"),
   )
   expect ticked(arranged(labels_in(texts), none)) == ticks
 }
 
 test "an inspector needs such a pair among the books that stay" {
-  (texts, ticks) = each(("Q3,Q1,Q2", ""), ("Q10,Q1,Q2", ""), ("Q3,Q1,Q2,Q10", "class_number"))
+  (texts, ticks) = each(
+    ("Q3,Q1,Q2", ""),
+    ("Q10,Q1,Q2", ""),
+    ("Q3,Q1,Q2,Q10", "class_number"),
+    ("Q1 v.10-12,Q1 v.4-6,Q1 v.7-9", ""),
+    ("Q1 v.7-9,Q1 v.1-3,Q1 v.4-6,Q1 v.10-12", "volume"),
+  )
   var round = Round(:inspect, none, labels_in(texts))
   round.toggle_flag(0)
   expect ticked(round) == ticks

@@ -80,6 +80,7 @@ pub fn reads_lower(reading: Reading, a: [u8], b: [u8]) -> Bool {
 
 // Whether these marks are digits that have one order as whole numbers, and the other as decimals.
 pub fn is_trap(a: Str, b: Str) -> Bool {
-  (some(whole_a), some(whole_b)) = (a.to_int(), b.to_int()) else return false
-  whole_a != whole_b and (whole_a < whole_b) != reads_lower(:decimal, a, b)
+  (mine, theirs) = deciding_parts(a, b)
+  (some(whole_a), some(whole_b)) = (mine.to_int(), theirs.to_int()) else return false
+  whole_a != whole_b and (whole_a < whole_b) != reads_lower(:decimal, mine, theirs)
 }

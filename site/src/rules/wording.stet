@@ -1,5 +1,5 @@
 // The filing rules in words.
-import ./filing { Difference, Rule, is_trap }
+import ./filing { Difference, Rule, deciding_parts, is_trap }
 import ./label { Label }
 
 pub fn number_of(rule: Rule) -> Int { Int(rule) + 1 }
@@ -29,7 +29,7 @@ pub table statement_of(rule: Rule) -> Str {
   :cutter_letter => "A Cutter is a letter and some digits. Its letter counts first."
   :cutter_digits => "Imagine a point before the digits, in both Cutters: .125, .2, .98."
   :year          => "The editions of a book go from oldest to newest."
-  :volume        => "Count them, as you do the class number. Volume 2 is before volume 10, and c.2 before c.10."
+  :volume        => "Count them, as you do the class number. Volume 2 is before volume 10, and c.2 before c.10. A range files by its first number, and in a tie by where it ends: v.3, v.9, v.9-10, v.11."
   :nothing_first => "A label that lacks a segment goes before one that has it, whatever follows."
   :work_letters  => "After a Cutter or a year, go letter by letter: Ha, Har, Hb, and 1920a, 1920b."
 }
@@ -52,6 +52,7 @@ pub fn reason(first: Label, second: Label, difference: Difference) -> Text {
   (low, high) = (first.spelled(difference.segment), second.spelled(difference.segment))
   match difference.rule {
     :class_letters | :cutter_letter | :work_letters => "Alphabetically, {low} comes before {high}."
+    :volume if low.has('-') or high.has('-') => range_reason(low, high)
     :class_number | :volume => whole_reason(low, high)
     :class_decimal | :cutter_digits => decimal_reason(low, high)
     :year => "{low} is earlier than {high}."
@@ -62,6 +63,18 @@ pub fn reason(first: Label, second: Label, difference: Difference) -> Text {
 fn whole_reason(low: Str, high: Str) -> Text {
   warning = if is_trap(low, high) { " Don’t go digit by digit here." } else { "" }
   "As whole numbers, {low} is less than {high}.{warning}"
+}
+
+fn range_reason(low: Str, high: Str) -> Text {
+  start = low.cut('-').0
+  (lower, higher) = deciding_parts(low, high)
+  if start != high.cut('-').0 {
+    "A range files by its first number. {whole_reason(lower, higher)}"
+  } else if lower.is_empty() {
+    "Both start at {start}, and a single number comes before a range."
+  } else {
+    "Both start at {start}, so the range that ends sooner comes first. {whole_reason(lower, higher)}"
+  }
 }
 
 // Zeros bring the two to the same length, which makes their order plain.

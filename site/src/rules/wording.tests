@@ -29,3 +29,14 @@ test "a reason warns of the wrong reading where that gives the other order" {
   expect why("Q1 .B73", "Q1 .B9")
     == "As decimals, .73 is less than .90. It doesn’t matter that 73 is more than 9."
 }
+
+test "a reason on a range quotes the numbers that decide" {
+  expect why("Q1 pt.1-9", "Q1 pt.2")
+    == "A range files by its first number. As whole numbers, 1 is less than 2."
+  expect why("Q1 v.9", "Q1 v.10-12")
+    == "A range files by its first number. As whole numbers, 9 is less than 10. Don’t go digit by digit here."
+  expect why("Q1 v.9", "Q1 v.9-10") == "Both start at 9, and a single number comes before a range."
+  expect why("Q1 no.1-6", "Q1 no.1-12")
+    == "Both start at 1, so the range that ends sooner comes first. As whole numbers, 6 is less than 12. Don’t go digit by digit here."
+  expect why("Q1 v.2", "Q1 v.2 no.1-6") == "The label with no issue comes first."
+}

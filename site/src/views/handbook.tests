@@ -29,4 +29,6 @@ test "each rule's card says how its segment is read" with test_tabs {
   for at, (title, statement) in phrases {
     expect titles[at].contains(title) and statements[at].contains(statement)
   }
+
+  expect statements[6].contains("A range files by its first number")
 }

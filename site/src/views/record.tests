@@ -24,6 +24,21 @@ test "each rule keeps a record, to which two tabs both add" {
   expect tab.count(css(".rules > li:nth-child(2) .wrong + .right")) == 1
 }
 
+test "a misplaced range is corrected, recorded and queued as any volume is" {
+  tab = open_tab("/?shelf=Q1 v.10-12,Q1 v.4-6,Q1 v.7-9")
+  tab.click("Check the shelf")
+  expect tab.texts(css(".report h3")) == ["Book 1 belongs at the end, after book 3"]
+  expect tab.texts(css(".report dt")) == ["Book 2", "Book 1"]
+  expect tab.texts(css(".report mark")) == ["4-6", "10-12"]
+  expect tab.texts(css(".report .reason")) == [
+    "They first differ at the volume. A range files by its first number. As whole numbers, 4 is less than 10. Don’t go digit by digit here.",
+  ]
+  tab.reload()
+  expect tallies(tab) == ["", "", "", "", "", "", "-", "", ""]
+  expect tab.texts(css(".queue button")) == ["volume"]
+  expect shelf(tab) == ["Q1 v.10-12", "Q1 v.4-6", "Q1 v.7-9"]
+}
+
 test "the record is cleared only after a yes" {
   tab = open_tab("/?shelf=Q10,Q9")
   expect tab.is_disabled("Clear my record")
