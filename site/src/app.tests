@@ -121,6 +121,7 @@ test "a line of any length fits its sticker, where the books are thinnest" {
   tab.resize(width, 800)
   for (start, most_digits) in [
     ("Q", 4), ("Q1.", 6), ("Q1 .A", 6), ("Q1 .A1 B", 6), ("Q1 v.", 4), ("Q1 no.", 4),
+    ("Q1 no.1-", 4),
   ] {
     labels = List.filled_by(size, at => start + "8".repeat(1 + at % most_digits))
     tab.visit("/?shelf={labels.join(",")}")
@@ -162,8 +163,34 @@ test "a label with every segment can be read on its spine and its card, and can 
   expect shelf(open_tab("/?{link.cut('?').1 else ""}", browser: "friend")) == labels
 }
 
+test "on a phone, a long range takes two lines of full-sized type, and can be shared" {
+  labels: List<Text> = ["Q1 v.1001-1012 no.1001-1012", "Q1 v.9-10"]
+  tab = open_tab("/?shelf={labels.join(",")}")
+  tab.resize(390, 800)
+  tab.click("Check the shelf")
+  expect tab.texts(book_at(0, ".sticker > *")) == ["Q", "1", "v.1001-", "1012", "no.1001-", "1012"]
+  expect tab.texts(book_at(1, ".sticker > *")) == ["Q", "1", "v.9-10"]
+  for place in 0..2 {
+    expect_whole_sticker(tab, place)
+
+    // The first line is one character, which is 7 pixels wide in type of about 12.
+    expect tab.bounding_boxes(book_at(place, ".sticker > * > *"))[0].width > 7.0
+  }
+
+  expect tab.texts(css(".corrections code")) == labels.reversed()
+  expect not tab.overflows_horizontally(css(".corrections li"))
+  expect not tab.overflows_horizontally(css("html"))
+  tab.click("Show the right order")
+  expect tab.texts(css(".deciding")) == ["v.1001-", "1012"]
+  tab.click("Copy link")
+  link = tab.copied() else ""
+  expect shelf(open_tab("/?{link.cut('?').1 else ""}", browser: "friend")) == labels
+}
+
 test "the tallest and the widest stickers fit the narrowest phone" {
-  numbers = "1999b v.1234 no.1234 pt.1234 c.1234"
+  set_time_limit(120s)
+  number = each("1234", "1234-5678")
+  numbers = "1999b v.{number} no.{number} pt.{number} c.1234"
   tallest = "KFN9999.123456 .A123456 Abc B123456 Abc {numbers}"
   tab = open_tab("/?shelf=Q1 .A123456m B123456m {numbers},{tallest},{tallest},A1")
   tab.resize(320, 800)

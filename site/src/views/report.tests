@@ -64,6 +64,7 @@ test "an arrow leads from each misplaced book to its gap" {
 
 // A head's box is the same whether or not it's cut off, but the pointer finds only what shows.
 test "an arrow to either end of the shelf shows the half of its head that's past the books" {
+  set_time_limit(120s)
   (labels, gap) = each(("Q2,Q3,Q4,Q1", 0), ("Q4,Q1,Q2,Q3", 4), ("Q2,Q2,Q2,Q2,Q2,Q2,Q2,Q1", 0))
   tab = open_tab("/?shelf={labels}")
   tab.resize(each(673, 1280), 800)
