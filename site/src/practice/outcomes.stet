@@ -2,7 +2,7 @@
 import json { Json }
 import ../rules/filing { Rule, files_before, first_difference, is_trap }
 import ../rules/filing_laws
-import ../rules/label { Label }
+import ../rules/label { Label, Reading }
 import ../rules/reshelving { staying_places }
 import ./outcome_laws { is_misread_as_first }
 import ./round { Round }
@@ -82,10 +82,25 @@ fn is_trap_for(rule: Rule, a: Label, b: Label) -> Bool {
   (mine, theirs) = (a.mark(difference.segment), b.mark(difference.segment))
   prove first_difference(b, a) == difference
   prove difference.segment.allows(mine) and difference.segment.allows(theirs)
+  spec parts = filing.deciding_parts(mine, theirs)
+  prove files_before(a, b) == filing.reads_lower(difference.segment.reading, parts.0, parts.1)
   proof if difference.segment.reading == :whole {
-    filing_laws.whole_numbers_go_by_value(mine, theirs)
+    filing_laws.same_parts_decide_digit_by_digit(difference.segment, mine, theirs)
+    filing_laws.whole_numbers_go_by_value(parts.0, parts.1)
+  } else {
+    prove parts == (mine, theirs)
   }
 
+  prove difference.segment.reading
+    == (if rule is :class_number | :volume { Reading.whole } else { :decimal })
+  prove is_misread_as_first(rule, b, a)
+    == if difference.segment.reading == :whole {
+      parts.1 < parts.0
+    } else {
+      (parsed_int(theirs), parsed_int(mine)) is (some(low), some(high)) and low < high
+    }
+
+  prove parts.0 != parts.1
   files_before(a, b) and is_trap(mine, theirs)
 }
 

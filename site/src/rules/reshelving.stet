@@ -4,6 +4,7 @@ import ./filing { files_before }
 import ./filing_laws
 import ./label { Label }
 import ./runs { is_run }
+import ./sorting { sort }
 
 // Returns the shelf's places in filing order. Identical labels keep the order that they have.
 pub fn right_order(shelf: [Label]) -> List<Int> {
@@ -12,7 +13,7 @@ pub fn right_order(shelf: [Label]) -> List<Int> {
 
   proof filing_laws.can_be_sorted(shelf)
   var places = List.filled_by(shelf.size, place => place)
-  places.sort_with((a, b) => files_before(shelf[a], shelf[b]))
+  sort(edit places, (a, b) => files_before(shelf[a], shelf[b]))
 
   // Without this step, the proof takes a long search.
   prove every i in 0..places.size { 0 <= places[i] < shelf.size }

@@ -4,6 +4,7 @@ import ../rules/corrections { Correction, corrections_for, must_stay }
 import ../rules/filing { Difference, files_before, first_difference, is_trap, reads_lower }
 import ../rules/filing_laws
 import ../rules/label { Label, Segment }
+import ../rules/sorting { sort }
 import ./disorder_laws { has_its_trap, is_fixed_trap, moved }
 import ./drill { is_drill }
 import ./variety { is_varied }
@@ -28,7 +29,8 @@ pub fn jumble(edit labels: List<Label>, edit rng: Rng, most_shuffles: Size = 50)
   }
 
   proof filing_laws.can_be_sorted(labels)
-  labels.sort_with((a, b) => files_before(b, a))
+  prove is_strict_weak_order(labels, (a, b) => files_before(b, a))
+  sort(edit labels, (a, b) => files_before(b, a))
   proof disorder_laws.backwards_is_a_jumble(labels)
 }
 
@@ -40,7 +42,7 @@ pub fn nearly_sort(edit labels: List<Label>, focus: Difference?, edit rng: Rng) 
   claim is_fit_to_inspect(labels, focus)
 
   proof filing_laws.can_be_sorted(labels)
-  labels.sort_with(files_before)
+  sort(edit labels, files_before)
   proof variety.is_varied_in_any_order(old labels, labels)
   if focus is some(it) {
     proof drill.is_drill_in_any_order(old labels, labels, it)
