@@ -39,6 +39,8 @@ pub proof fn misreading_earns_no_tick(round: Round, rule: Rule) {
   telling = outcomes.telling_places(round)
   runs.run_is_in_order(shelf, round.staying())
   prove every place in telling { 0 <= place < shelf.size and not round.flagged.has(place) }
+
+  // Of each telling pair that the rule decides, the book that files first stands on the left.
   prove every a in telling {
     every b in telling {
       if files_before(shelf[a], shelf[b]) and first_difference(shelf[b], shelf[a])?.rule == rule {

@@ -149,7 +149,6 @@ proof fn a_stray_always_clashes(shelf: [Label], staying: [Int], place: Int) {
   gap = staying.find_where(other => other > place) else staying.size
   if gap > 0 and is_clash(shelf, place, staying[gap - 1]) { return }
   if gap < staying.size and is_clash(shelf, place, staying[gap]) { return }
-  prove is_run(shelf, staying[..gap] + [place])
   prove is_run(shelf, staying[..gap] + [place] + staying[gap..])
 }
 

@@ -60,6 +60,9 @@ pub spec fn is_first_difference(a: Label, b: Label, difference: Difference) -> B
 
 // Of two identical labels, neither files before the other.
 pub fn files_before(a: Label, b: Label) -> Bool {
+  claim terminates
+  claim never panics
+
   segment = first_difference(a, b)?.segment else return false
   (mine, theirs) = deciding_parts(a.mark(segment), b.mark(segment))
   reads_lower(segment.reading, mine, theirs)

@@ -44,6 +44,9 @@ pub fn gap_for(shelf: [Label], place: Int, corrections: [Correction]) -> Int {
     }
   }
 
+  // Without this step, the proof takes a long search.
+  prove every at in 0..shelf.size { staying.has(at) == not corrections.any(it => it.place == at) }
+
   var gap = place
   for other in 0..shelf.size {
     invariant 0 <= gap <= max(place, other)
