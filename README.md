@@ -76,8 +76,11 @@ drill carries over to the other exercise, unless there's half-done work there.
 Filing and marking, for any shelf:
 
 - **The first segment that differs decides.** A missing segment comes first, letters go
-  alphabetically, and whole numbers and decimals go by their value. Two different labels have
-  exactly one right order, and the order has no circles.
+  alphabetically, and whole numbers and decimals go by their value. A range goes by its first
+  number, and in a tie by where it ends. Two different labels have exactly one right order, and the
+  order has no circles.
+- **Only a volume, an issue or a part is ever a range,** and its second number is greater than its
+  first. That every such range is accepted is only tested.
 - **Identical labels may stand in either order.** A shelf gets no corrections just when it's in order.
 - **The corrections are the fewest possible.** The other books are in order, and no larger set is.
   So one misplaced book is one correction, however many others it shifts.
@@ -120,7 +123,8 @@ The queue and the record, each time that a shelf is recorded:
 
 Dealing, for every seed:
 
-- **It ends, and never panics.** Putting a shelf out of order neither adds nor loses a book.
+- **It ends, and never panics.** These proofs suppose that comparing two labels does too, which is
+  proved separately. Putting a shelf out of order neither adds nor loses a book.
 - **A drill's labels agree right up to its segment,** and its rule decides between every two of them.
   In a drill on "nothing before something", half of them lack the segment, and it decides between
   each of those and each of the others.
@@ -179,6 +183,9 @@ The proofs stop at rules/, shelves/ and practice/, apart from the three about th
 - Letters that run together are one word. So `1920bc.2` is refused, or else `sec.2` would be read as
   the work letters Se and copy 2.
 - Work letters are compared by their letters alone, so `.B43 Ha` comes before `.B43x`.
+- A tick for rule 7 goes by the numbers that decide. So `v.7-9` and `v.10-12` are a pair that the
+  wrong reading would swap, and so are `no.1-6` and `no.1-12`, but `v.9` and `v.9-10` aren't.
+- On a sticker, a range of more than eight characters, such as `v.100-101`, breaks after its hyphen.
 - A drill on an extra also has one later extra, if there is one, and the other drills have none. A
   mixed shelf has one extra of letters and one of numbers.
 - A misplaced book is compared with the nearest staying book that it's on the wrong side of, since
