@@ -1,0 +1,63 @@
+# Reviews
+
+## 2027-01-08, at 83350c7
+
+I found one bug, which takes the Back button to reach. I found none in the filing, the marking or
+the dealing.
+
+### The bug: after Back, a reload swaps the shelf for another, and loses the work on it
+
+In one tab of Chromium:
+
+1. Open `?shelf=Q3,Q2,Q1`, and move Q3 to the end.
+2. Open `?shelf=R3,R2,R1`.
+3. Press Back. The half-done shelf is on show again: Q2, Q1, Q3.
+4. Reload.
+
+**The right answer** is Q2, Q1, Q3, since README.md says that each exercise keeps its shelf through a
+reload.
+
+**The page shows** R3, R2, R1, with no warning. Neither Forward and Back nor a look at Inspect brings
+the Q shelf back. If a book is moved between steps 3 and 4, the shelf is kept. A test's tab shows the
+swap too, with `visit`, `back` and `reload`.
+
+Back can also get one shelf counted twice, which README.md says doesn't happen. With an empty record,
+open `?shelf=Q10,Q9`, and then the page's plain address, which shows the same shelf. Check it, and
+press Back. The shelf is unchecked again, and checking it gives rule 2 a second cross, though the
+link was opened only once.
+
+### For the owner to decide
+
+These look deliberate, but each could hurt a trainee.
+
+- **A book that's still in the hand is marked where it was.** On `?shelf=Q2,Q1,Q3`, pick up Q2 and
+  press the right arrow. The screen shows Q1, Q2, Q3, with Q2 raised. Check the shelf then marks
+  Q2, Q1, Q3, gives rule 2 a cross and queues a drill. A test asks for this, but neither the page nor
+  README.md warns of it.
+- **Half-done work is replaced without a question.** That includes Drill this under Which comes
+  first?, where a trainee may go for help in the middle of a shelf.
+- **Any two or three letters after a Cutter are work letters.** So `Q1 .N2 vol 1998`, with no point,
+  is read as the work letters Vol and a year, and is ruled to come after `Q1 .N2 v.1999`.
+  `QA76 .P98 REF` is read likewise. There's no advice, as there is for `v2`.
+- **Some labels from real shelves are refused,** such as `GV722 1996 .A1`, `Q1 .N2 v.1-3 1998` and
+  `Q1 .N2 no.1998-99`. So is a range pasted with a non-breaking hyphen or a minus sign. The advice
+  then is that the rules don't cover “‑3”, which looks just like the hyphen that they do cover.
+- **README.md's question on ranges that start alike is still open.** The page does as it says there.
+
+### What I tried
+
+All of it was on the built page, in Chromium.
+
+- 700 linked shelves of 2 to 12 books, with ranges, extras, ties and random flags, at five widths from
+  320 to 1280 pixels, and 600 dealt shelves that covered 25 of the 26 drills. The counts, cards,
+  verdicts and stickers agreed with a model that I wrote apart from the code, and obeying the cards
+  always sorted the shelf.
+- 80 drills on digits, answered rightly or as a misreader would. Each right answer got its tick, and
+  no misreader was perfect.
+- 30,000 generated spellings, against the builds from before extras and before ranges. Whatever those
+  accepted is read as it was, and each of the 1,460 labels that were printed read back. Their records,
+  queues and shelves came back too.
+- About 60 odd labels typed by hand, broken and oversized links, double clicks, the keys, a finger's
+  drag between rows, a record cut short, full storage, and Back and Forward.
+- Two tabs. If both check a shelf within about 20 ms, one result is lost, and at 100 ms both are kept.
+  Stet's guide gives that as a limit of the browser's storage, and one person couldn't meet it.
