@@ -73,6 +73,13 @@ drill carries over to the other exercise, unless there's half-done work there.
 
 ### Proved
 
+These rules are about what the page works out. Reading a label, drawing an answer and saving it are
+only tested, and so are the tables that say how each segment is read and which rule it has.
+
+A *best answer* is a smallest set of books whose moving would put the shelf right. The other books
+*stay*. To *misread* digits is to go through a whole number digit by digit, which puts 10 before 9, or
+to take a decimal for a whole number, which puts .9 before .73.
+
 Filing and marking, for any shelf:
 
 - **The first segment that differs decides.** A missing segment comes first, letters go
@@ -80,15 +87,16 @@ Filing and marking, for any shelf:
   number, and in a tie by where it ends. Two different labels have exactly one right order, and the
   order has no circles.
 - **Only a volume, an issue or a part is ever a range,** and its second number is greater than its
-  first. That every such range is accepted is only tested.
+  first. That holds because each label is checked as it's read. That a good range is accepted, and a
+  bad one gets advice, is only tested.
 - **Identical labels may stand in either order.** A shelf gets no corrections just when it's in order.
-- **The corrections are the fewest possible.** The other books are in order, and no larger set is.
-  So one misplaced book is one correction, however many others it shifts.
+- **The corrections are the fewest possible.** So one misplaced book is one correction, however many
+  others it shifts.
 - **Each correction is true.** It names the nearest staying book that this one is on the wrong side
   of, the first segment where the two differ, and the rule listed for that segment. If one of them
   lacks the segment, it names "nothing before something".
-- **A misplaced book's gap suits it,** among the books that stay. The right order has each book
-  once, in filing order.
+- **A misplaced book is sent to a gap where it's in order** with the books that stay. The shelf's
+  right order has each book once, in filing order.
 - **Doing just what the cards say puts the shelf in order.** That's proved of the neighbors and the
   order that are worked out for each card. Their words, and that they never contradict each other,
   are only tested.
@@ -96,40 +104,45 @@ Filing and marking, for any shelf:
 A checked shelf, whatever is flagged:
 
 - **An error is a book that has to move and wasn't flagged,** so one misplaced book costs at most
-  one. Only an inspector has flags, and a checked shelf can't be changed.
+  one. Only an inspector has flags. Once a shelf is checked, moving or flagging a book does nothing.
 - **Any best answer is accepted, and no other is.** An inspection is perfect just when its flags are a
-  smallest set of books that would put the shelf right, and an arrangement just when it's in order.
+  best answer, and an arrangement just when it's in order.
 - **Each flag counts once,** as a book found or as needless. No other best answer would make fewer
   of them needless.
-- **A shelf counts against a rule just when an error names that rule.** Otherwise an arrangement counts
-  for it just when it decides some pairs and they're all the right way round, and an inspection just
-  when a stray that breaks it was found, with no needless flag. Flagging every book earns nothing.
-  The next two rules are the only exceptions.
-- **Rules 2, 3, 5 and 7, on digits,** earn a tick only if the shelf has a pair that the rule decides
-  and the wrong reading would swap. For an inspector, both must be books that stay. So misreading one
-  rule's digits never ticks that rule, in either exercise.
-- **An arrangement whose labels are just as they were dealt earns no ticks.** Remembering how they
-  were dealt is only tested.
+- **A rule gets a cross just when an error names it.**
+- **A rule with no cross gets a tick just when it's earned.**
+  - In an arrangement, the rule must decide some pairs of books, and they must all be the right way
+    round. A shelf that's just as it was dealt earns nothing. Remembering how it was dealt is only
+    tested.
+  - In an inspection, a book that breaks the rule must be found, with no needless flag. So flagging
+    every book earns nothing.
+  - Rules 2, 3, 5 and 7, on digits, also need a pair that the rule decides and a misreader would swap.
+    In an inspection, both must be books that stay.
+- **Someone who misreads a rule's digits all along the shelf never gets its tick.** That doesn't cover
+  other mistakes, such as misreading copies but not volumes, or filing a range by its last number.
 
 The queue and the record, each time that a shelf is recorded:
 
-- **Every mistake joins the queue,** once, and nothing else does. The shelf's first error is next.
+- **Every mistake joins the queue,** once, and nothing else does. A mistake is an error's segment and
+  rule, and the shelf's first is drilled next.
 - **Only a perfect drill on that mistake takes it off.**
-- **A rule's record gains the shelf's outcome,** if it has one, and then drops the oldest if it
-  already had five.
-- **Nothing can save but checking a shelf, Clear my record,** and the task that keeps the shelves
-  for a reload. Only a checked shelf is recorded, and Clear my record acts only after a yes. These
-  three rest on Stet's experimental model of a page.
+- **A rule's record gains the shelf's tick or cross,** if there is one, and keeps the last five.
 
-Dealing, for every seed:
+Saving, where the proofs rest on Stet's experimental model of a page:
 
-- **It ends, and never panics.** These proofs suppose that comparing two labels does too, which is
-  proved separately. Putting a shelf out of order neither adds nor loses a book.
+- **Only three things can save:** checking a shelf, Clear my record, and keeping the shelves for a
+  reload. What each of them saves is only tested.
+- **Only a checked shelf is recorded, and Clear my record acts only after a yes.**
+
+Every shelf that the page invents, though not one from a link:
+
+- **Dealing it always ends, and never crashes.** That supposes the same of comparing two labels, which
+  is proved separately. Putting a shelf out of order neither adds nor loses a book.
 - **A drill's labels agree right up to its segment,** and its rule decides between every two of them.
   In a drill on "nothing before something", half of them lack the segment, and it decides between
   each of those and each of the others.
 - **A drill on a class number, a decimal, Cutter digits, a volume, an issue, a part or a copy** has a
-  pair that the wrong reading would swap. On a shelf to inspect, such a pair is among the books that
+  pair that a misreader would swap. On a shelf to inspect, such a pair is among the books that
   stay, whatever is flagged. So no right answer looks right to someone who misreads those digits.
 - **A drill on class letters** has a lone letter and a pair that starts with it, such as Q and QA.
   One on work letters has a pair where one starts the other, such as Ha and Har.
@@ -139,22 +152,21 @@ Dealing, for every seed:
 
 ### Only tested
 
-The proofs stop at rules/, shelves/ and practice/, apart from the three about the page above.
-
 - The tables that give the segments' order, which of them are whole numbers or decimals, which rule
   each one has, and how many books each exercise has.
 - Reading and printing call numbers and links, including that a printed label reads back, and that
   older spellings are read as they were.
 - That the session deals the drill that was asked for, records each checked shelf just once, and
-  keeps what two tabs record.
+  keeps what two tabs record. The Back button can get a shelf counted twice, or lost at the next
+  reload, as REVIEWS.md shows.
 - What's saved, restored or put aside, including what was saved before there were extras, that the
   task that keeps the shelves leaves the record alone, and that only Check the shelf checks one.
 - All that the page draws and says, including the counts in the heading, and that a drag doesn't
   carry over to a new shelf.
 - That a book's gap is the nearest that suits it, and that the right order leaves identical labels
   as they stood.
-- That shelves vary: a mixed one to arrange tries at least five rules, the number of strays changes,
-  and a stray is often where misreading its digits would put it.
+- That shelves vary: a mixed one to arrange tries at least five rules, the number of misplaced books
+  changes, and such a book is often where misreading its digits would put it.
 - How often a mixed shelf has neighbors that an extra decides, and how often it catches a misreader.
   Over 1,000 shelves to arrange, that last is 71 to 74%, by rule.
 
