@@ -285,3 +285,62 @@ test "each needless flag, in shelf order, is compared with the nearest books tha
       == expected_cards(numbers, staying, flags)
   }
 }
+
+const eight_books = "/?shelf=Q1,Q2,Q3,Q4,Q5,Q6,Q7,Q8"
+
+fn opened(address: Str, width: Int, height: Int, has_touch: Bool = false) -> BrowserTab {
+  tab = open_blank_tab()
+  if has_touch { tab.add_touch_screen() }
+  tab.resize(width, height)
+  tab.visit(address)
+  tab
+}
+
+fn scrolled_by(tab: BrowserTab) -> F64 { -tab.bounding_box(css("html")).y }
+
+fn scroll_to(tab: BrowserTab, top: F64) {
+  tab.scroll_by(css("main"), 0.0, top - scrolled_by(tab))
+  wait(1s)
+  expect scrolled_by(tab) == top
+}
+
+// Returns a point on each book's label, from the corner of the page.
+fn spots(tab: BrowserTab) -> List<(F64, F64)> {
+  corner = tab.bounding_box(css("html"))
+  tab.bounding_boxes(css(".shelf .sticker"))
+    .map(box => ((box.x - corner.x + 30.0).round(), (box.y - corner.y + 40.0).round()))
+}
+
+// This touches whatever is drawn there, and unlike `tap` it doesn't scroll the page first.
+fn tap_at(tab: BrowserTab, spot: (F64, F64)) {
+  tab.finger_down(css("html"), spot.0, spot.1)
+  tab.finger_up()
+  wait(1s)
+}
+
+const lift = 24.0
+
+test "on a phone that's scrolled, a book lifts in its own row, and goes where the next tap is" {
+  set_time_limit(120s)
+  tab = opened(eight_books, 390, 664, has_touch: true)
+  top = each(125.0, 275.0, 325.0)
+  scroll_to(tab, top)
+  standing = spots(tab)
+  tap_at(tab, standing[5])
+  expect scrolled_by(tab) == top
+  expect spots(tab)[5] == (standing[5].0, standing[5].1 - lift)
+  spines = tab.bounding_boxes(css(".spine"))
+  expect not spines[5].overlaps(spines[1])
+  tap_at(tab, standing[1])
+  expect shelf(tab) == ["Q1", "Q6", "Q2", "Q3", "Q4", "Q5", "Q7", "Q8"]
+}
+
+test "two taps move a book straight after New mixed shelf, which scrolls a phone's page" {
+  tab = opened("/", 390, 844, has_touch: true)
+  tab.tap("New mixed shelf")
+  wait(1s)
+  expect scrolled_by(tab) > 100.0
+  (dealt, standing) = (shelf(tab), spots(tab))
+  for place in [5, 1] { tap_at(tab, standing[place]) }
+  expect shelf(tab) == [0, 5, 1, 2, 3, 4, 6, 7].map(place => copy dealt[place])
+}
