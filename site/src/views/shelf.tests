@@ -296,11 +296,14 @@ fn opened(address: Str, width: Int, height: Int, has_touch: Bool = false) -> Bro
   tab
 }
 
+// This outlasts any slide or lift.
+fn settle() { wait(400ms) }
+
 fn scrolled_by(tab: BrowserTab) -> F64 { -tab.bounding_box(css("html")).y }
 
 fn scroll_to(tab: BrowserTab, top: F64) {
   tab.scroll_by(css("main"), 0.0, top - scrolled_by(tab))
-  wait(1s)
+  settle()
   expect scrolled_by(tab) == top
 }
 
@@ -315,7 +318,7 @@ fn spots(tab: BrowserTab) -> List<(F64, F64)> {
 fn tap_at(tab: BrowserTab, spot: (F64, F64)) {
   tab.finger_down(css("html"), spot.0, spot.1)
   tab.finger_up()
-  wait(1s)
+  settle()
 }
 
 const lift = 24.0
@@ -338,9 +341,79 @@ test "on a phone that's scrolled, a book lifts in its own row, and goes where th
 test "two taps move a book straight after New mixed shelf, which scrolls a phone's page" {
   tab = opened("/", 390, 844, has_touch: true)
   tab.tap("New mixed shelf")
-  wait(1s)
+  settle()
   expect scrolled_by(tab) > 100.0
   (dealt, standing) = (shelf(tab), spots(tab))
   for place in [5, 1] { tap_at(tab, standing[place]) }
   expect shelf(tab) == [0, 5, 1, 2, 3, 4, 6, 7].map(place => copy dealt[place])
+}
+
+test "Space raises a book by as much on a scrolled page" {
+  tab = opened(eight_books, 1366, 650)
+  scroll_to(tab, each(0.0, 200.0))
+  standing = spots(tab)[2]
+  tab.press_in("Move Q3", "space")
+  settle()
+  expect spots(tab)[2] == (standing.0, standing.1 - lift)
+}
+
+type Grip = keys | clicks | drag
+
+// The screens have three rows of books, two and one.
+test "wherever the page is scrolled, a book is drawn where it's held, and lands where it's put" {
+  set_time_limit(120s)
+  (seed, width, height) = each((1, 390, 800), (2, 800, 900), (3, 1366, 650))
+  var rng = random.new(seed)
+  tab = opened("{eight_books},Q9,Q10,Q11,Q12", width, height)
+  for grip in Grip.all[..] + Grip.all {
+    // A book rises a little under the pointer, so that goes to the margin.
+    tab.point_at(css("html"), 2.0, scrolled_by(tab) + 2.0)
+    settle()
+    (before, standing) = (shelf(tab), spots(tab))
+    from = rng.below(12)
+    to = rng.sample(List.filled_by(12, it => it).filter(it => 0 < (it - from).abs() <= 4), 1)[0]
+    (start, end) = (standing[from], standing[to])
+
+    // Both places stay clear of the window's edges, where a drag would scroll the page.
+    lowest = max(0.0, max(start.1, end.1) + 150.0 - F64(height))
+    highest = min(start.1, end.1) - 200.0
+    scroll_to(tab, (lowest + rng.float() * (highest - lowest)).round())
+    if grip == :keys {
+      tab.press_in(book_at(from, "button"), "space")
+    } else {
+      press_at(tab, start)
+    }
+
+    if grip == :clicks { tab.pointer_up() }
+    if grip == :drag { tab.point_at(css("html"), end.0, end.1) }
+    settle()
+    held = if grip == :drag { end } else { start }
+    expect (grip, spots(tab)[from]) == (grip, (held.0, held.1 - lift))
+    if grip != :drag {
+      scroll_to(tab, (lowest + rng.float() * (highest - lowest)).round())
+      expect (grip, spots(tab)[from]) == (grip, (held.0, held.1 - lift))
+    }
+
+    if grip == :keys {
+      for _ in 0..(to - from).abs() {
+        tab.press(if to > from { "right" } else { "left" })
+      }
+
+      tab.press("space")
+    } else {
+      if grip == :clicks { press_at(tab, end) }
+      tab.pointer_up()
+    }
+
+    settle()
+    var expected = copy before
+    book = expected.remove(from)
+    expected.insert(to, book)
+    expect (grip, shelf(tab)) == (grip, expected)
+  }
+}
+
+fn press_at(tab: BrowserTab, spot: (F64, F64)) {
+  tab.point_at(css("html"), spot.0, spot.1)
+  tab.pointer_down()
 }
