@@ -34,7 +34,6 @@
 }
 
 .shelf > :global(li) {
-  position: relative;
   display: flex;
   align-items: end;
   height: var(--book-height);
@@ -44,6 +43,9 @@
   background: none;
   box-shadow: none;
 }
+
+/* The book in the hand is placed by extra/sortable, in the window and not on the page. */
+.shelf > :global(li:not(.lifted)) { position: relative }
 
 /* These are the brass bookends. */
 .shelf::before, .shelf::after {
