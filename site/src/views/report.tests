@@ -40,12 +40,20 @@ test "identical labels may change places" {
   expect tab.is_visible("Every book is in its place") and tab.count(css(".misplaced")) == 0
 }
 
-test "a book that's still in the hand is checked where it was" {
-  tab = open_tab("/?shelf=Q1,Q2,Q3")
+test "a book that's still in the hand is checked where it's shown, unless Escape has put it back" {
+  (labels, keys, marked, verdict, errors) = each(
+    ("Q2,Q1,Q3", "right", "Q1,Q2,Q3", "Every book is in its place", 0),
+    ("Q1,Q2,Q3", "right", "Q2,Q1,Q3", "1 book needs moving", 1),
+    ("Q1,Q2,Q3", "right escape", "Q1,Q2,Q3", "Every book is in its place", 0),
+  )
+  tab = open_tab("/?shelf={labels}")
   tab.press_in(book_at(0, "button"), "space")
-  tab.press("right")
+  for key in keys.split(' ') { tab.press(key) }
   tab.click("Check the shelf")
-  expect shelf(tab) == ["Q1", "Q2", "Q3"] and tab.is_visible("Every book is in its place")
+  expect shelf(tab).join(",") == marked and tab.texts(css("#heading")) == [verdict]
+  for sign in [".corrections li", ".outcomes .wrong", ".queue button"] {
+    expect tab.count(css(sign)) == errors
+  }
 }
 
 test "an arrow leads from each misplaced book to its gap" {
