@@ -417,3 +417,63 @@ fn press_at(tab: BrowserTab, spot: (F64, F64)) {
   tab.point_at(css("html"), spot.0, spot.1)
   tab.pointer_down()
 }
+
+// This goes by where the books are drawn, since the one in the hand keeps its place in the markup.
+fn order_on_screen(tab: BrowserTab) -> List<Text> {
+  (numbers, standing) = (tab.texts(css(".sticker > :last-child")), spots(tab))
+  List
+    .filled_by(standing.size, it => it)
+    .sorted_by(it => standing[it].0)
+    .map(it => "Q{numbers[it]}")
+}
+
+fn marking(tab: BrowserTab) -> (List<Text>, Text?) {
+  (tab.texts(css("#heading, .report li")), tab.stored(:local, "progress"))
+}
+
+test "whatever is in the hand, a shelf is marked as if it stood in the order on the screen" {
+  set_time_limit(120s)
+  grip = each(Grip.all)
+  var rng = random.new(Int(grip))
+  tab = opened("/", 1280, 800)
+  plain = open_blank_tab(browser: "plain")
+  for press in ["click", "tap", "enter", "space"] {
+    // No one move sorts these, so there are no ticks, which would depend on how they were dealt.
+    labels = rng.sample(["Q1", "Q2", "Q3"], 3) + ["Q6", "Q5", "Q4"]
+    tab.visit("/?shelf={labels.join(",")}")
+    [from, to] = rng.sample([0, 1, 2, 3, 4, 5], 2) else panic("two places were asked for")
+    standing = spots(tab)
+    if grip == :keys {
+      tab.press_in(book_at(from, "button"), "space")
+    } else {
+      press_at(tab, standing[from])
+      if grip == :clicks { tab.pointer_up() }
+    }
+
+    if grip == :drag {
+      tab.point_at(css("html"), standing[to].0, standing[to].1)
+    } else {
+      for _ in 0..(to - from).abs() {
+        tab.press(if to > from { "right" } else { "left" })
+      }
+    }
+
+    settle()
+    seen = order_on_screen(tab)
+    expect seen[to] == labels[from]
+    match press {
+      "click" => {
+        if grip == :drag { tab.pointer_up() }
+        tab.click("Check the shelf")
+      }
+      "tap" => tab.tap("Check the shelf")
+      else => tab.press_in("Check the shelf", press)
+    }
+
+    if grip == :drag and press != "click" { tab.pointer_up() }
+    expect (press, shelf(tab)) == (press, seen)
+    plain.visit("/?shelf={seen.join(",")}")
+    plain.click("Check the shelf")
+    expect marking(tab) == marking(plain)
+  }
+}
