@@ -56,7 +56,8 @@ decides.
 - **Arrange** eight books by dragging, by tapping a label and then its new place, or with Space and
   the arrow keys. Or **inspect** twelve, and flag the one to three that are misplaced.
 - **Check the shelf** to see which books have to move, where to, and why. A card names the staying
-  books on each side of its gap, and gives the order of any books that share it.
+  books on each side of its gap, and gives the order of any books that share it. A book that's still
+  in the hand is put down where it's shown, so the order on the screen is the one that's marked.
 - **Drill** a mistake. It waits in a queue until you get a drill on it entirely right. Each rule's
   card also starts a drill, and shows how its last five shelves went.
 - **Compare** two call numbers of your own, at the foot of the page.

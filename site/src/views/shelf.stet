@@ -1,5 +1,6 @@
+import browser
 import icons { Icon }
-import extra/sortable { Sortable }
+import extra/sortable
 import ../rules/filing { first_difference }
 import ../rules/reshelving { right_order }
 import ../session
@@ -7,19 +8,34 @@ import ./arrows { Arrows }
 import ./spine { Spine, most_sticker_lines }
 
 pub view ShelfToArrange() {
+  live board = sortable.board(
+    [session.current.books],
+    book => book.id,
+    book => book.label.text(),
+    flow: :across,
+    on.move: put_down(value),
+  )
+
+  // The board puts its book back at a click elsewhere, before any button hears that click. Only a
+  // listener on the window comes sooner.
+  fn hear_clicks() { window.on_click(event => before_click(event), capture: true) }
+
+  fn before_click(event: browser.PointerEvent) {
+    move = @board.planned else return
+    if is_inside(event, "#check") { put_down(move) }
+  }
+
   <Bookcase>
-    <Sortable
-      class="shelf"
-      label="Shelf"
-      items={session.current.books}
-      id={book => book.id}
-      name={book => book.label.text()}
-      flow={:across}
-      on.move={session.move_book(value.from.index, value.to.index)}
-    >
+    <sortable.Column class="shelf" label="Shelf" board={@board} index={0} on.mount={hear_clicks()}>
       view row(book) { <Spine label={book.label}/> }
-    </Sortable>
+    </sortable.Column>
   </Bookcase>
+}
+
+fn put_down(move: sortable.Move<Int>) { session.move_book(move.from.index, move.to.index) }
+
+fn is_inside(event: Event, selector: Literal) -> Bool {
+  event.target?.as<Element>()?.closest(selector) is not none
 }
 
 pub view ShelfToInspect() {

@@ -56,6 +56,7 @@ view Buttons() {
   <div class="row">
     // This stays in its place, so that a double click can't land on the next button.
     <button
+      id="check"
       class.primary={not session.current.is_checked}
       disabled={session.current.is_checked}
       on.click={session.check()}
