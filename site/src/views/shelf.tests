@@ -477,3 +477,21 @@ test "whatever is in the hand, a shelf is marked as if it stood in the order on 
     expect marking(tab) == marking(plain)
   }
 }
+
+fn books_in_hand(tab: BrowserTab) -> Int { tab.count(css(".shelf [aria-pressed=true]")) }
+
+test "a click in a field puts the book back, and leaves the typing and the page there" {
+  field = each("Book A", "Book B")
+  tab = opened("/?shelf=Q3,Q2,Q1", 1280, 800)
+  tab.click("Move Q2")
+  tab.scroll_by(css("main"), 0.0, 5000.0)
+  settle()
+  (top, typed) = (scrolled_by(tab), tab.value(field))
+  expect top > 800.0 and books_in_hand(tab) == 1
+  tab.click(field)
+  settle()
+  expect tab.is_focused(field) and scrolled_by(tab) == top
+  tab.press("space")
+  expect tab.value(field) == "{typed} "
+  expect books_in_hand(tab) == 0 and shelf(tab) == ["Q3", "Q2", "Q1"]
+}
