@@ -495,3 +495,38 @@ test "a click in a field puts the book back, and leaves the typing and the page 
   expect tab.value(field) == "{typed} "
   expect books_in_hand(tab) == 0 and shelf(tab) == ["Q3", "Q2", "Q1"]
 }
+
+// Returns how far the page is scrolled, what has the focus, and what the shelf and its heading say.
+fn after_click(tab: BrowserTab, target: Str) -> (F64, List<Text>) {
+  // In a field's label, this corner has its name.
+  tab.point_at(target, 10.0, 10.0)
+  tab.click(target)
+  settle()
+  focus = if tab.count(css(":focus")) == 0 { "" } else { tab.name_of(css(":focus")) }
+  (scrolled_by(tab), [focus] + tab.texts(css("#heading, .sticker")))
+}
+
+test "a click away from the bookcase puts the book back, and does what it would with an empty hand" {
+  set_time_limit(120s)
+  target = each(
+    "Book A",
+    css(".compare label:last-child"),
+    css(".compare h3"),
+    css("h1"),
+    "Copy link",
+    "Read the filing rules",
+    "Arrange",
+  )
+  tab = opened("/?shelf=Q3,Q2,Q1", 1280, 800)
+  expected = after_click(tab, target)
+  tab.visit("/?shelf=Q3,Q2,Q1")
+  scroll_to(tab, 0.0)
+  tab.click("Move Q2")
+  tab.press("right")
+  expect books_in_hand(tab) == 1
+  expect after_click(tab, target) == expected and books_in_hand(tab) == 0
+
+  // The shelf can be worked on as before.
+  move_book(tab, 0, 2)
+  expect shelf(tab) == ["Q2", "Q1", "Q3"]
+}
