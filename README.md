@@ -54,7 +54,9 @@ decides.
 ## Using it
 
 - **Arrange** eight books by dragging, by tapping a label and then its new place, or with Space and
-  the arrow keys. Or **inspect** twelve, and flag the one to three that are misplaced.
+  the arrow keys. Or **inspect** twelve, and flag the one to three that are misplaced. Escape or Tab
+  puts back a book that's in the hand. So does a click away from the bookcase, on anything but Check
+  the shelf, and that click leaves the focus and the page where it would with an empty hand.
 - **Check the shelf** to see which books have to move, where to, and why. A card names the staying
   books on each side of its gap, and gives the order of any books that share it. A book that's still
   in the hand is put down where it's shown, so the order on the screen is the one that's marked.

@@ -8,6 +8,13 @@ import ./arrows { Arrows }
 import ./spine { Spine, most_sticker_lines }
 
 pub view ShelfToArrange() {
+  // Starting over puts a held book back, and leaves the focus and the scroll alone.
+  var times_let_go = 0
+
+  <Bookcase><MovableBooks key={@times_let_go} on.let_go={@times_let_go += 1}/></Bookcase>
+}
+
+view MovableBooks(on.let_go) {
   live board = sortable.board(
     [session.current.books],
     book => book.id,
@@ -16,20 +23,19 @@ pub view ShelfToArrange() {
     on.move: put_down(value),
   )
 
-  // The board puts its book back at a click elsewhere, before any button hears that click. Only a
-  // listener on the window comes sooner.
+  // At a click elsewhere, the board would put its book back and take the focus there, before any
+  // button or field heard that click. Only a listener on the window comes sooner.
   fn hear_clicks() { window.on_click(event => before_click(event), capture: true) }
 
   fn before_click(event: browser.PointerEvent) {
     move = @board.planned else return
     if is_inside(event, "#check") { put_down(move) }
+    if not is_inside(event, ".bookcase") { on.let_go() }
   }
 
-  <Bookcase>
-    <sortable.Column class="shelf" label="Shelf" board={@board} index={0} on.mount={hear_clicks()}>
-      view row(book) { <Spine label={book.label}/> }
-    </sortable.Column>
-  </Bookcase>
+  <sortable.Column class="shelf" label="Shelf" board={@board} index={0} on.mount={hear_clicks()}>
+    view row(book) { <Spine label={book.label}/> }
+  </sortable.Column>
 }
 
 fn put_down(move: sortable.Move<Int>) { session.move_book(move.from.index, move.to.index) }
