@@ -44,6 +44,34 @@ test "each exercise's shelf is as it was left, until another takes its place" wi
   }
 }
 
+test "after Back or Forward, a reload keeps the shelf that's on show" with test_tabs {
+  set_time_limit(120s)
+  (exercise, goes_forward) = (each(Exercise.all), each(false, true))
+  tab = open_tab("/?exercise={exercise.name}&shelf=Q3,Q2,Q1")
+  if exercise == :arrange { helpers.move_book(tab, 0, 2) } else { tab.click("Flag Q3") }
+  tab.visit("/?exercise={exercise.name}&shelf=R3,R2,R1")
+  if exercise == :inspect { tab.click("Flag R2") }
+  tab.back()
+  if goes_forward { tab.forward() }
+  shown = on_show(tab)
+  tab.reload()
+  expect on_show(tab) == shown
+}
+
+fn crosses(tab: BrowserTab) -> Int { tab.count(css(".outcomes .wrong")) }
+
+test "Back doesn't let a checked shelf count again, though its link does" with test_tabs {
+  tab = open_tab("/?shelf=Q10,Q9")
+  tab.visit("/")
+  tab.click("Check the shelf")
+  tab.back()
+  if tab.is_enabled("Check the shelf") { tab.click("Check the shelf") }
+  expect crosses(tab) == 1
+  tab.visit("/?shelf=Q10,Q9")
+  tab.click("Check the shelf")
+  expect crosses(tab) == 2
+}
+
 // These use each control on the page but Check the shelf and the yes to clearing.
 const other_steps: List<Text> = [
   "Show the right order",
