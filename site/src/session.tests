@@ -2,26 +2,30 @@ import random
 import test_tabs { BrowserTab, css, open_tab }
 import ./helpers
 
-type Step = work | check | switch | reload | link(Exercise)
+type Step = work | check | switch | reload | link(Exercise) | plain_address | back | forward
 
 const steps: List<Step> = [
   :work, :check, :switch, :switch, :reload, :link(:arrange), :link(:inspect),
 ]
+
+const history_steps: List<Step> = [:plain_address, :plain_address, :back, :back, :back, :forward]
 
 // This has the heading, the books in their order, and the flags.
 fn on_show(tab: BrowserTab) -> List<Text> {
   tab.texts(css("#heading, .shelf .sticker, .shelf .slip"))
 }
 
-test "each exercise's shelf is as it was left, until another takes its place" with test_tabs {
-  set_time_limit(120s)
-  var rng = random.new(each(0..4))
+fn expect_shelves_as_left(choices: [Step], count: Int, seed: Int) {
+  var rng = random.new(seed)
   tab = open_tab("/")
   var showing = Exercise.arrange, as_left = Map<Exercise, List<Text>>()
-  for _ in 0..25 {
-    step = steps[rng.below(steps.size)]
+  var pages_behind = 0, pages_ahead = 0
+  for number in 0..count {
+    step = choices[rng.below(choices.size)]
     if step is :work | :check and tab.is_disabled("Check the shelf") { continue }
+    if (step is :back and pages_behind == 0) or (step is :forward and pages_ahead == 0) { continue }
     as_left[showing] = on_show(tab)
+    recorded = tab.stored(:local, "progress")
     match step {
       :work if showing == :arrange => helpers.move_book(tab, 0, 1)
       :work => tab.click(helpers.book_at(1, "button"))
@@ -35,13 +39,37 @@ test "each exercise's shelf is as it was left, until another takes its place" wi
         showing = exercise
         tab.visit("/?exercise={exercise.name}&shelf=Q3,Q2,Q1")
       }
+      // A visit to the very same address would add no page to the history.
+      :plain_address => tab.visit("/?visit={number}")
+      :back => tab.back()
+      :forward => tab.forward()
+    }
+
+    (pages_behind, pages_ahead) = match step {
+      :link(_) | :plain_address => (pages_behind + 1, 0)
+      :back => (pages_behind - 1, pages_ahead + 1)
+      :forward => (pages_behind + 1, pages_ahead - 1)
+      else => (pages_behind, pages_ahead)
     }
 
     expect tab.texts(css("[role=tab][aria-selected=true]")) == [showing.title]
-    if step is :switch | :reload and as_left.get(showing) is some(expected) {
-      expect on_show(tab) == expected
+    expect step is :check or tab.stored(:local, "progress") == recorded
+    if step is not :work | :check | :link(_) and as_left.get(showing) is some(expected) {
+      expect (step, on_show(tab)) == (step, expected)
     }
   }
+}
+
+test "each exercise's shelf is as it was left, until another takes its place" with test_tabs {
+  set_time_limit(120s)
+  expect_shelves_as_left(steps, 25, each(0..4))
+}
+
+// A checked shelf has its own heading, so this also shows that it never comes back unchecked.
+test "every page in a tab's history has the tab's latest shelves, as they were left"
+    with test_tabs {
+  set_time_limit(120s)
+  expect_shelves_as_left(steps + history_steps, 40, each(0..4))
 }
 
 test "after Back or Forward, a reload keeps the shelf that's on show" with test_tabs {
