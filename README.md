@@ -70,7 +70,8 @@ decides.
 
 The queue and the record stay in the browser, and change only when you check a shelf or agree to
 clear them. Each exercise keeps its shelf through a reload, or a look at the other. A change of
-drill carries over to the other exercise, unless there's half-done work there.
+drill carries over to the other exercise, unless there's half-done work there. Back and Forward show
+the tab's latest shelf, and not the one that was left there, so a checked shelf stays checked.
 
 ## The rules that it keeps
 
@@ -160,8 +161,7 @@ Every shelf that the page invents, though not one from a link:
 - Reading and printing call numbers and links, including that a printed label reads back, and that
   older spellings are read as they were.
 - That the session deals the drill that was asked for, records each checked shelf just once, and
-  keeps what two tabs record. The Back button can get a shelf counted twice, or lost at the next
-  reload, as REVIEWS.md shows.
+  keeps what two tabs record, and that Back and Forward show the tab's latest shelves.
 - What's saved, restored or put aside, including what was saved before there were extras, that the
   task that keeps the shelves leaves the record alone, and that only Check the shelf checks one.
 - All that the page draws and says, including the counts in the heading, and that a drag doesn't

@@ -12,10 +12,21 @@ import ./shelves/mixed { segments_for }
 live saved = storage.slot("progress", Progress())
 pub live progress = @saved.value
 
-live before_reload = storage.slot<Round?>("shelf", none, area: :session, shows_notice: false)
+live before_reload = storage.slot<Round?>(
+  "shelf",
+  none,
+  area: :session,
+  shows_notice: false,
+  on.outside_change: catch_up(),
+)
 
-live aside_before_reload =
-  storage.slot<Round?>("set_aside", none, area: :session, shows_notice: false)
+live aside_before_reload = storage.slot<Round?>(
+  "set_aside",
+  none,
+  area: :session,
+  shows_notice: false,
+  on.outside_change: catch_up(),
+)
 
 pub var current: Round = (linked_round() catch _ { none })
   else @before_reload.value
@@ -24,9 +35,7 @@ pub var current: Round = (linked_round() catch _ { none })
 pub live corrections = @current.corrections()
 
 // The other exercise's shelf waits here. If a link changed the exercise, it's the one last on show.
-var set_aside = [@before_reload.value, @aside_before_reload.value]
-  .filter_map(it => it)
-  .first_where(it => it.exercise != @current.exercise)
+var set_aside = kept_besides(@current.exercise)
 
 // Once a shelf has been checked, it can be shown in the right order or as it was left.
 var wants_right_order = false
@@ -40,6 +49,23 @@ task keep_for_reload {
 
   @before_reload.set(@current)
   @aside_before_reload.set(@set_aside)
+}
+
+fn kept_besides(exercise: Exercise) -> Round? {
+  [@before_reload.value, @aside_before_reload.value]
+    .filter_map(it => it)
+    .first_where(it => it.exercise != exercise)
+}
+
+// Back and Forward can bring back this page as it was left, without loading it. By then another
+// page in the tab may have checked or replaced either shelf, so both are taken from what that one
+// kept.
+fn catch_up() {
+  @before_reload.read_again()
+  @aside_before_reload.read_again()
+  latest = @before_reload.value else return
+  @set_aside = kept_besides(latest.exercise)
+  show(latest)
 }
 
 // A link is taken out of the address once it's been used, or a reload would deal it again. One that

@@ -124,8 +124,8 @@ const old_inspection = `{"exercise":"inspect","focus":{"segment":"year","rule":"
 test "the record, the queue and the shelves that were saved before there were extras come back" {
   tab = open_tab("/")
   tab.store(:local, "progress", old_progress)
-  tab.store(:session, "shelf", old_shelf)
-  tab.store(:session, "set_aside", old_inspection)
+  tab.store(:session, "shelf", old_shelf, is_heard: false)
+  tab.store(:session, "set_aside", old_inspection, is_heard: false)
 
   // The second reload reads what this page saved in their place.
   for _ in 0..2 {
