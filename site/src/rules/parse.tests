@@ -118,6 +118,28 @@ test advice_for {
   "QA76 .P98 v.1 v.2"                       => "These rules don't cover “v.2” there."
 }
 
+const volume_advice = "That word needs a point. A volume is written v.2."
+const issue_advice = "That word needs a point. An issue is written no.3."
+const part_advice = "That word needs a point. A part is written pt.1."
+
+test advice_for {
+  "Q1 .N2 vol 1998"   => volume_advice
+  "Q1 .N2 vol1998"    => volume_advice
+  "Q1 .N2 Vol 2"      => volume_advice
+  "Q1 vol 2"          => volume_advice
+  "Q1 .N2 1998 vol 2" => volume_advice
+  "Q1 .N2 no 1998"    => issue_advice
+  "Q1 .N2 v.2 no 3"   => issue_advice
+  "Q1 .N2 pt 2"       => part_advice
+  "Q1 pt2"            => part_advice
+  "Q1 .N2 No 1998"    => "Q1 .N2 No 1998"
+  "Q1 .N2 Vol 1998"   => "Q1 .N2 Vol 1998"
+  "Q1 .N2 no"         => "Q1 .N2 No"
+  "Q1 .N2 nov 1998"   => "Q1 .N2 Nov 1998"
+  "Q1 .N2 vol. 1998"  => "Q1 .N2 v.1998"
+  "pt 2603 .r397"     => "PT2603 .R397"
+}
+
 test "a range is printed with a hyphen, however it was typed" {
   (word, dash) = (each("v.", "no.", "pt."), each("-", "–", " -", "– ", " - ", "\u{a0}–\u{2009}"))
   expect advice_for("Q1 {word}9{dash}10 c.2") == "Q1 {word}9-10 c.2"

@@ -38,6 +38,16 @@ test "a volume without its point gets advice, and isn't filed as a Cutter" {
   expect tab.is_visible("Waiting for two call numbers")
 }
 
+test "vol with no point gets advice, typed or linked, and isn't filed as work letters" {
+  advice = "That word needs a point. A volume is written v.2."
+  tab = open_tab("/?shelf=Q1 .N2 v.1999,Q1 .N2 vol 1998")
+  expect tab.has_text(css(".toast"), "Label 2 is “Q1 .N2 vol 1998”. {advice}")
+  tab.type("Book A", "Q1 .N2 vol 1998")
+  tab.type("Book B", "Q1 .N2 v.1999")
+  expect tab.texts(css(".compare small"))[0] == advice
+  expect tab.is_visible("Waiting for two call numbers")
+}
+
 test "extras are shown as they're printed, however they were typed" {
   tab = open_tab("/")
   tab.type("Book A", "pz7.r79835 HA 1998")
