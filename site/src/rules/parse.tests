@@ -140,6 +140,52 @@ test advice_for {
   "pt 2603 .r397"     => "PT2603 .R397"
 }
 
+const ends_in_cutter: List<Text> = ["Q1 .N2", "q1n 2", "Q1.5 .N2 L88", "Q1 .N2 Ha L1988"]
+
+const ends_otherwise: List<Text> = [
+  "Q1",
+  "Q1.5",
+  "Q1 .",
+  "Q1 .N2 .",
+  "Q1 .N2x ",
+  "Q1 .N2 Ha ",
+  "Q1 .N2 L88 No ",
+  "Q1 1998",
+  "Q1 .N2 1998",
+  "Q1 .N2 1998b ",
+  "Q1 .N2 No 1998",
+  "Q1 v.2",
+  "Q1 .N2 v.1-3,",
+  "Q1 no.3 pt.1 copy 2",
+]
+
+test "wherever it is, a word that lacks its point gets advice, unless it's as work letters are printed" {
+  (word, advice) = each(("vol", volume_advice), ("no", issue_advice), ("pt", part_advice))
+  capital = word[..1].upper_ascii() + word[1..]
+  spellings: List<Text> = [word, word[..1] + word[1..].upper_ascii(), capital, word.upper_ascii()]
+  spaces: List<Text> = ["", " ", "\u{a0} "]
+  for start in ends_in_cutter + ends_otherwise {
+    for spelling in joined(joined(spaces, spellings), spaces) {
+      for number in ["2", "0", "199", "19985", "1-3", "2 c.2", "1998", "1998b", "1998 c.2"] {
+        typed = "{start}{spelling}{number}"
+        is_printed = ends_in_cutter.has(start)
+          and spelling.contains(capital[..1])
+          and number is "1998" | "1998b" | "1998 c.2"
+        expected = if is_printed { "{parse(start).text()} {capital} {number}" } else { advice }
+        expect (typed, advice_for(typed)) == (typed, expected)
+      }
+    }
+  }
+}
+
+test "any other two or three small letters between a Cutter and a year are work letters" {
+  alphabet = List.filled_by(26, code => "{Char(u8('a' + code))}")
+  for word in joined(joined(alphabet, alphabet), alphabet + [""]) {
+    if word is "vol" | "no" | "pt" { continue }
+    expect parse("Q1 .N2 {word} 1998").mark(:first_work) == word.upper_ascii()
+  }
+}
+
 test "a range is printed with a hyphen, however it was typed" {
   (word, dash) = (each("v.", "no.", "pt."), each("-", "–", " -", "– ", " - ", "\u{a0}–\u{2009}"))
   expect advice_for("Q1 {word}9{dash}10 c.2") == "Q1 {word}9-10 c.2"
