@@ -37,6 +37,10 @@ decides.
 - A volume may be typed `vol. 2`, and a copy `copy 2`. With their point, `v.`, `vol.`, `no.`, `pt.`
   and `c.` are never work letters or a year letter. If they're out of order, the refusal gives the
   order.
+- Anywhere after the class, `vol`, `no` or `pt` with no point and then a number is refused, typed or
+  linked, and the advice shows `v.2`, `no.3` or `pt.1`. A fault in an earlier Cutter is named first.
+  That has one limit. With a capital first letter, between a Cutter and a year, the word is work
+  letters, since the page prints them so. So `Q1 .N2 No 1998` has no issue, and gets no advice.
 - A volume, an issue or a part may be a *range*, such as `v.1-3`, but a copy or a year can't. It's
   typed with a hyphen or a dash (–), with or without spaces. Each number has a volume's limits on
   digits, and the second must be greater than the first.

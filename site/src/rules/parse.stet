@@ -10,6 +10,7 @@ pub type Unreadable =
   | range_not_rising
   | small_v
   | small_c
+  | no_point(Segment)
   | out_of_order
   | left_over(Text)
 
@@ -24,6 +25,9 @@ pub fn Unreadable.advice(self) -> Text {
     :range_not_rising => "In a range, the second number must be greater than the first."
     :small_v => "A Cutter needs a capital there, and a volume is written v.2."
     :small_c => "A Cutter needs a capital there, and a copy is written c.2."
+    :no_point(:volume) => "That word needs a point. A volume is written v.2."
+    :no_point(:issue) => "That word needs a point. An issue is written no.3."
+    :no_point(_) => "That word needs a point. A part is written pt.1."
     :out_of_order => "The order is volume, issue, part, copy, as in v.2 no.3 pt.1 c.2."
     :left_over(rest) if rest.starts_with("c") and starts_with_digit(unicode.trim(rest[1..])) =>
       "These rules don't cover “{rest}” there. A copy is written c.2."
@@ -44,11 +48,25 @@ const number_words: List<(Text, Segment)> = [
 
 fn starts_with_digit(text: Str) -> Bool { text.bytes.skip(0, digits) > 0 }
 
+// Returns the segment that's meant, if the text starts as "vol 2" does, with no point after the
+// word.
+fn lacking_point(text: Str) -> Segment? {
+  size = text.bytes.skip(0, letters)
+  if not starts_with_digit(unicode.trim(text[size..])) { return none }
+  match text[..size].lower_ascii() {
+    "vol" => :volume
+    "no" => :issue
+    "pt" => :part
+    else => none
+  }
+}
+
 pub fn parse(text: Str) -> Label {
   var scanner = Scanner { rest: unicode.trim(text) }
   scanner.read_class()
   scanner.read_cutter(:first_letter, :first_digits, :first_work)
   scanner.read_cutter(:second_letter, :second_digits, :second_work)
+  scanner.refuse_missing_points()
   scanner.read_year()
   scanner.read_numbers()
   if not scanner.rest.is_empty() { fail Unreadable.left_over(scanner.rest) }
@@ -73,6 +91,7 @@ fn Scanner.read_class(edit self) {
 fn Scanner.read_cutter(edit self, letter: Segment, number: Segment, work: Segment) {
   start = if @rest.starts_with(".") { 1 } else { 0 }
   if @number_word() is not none or @rest.bytes.skip(start, letters) == start { return }
+  if lacking_point(@rest[start..]) is not none { return }
   @skip(start)
   touches_digits = @rest.bytes.skip(1, digits) > 1
   typed = @rest[0]
@@ -83,7 +102,23 @@ fn Scanner.read_cutter(edit self, letter: Segment, number: Segment, work: Segmen
   if start == 0 and typed == 'c' { fail Unreadable.small_c }
   if not touches_digits and @is_at_year() { fail Unreadable.missing(number) }
   @read_mark(number)
-  if @is_at_trailing_letters() { @read_mark(work) }
+  if @is_at_work_letters() { @read_mark(work) }
+}
+
+// A word such as "no" that has a number next is work letters only as those are printed, with a
+// capital and before a year.
+fn Scanner.is_at_work_letters(self) -> Bool {
+  if lacking_point(@rest) is none { return @is_at_trailing_letters() }
+  number = unicode.trim(@rest[@rest.bytes.skip(0, letters)..])
+  @rest[0] is 'A'..='Z' and number.bytes.skip(0, digits) == year_size
+}
+
+fn Scanner.refuse_missing_points(self) {
+  var at = 0
+  while @rest.bytes[at..].find_in(letters) is some(offset) {
+    if lacking_point(@rest[at + offset..]) is some(segment) { fail Unreadable.no_point(segment) }
+    at = @rest.bytes.skip(at + offset, letters)
+  }
 }
 
 fn Scanner.read_year(edit self) {
