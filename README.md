@@ -12,13 +12,6 @@ only in Chromium.
     stet prove          # proves the claims
     stet release        # writes the site to site/dist
 
-## An open question
-
-The ticket files a range by its first number, and doesn't say what happens when two start alike, as
-`v.1`, `v.1-3` and `v.1-12` do. They can't tie, since two different labels must have one right order,
-and a correction must name the first segment where they differ. So the one that ends sooner comes
-first, under rule 7, whatever follows: `v.1 no.9` is before `v.1-3 no.2`. Is that the library's rule?
-
 ## What a label has
 
 The segments are compared in this order. All but the first two may be missing, and then rule 8
@@ -46,6 +39,8 @@ decides.
   digits, and the second must be greater than the first.
 - A range files by its first number, as a whole number, under rule 7. So `v.9-10` comes after `v.3`
   and before `v.11`. No drill is on ranges, and no invented label has one.
+- Of two that start alike, as `v.1`, `v.1-3` and `v.1-12` do, the one that ends sooner comes first,
+  under rule 7, whatever follows. So `v.1 no.9` is before `v.1-3 no.2`.
 - Spellings that print alike are identical labels, and every printed label reads back as itself.
 - Work letters, year letters, issues, parts and copies are a label's *extras*. Each has a drill, and
   another for when it's missing. An invented label has at most two of them.
