@@ -32,8 +32,8 @@ decides.
   order.
 - Anywhere after the class, `vol`, `no` or `pt` with no point and then a number is refused, typed or
   linked, and the advice shows `v.2`, `no.3` or `pt.1`. A fault in an earlier Cutter is named first.
-  That has one limit. With a capital first letter, between a Cutter and a year, the word is work
-  letters, since the page prints them so. So `Q1 .N2 No 1998` has no issue, and gets no advice.
+  The rule has one limit: with a capital first letter, between a Cutter and a year, the word is work
+  letters, since the page prints them so. `Q1 .N2 No 1998` is read that way, and gets no advice.
 - A volume, an issue or a part may be a *range*, such as `v.1-3`, but a copy or a year can't. It's
   typed with a hyphen or a dash (–), with or without spaces. Each number has a volume's limits on
   digits, and the second must be greater than the first.
@@ -47,8 +47,9 @@ decides.
 - At least half of the mixed shelves have neighbors that an extra decides. At least 60% of those to
   arrange catch someone who misreads a rule's digits, for each of rules 2, 3, 5 and 7.
 - An inspector ticks one of those four rules only if the wrong reading would swap two books that stay.
-- Labels that were accepted before there were extras or ranges are read, printed and filed as they
-  were, and the records, queues, shelves and links of that time still work.
+- Apart from a word that lacks its point, labels that were accepted before there were extras or
+  ranges are read, printed and filed as they were, and the records, queues, shelves and links of that
+  time still work.
 
 ## Using it
 
@@ -157,14 +158,16 @@ Every shelf that the page invents, though not one from a link:
 
 - The tables that give the segments' order, which of them are whole numbers or decimals, which rule
   each one has, and how many books each exercise has.
-- Reading and printing call numbers and links, including that a printed label reads back, and that
-  older spellings are read as they were.
+- Reading and printing call numbers and links, including that a printed label reads back, that a word
+  with no point is refused, and that older spellings are read as they were.
 - That the session deals the drill that was asked for, records each checked shelf just once, and
   keeps what two tabs record, and that Back and Forward show the tab's latest shelves.
 - What's saved, restored or put aside, including what was saved before there were extras, that the
   task that keeps the shelves leaves the record alone, and that only Check the shelf checks one.
 - All that the page draws and says, including the counts in the heading, and that a drag doesn't
   carry over to a new shelf.
+- That the book in the hand is drawn where it's held, however far the page is scrolled, that the
+  shelf is marked in the order on the screen, and what a click elsewhere does.
 - That a book's gap is the nearest that suits it, and that the right order leaves identical labels
   as they stood.
 - That shelves vary: a mixed one to arrange tries at least five rules, the number of misplaced books

@@ -1,5 +1,8 @@
 # Reviews
 
+Both bugs below have since been mended. So have three of the points for the owner: the click on
+Book A, the book that's checked in the hand, and `vol` with no point. The question on ranges is settled.
+
 ## 2027-01-08, a second review, at c763fc1
 
 I found one more bug, which nearly everyone on a phone will meet. The code hasn't changed since the
