@@ -140,6 +140,18 @@ test advice_for {
   "pt 2603 .r397"     => "PT2603 .R397"
 }
 
+test "a fault in an earlier Cutter is named before a missing point" {
+  expect advice_for("Q1 .N vol 2") == "This needs its first Cutter digits."
+  expect advice_for("Q1 .N20 vol 2") == "The first Cutter digits can't end in 0."
+  expect advice_for("Q1 .N2 Harr vol 2") == "That's too long for the first work letters."
+}
+
+test "after the Cutters, the first missing point is named before any other fault" {
+  expect advice_for("Q1 .N2 1998 c.02 vol 2") == volume_advice
+  expect advice_for("Q1 .N2 c.2 v.1 pt 3") == part_advice
+  expect advice_for("Q1 .N2 pt 1 vol 2") == part_advice
+}
+
 const ends_in_cutter: List<Text> = ["Q1 .N2", "q1n 2", "Q1.5 .N2 L88", "Q1 .N2 Ha L1988"]
 
 const ends_otherwise: List<Text> = [

@@ -116,6 +116,14 @@ test "an inspector's tick needs a pair that stays, and that the wrong reading wo
   expect tallies(tab) == ["", "", "", "", "", "", tally, "", ""]
 }
 
+test "that pair may be copies, though the stray is a volume" {
+  (copies, tally) = each(("Q1 c.9,Q1 c.10", "+"), ("Q1 c.8,Q1 c.9", ""))
+  tab = open_tab("/?shelf={copies},Q1 v.4,Q1 v.2,Q1 v.3&exercise=inspect")
+  for step in ["Flag Q1 v.4", "Check the shelf"] { tab.click(step) }
+  expect tab.texts(css("#heading")) == ["You found the misplaced book"]
+  expect tallies(tab) == ["", "", "", "", "", "", tally, "", ""]
+}
+
 // These are as the page saved them before there were extras.
 const old_progress = `{"to_drill":[{"segment":"volume","rule":"volume"}],"attempts":[{"rule":"volume","outcome":"wrong"}]}`
 const old_shelf = `{"exercise":"arrange","books":[{"id":0,"label":{"marks":["Q","1","","A","1","B","2","1999","10"]}},{"id":2,"label":{"marks":["Q","1","","A","1","","","",""]}},{"id":1,"label":{"marks":["Q","1","","A","1","B","2","1999","2"]}}],"flagged":[],"is_checked":false}`

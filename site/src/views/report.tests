@@ -159,6 +159,18 @@ test "books share a gap when they come to it from both sides, and identical ones
   expect tab.texts(css(".sharing")) == List.filled(3, "Books 9, 1 and 8 go there, in that order.")
 }
 
+test "ranges that start alike can share a gap, and each card gives its own reason" {
+  tab = open_tab("/?shelf=Q1 v.1-12,Q1 v.1-3 no.2,Q1 v.1 no.9")
+  tab.click("Check the shelf")
+  expect tab.texts(css(".corrections h3"))
+    == ["Book 2 belongs at the start, before book 1", "Book 3 belongs at the start, before book 1"]
+  expect tab.texts(css(".sharing")) == List.filled(2, "Books 3 and 2 go there, in that order.")
+  expect tab.texts(css(".corrections .reason")) == [
+    "They first differ at the volume. Both start at 1, so the range that ends sooner comes first. As whole numbers, 3 is less than 12. Don’t go digit by digit here.",
+    "They first differ at the volume. Both start at 1, and a single number comes before a range.",
+  ]
+}
+
 fn numbers_in(text: Str) -> List<Int> {
   text.replace(",", "").words().list().filter_map(it => it.to_int())
 }
@@ -193,4 +205,13 @@ test "doing just what the cards say puts the shelf in order" {
       expect obey_cards(tab, size, keeps_left).map(book => numbers[book - 1]) == numbers.sorted()
     }
   }
+}
+
+test "a flag on a shelf that's in order gets its card, and nothing else" {
+  tab = open_tab("/?shelf=Q1,Q2,Q3&exercise=inspect")
+  for step in ["Flag Q2", "Check the shelf"] { tab.click(step) }
+  expect tab.texts(css("#heading")) == ["Every book is in its place, with 1 needless flag"]
+  expect tab.texts(css(".report h3")) == ["Book 2 can stay"]
+  expect tab.count(css(".outcomes .right, .outcomes .wrong, .queue")) == 0
+  expect not tab.is_visible("Show the right order")
 }

@@ -530,3 +530,20 @@ test "a click away from the bookcase puts the book back, and does what it would 
   move_book(tab, 0, 2)
   expect shelf(tab) == ["Q2", "Q1", "Q3"]
 }
+
+test "Tab, a reload or a look at the other exercise puts back the book in the hand" {
+  way = each("tab", "reload", "switch")
+  tab = open_tab("/?shelf=Q2,Q1,Q3")
+  tab.press_in("Move Q2", "space")
+  tab.press("right")
+  expect books_in_hand(tab) == 1
+  match way {
+    "tab" => tab.press("tab")
+    "reload" => tab.reload()
+    else => for exercise in ["Inspect", "Arrange"] { tab.click(exercise) }
+  }
+
+  expect books_in_hand(tab) == 0 and shelf(tab) == ["Q2", "Q1", "Q3"]
+  tab.click("Check the shelf")
+  expect shelf(tab) == ["Q2", "Q1", "Q3"] and tab.texts(css("#heading")) == ["1 book needs moving"]
+}

@@ -79,6 +79,12 @@ test "a link leaves the address just if its shelf is on show" {
   expect shelf(tab) == shown
 }
 
+test "an exercise with no shelf isn't a link, and is left in the address" {
+  tab = open_tab("/?exercise=inspect")
+  expect tab.texts(css("#heading")) == ["Put these books in order"] and shelf(tab).size == 8
+  expect tab.count(css(".toast")) == 0 and tab.address() == "/?exercise=inspect"
+}
+
 test "a link wins over the shelf that the tab was keeping" {
   tab = open_tab("/?shelf=Q2,Q1")
   tab.visit("/?shelf=R3,R1,R2")
