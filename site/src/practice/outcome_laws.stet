@@ -34,15 +34,15 @@ pub proof fn misreading_earns_no_tick(round: Round, rule: Rule) {
 
   claim outcome_for(round, rule) != :right
 
-  // With no needless flag, the telling pair is unflagged, so it's in order by both readings.
+  // With no needless flag, the misread pair is unflagged, so it's in order by both readings.
   if outcome_for(round, rule) != :right { return }
-  telling = outcomes.telling_places(round)
+  counted = outcomes.places_that_count(round)
   runs.run_is_in_order(shelf, round.staying())
-  prove every place in telling { 0 <= place < shelf.size and not round.flagged.has(place) }
+  prove every place in counted { 0 <= place < shelf.size and not round.flagged.has(place) }
 
-  // Of each telling pair that the rule decides, the book that files first stands on the left.
-  prove every a in telling {
-    every b in telling {
+  // Of each two of those that the rule decides, the book that files first stands on the left.
+  prove every a in counted {
+    every b in counted {
       if files_before(shelf[a], shelf[b]) and first_difference(shelf[b], shelf[a])?.rule == rule {
         a < b
       }

@@ -1,8 +1,9 @@
 // What a checked shelf shows about each rule.
 import json { Json }
-import ../rules/filing { Rule, files_before, first_difference, is_trap }
+import ../rules/filing { Rule, files_before, first_difference }
 import ../rules/filing_laws
 import ../rules/label { Label, Reading }
+import ../rules/misreading { is_misread_pair_of_marks }
 import ../rules/reshelving { staying_places }
 import ./outcome_laws { is_misread_as_first }
 import ./round { Round }
@@ -17,7 +18,7 @@ pub fn outcome_for(round: Round, rule: Rule) -> Outcome? {
 
   spec can_earn = not is_blamed
     and (not rule.can_be_misread()
-      or would_swap_a_pair(round.labels(), telling_places(round), rule))
+      or decides_misread_pair(round.labels(), places_that_count(round), rule))
   claim if round.exercise == :arrange {
     (result == :right)
       == (can_earn and is_kept(round.labels(), rule) and round.labels() != round.labels_as_dealt())
@@ -33,7 +34,7 @@ pub fn outcome_for(round: Round, rule: Rule) -> Outcome? {
   }
 
   if round.errors().any(it => it.difference.rule == rule) { return :wrong }
-  if rule.can_be_misread() and not has_trap(round, rule) { return none }
+  if rule.can_be_misread() and not finds_misread_pair(round, rule) { return none }
   is_shown = match round.exercise {
     :arrange =>
       round.labels() != round.labels_as_dealt() and is_followed_throughout(round.labels(), rule)
@@ -47,12 +48,12 @@ pub fn outcome_for(round: Round, rule: Rule) -> Outcome? {
 
 // An inspector's pair has to be among the books that stay, since a stray may look misplaced by
 // either reading.
-pub spec fn telling_places(round: Round) -> [Int] {
+pub spec fn places_that_count(round: Round) -> [Int] {
   if round.exercise == :inspect { round.staying() } else { range_list(0, round.books.size) }
 }
 
-// The rule decides between some two of the books, and the wrong reading would swap them.
-spec fn would_swap_a_pair(shelf: [Label], places: [Int], rule: Rule) -> Bool {
+// The rule decides between some two of the books, and they're a misread pair.
+spec fn decides_misread_pair(shelf: [Label], places: [Int], rule: Rule) -> Bool {
   any a in places {
     any b in places {
       files_before(shelf[a], shelf[b]) and is_misread_as_first(rule, shelf[b], shelf[a])
@@ -60,9 +61,9 @@ spec fn would_swap_a_pair(shelf: [Label], places: [Int], rule: Rule) -> Bool {
   }
 }
 
-fn has_trap(round: Round, rule: Rule) -> Bool {
+fn finds_misread_pair(round: Round, rule: Rule) -> Bool {
   proved require rule.can_be_misread()
-  claim result == would_swap_a_pair(round.labels(), telling_places(round), rule)
+  claim result == decides_misread_pair(round.labels(), places_that_count(round), rule)
 
   shelf = round.labels()
   places = match round.exercise {
@@ -101,7 +102,7 @@ fn is_trap_for(rule: Rule, a: Label, b: Label) -> Bool {
     }
 
   prove parts.0 != parts.1
-  files_before(a, b) and is_trap(mine, theirs)
+  files_before(a, b) and is_misread_pair_of_marks(mine, theirs)
 }
 
 // Whether the rule decides between some of the books, and all of those are the right way round.

@@ -78,7 +78,7 @@ fn ticked(round: Round) -> Text {
   Rule.all.filter(rule => outcome_for(round, rule) == :right).map(rule => rule.name).join(" ")
 }
 
-test "a rule on digits needs a pair that it decides, and that the wrong reading would swap" {
+test "a rule on digits needs a pair that it decides, and that a misreader would swap" {
   (texts, ticks) = each(
     ("Q10,Q9", "class_number"),
     ("Q10,Q1", ""),

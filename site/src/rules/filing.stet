@@ -13,7 +13,7 @@ pub type Rule =
   | nothing_first
   | work_letters
 
-// Whether its digits could be taken the wrong way, a whole number for a decimal or the reverse.
+// Whether its digits could be misread, as misreading.stet defines that.
 pub fn Rule.can_be_misread(self) -> Bool {
   self is :class_number | :class_decimal | :cutter_digits | :volume
 }
@@ -79,11 +79,4 @@ pub fn deciding_parts(a: Str, b: Str) -> (Str, Str) {
 // unless one has fewer digits. An empty mark is the lowest in every reading.
 pub fn reads_lower(reading: Reading, a: [u8], b: [u8]) -> Bool {
   if reading == :whole and a.size != b.size { a.size < b.size } else { a < b }
-}
-
-// Whether these marks are digits that have one order as whole numbers, and the other as decimals.
-pub fn is_trap(a: Str, b: Str) -> Bool {
-  (mine, theirs) = deciding_parts(a, b)
-  (some(whole_a), some(whole_b)) = (mine.to_int(), theirs.to_int()) else return false
-  whole_a != whole_b and (whole_a < whole_b) != reads_lower(:decimal, mine, theirs)
 }

@@ -77,10 +77,3 @@ test "single numbers and ranges file as their values do" {
     for j, b in labels { expect files_before(a, b) == (spans[i] < spans[j]) }
   }
 }
-
-test "a trap is a pair that the wrong reading would swap" {
-  expect is_trap("9", "76") and is_trap("73", "9")
-  expect not is_trap("7", "76") and not is_trap("2", "73")
-  expect not is_trap("QA", "R") and not is_trap("", "5")
-  expect not is_trap("05", "9") and is_trap("09", "5")
-}

@@ -1,6 +1,7 @@
 // The filing rules in words.
-import ./filing { Difference, Rule, deciding_parts, is_trap }
+import ./filing { Difference, Rule, deciding_parts }
 import ./label { Label }
+import ./misreading { is_misread_pair_of_marks }
 
 pub fn number_of(rule: Rule) -> Int { Int(rule) + 1 }
 
@@ -61,7 +62,7 @@ pub fn reason(first: Label, second: Label, difference: Difference) -> Text {
 }
 
 fn whole_reason(low: Str, high: Str) -> Text {
-  warning = if is_trap(low, high) { " Don’t go digit by digit here." } else { "" }
+  warning = if is_misread_pair_of_marks(low, high) { " Don’t go digit by digit here." } else { "" }
   "As whole numbers, {low} is less than {high}.{warning}"
 }
 
@@ -80,7 +81,7 @@ fn range_reason(low: Str, high: Str) -> Text {
 // Zeros bring the two to the same length, which makes their order plain.
 fn decimal_reason(low: Str, high: Str) -> Text {
   places = max(low.size, high.size)
-  warning = if is_trap(low, high) {
+  warning = if is_misread_pair_of_marks(low, high) {
     " It doesn’t matter that {low} is more than {high}."
   } else {
     ""

@@ -23,7 +23,7 @@ test "a reason quotes the two marks" {
   expect why("Q1 .B2 1999", "Q1 .B2 A1") == "The label with no second Cutter letter comes first."
 }
 
-test "a reason warns of the wrong reading where that gives the other order" {
+test "a reason warns of misreading where that gives the other order" {
   expect why("Q1 v.9", "Q1 v.10")
     == "As whole numbers, 9 is less than 10. Don’t go digit by digit here."
   expect why("Q1 .B73", "Q1 .B9")

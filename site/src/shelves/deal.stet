@@ -22,7 +22,10 @@ pub fn deal(exercise: Exercise, focus: Difference?, seed: Int) -> List<Label> {
   claim result.size == exercise.shelf_size
   claim every label in result { invent.is_believable(label) }
   claim if focus is some(difference) { is_drill(result, difference) }
-  claim if focus is some(it) and drill.is_on_digits(it) { drill.has_trap(result, it.segment) }
+  claim if focus is some(it) and drill.is_on_digits(it) {
+    drill.has_misread_pair(result, it.segment)
+  }
+
   claim if focus?.rule == :class_letters { drill.has_lone_letter_and_pair(result) }
   claim if focus is some(it) and drill.is_on_work_letters(it) {
     drill.has_mark_and_its_start(result, it.segment)
@@ -39,7 +42,7 @@ pub fn deal(exercise: Exercise, focus: Difference?, seed: Int) -> List<Label> {
 
   // No right answer to an inspection looks right to someone who still misreads the drill's digits.
   claim if exercise == :inspect and focus is some(it) and drill.is_on_digits(it) {
-    drill.keeps_trap(result, it.segment)
+    drill.keeps_misread_pair(result, it.segment)
   }
 
   claim terminates

@@ -1,11 +1,12 @@
 // Puts a shelf's labels out of order, either thoroughly or just a little.
 import random { Rng }
 import ../rules/corrections { Correction, corrections_for, must_stay }
-import ../rules/filing { Difference, files_before, first_difference, is_trap, reads_lower }
+import ../rules/filing { Difference, files_before, first_difference, reads_lower }
 import ../rules/filing_laws
 import ../rules/label { Label, Segment }
+import ../rules/misreading { is_misread_pair }
 import ../rules/sorting { sort }
-import ./disorder_laws { has_its_trap, is_fixed_trap, moved }
+import ./disorder_laws { has_misread_pair_if_on_digits, is_misread_pair_that_stays, moved }
 import ./drill { is_drill }
 import ./variety { is_varied }
 
@@ -37,7 +38,7 @@ pub fn jumble(edit labels: List<Label>, edit rng: Rng, most_shuffles: Size = 50)
 // Leaves a few books misplaced. On a drill, each of them breaks the rule that's being drilled.
 pub fn nearly_sort(edit labels: List<Label>, focus: Difference?, edit rng: Rng) {
   proved require is_varied(labels), if focus is some(it) { is_drill(labels, it) }
-  proved require labels.size >= 6, has_its_trap(labels, focus)
+  proved require labels.size >= 6, has_misread_pair_if_on_digits(labels, focus)
   claim is_permutation(labels, old labels)
   claim is_fit_to_inspect(labels, focus)
 
@@ -78,7 +79,7 @@ spec fn is_ready_for_a_stray(shelf: [Label], focus: Difference?) -> Bool {
   shelf.size >= 6
     and shelf.sorted(files_before)
     and is_varied(shelf)
-    and has_its_trap(shelf, focus)
+    and has_misread_pair_if_on_digits(shelf, focus)
     and if focus is some(it) { is_drill(shelf, it) }
 }
 
@@ -111,14 +112,19 @@ fn with_another_stray(
       // Those two are the only pair that's the wrong way round.
       prove if focus is some(it) { breaks_only(swapped, it) }
       if focus is some(it) and drill.is_on_digits(it) {
-        disorder_laws.a_swap_spares_the_trap(swapped, labels[at - 1], labels[at], it.segment)
+        disorder_laws.a_swap_spares_the_misread_pair(
+          swapped,
+          labels[at - 1],
+          labels[at],
+          it.segment,
+        )
       }
     }
   }
 
   // Half the time, the book goes where a trainee who misread its digits would put it.
-  wants_trap = rng.chance(0.5)
-  copy choices.first_where(it => has_strays(it, count, focus, wants_trap))
+  wants_misread_pair = rng.chance(0.5)
+  copy choices.first_where(it => has_strays(it, count, focus, wants_misread_pair))
     else copy try choices.first_where(it => has_strays(it, count, focus, false))
 }
 
@@ -149,27 +155,28 @@ fn shelves_one_move_away(labels: [Label]) -> List<List<Label>> {
   shelves
 }
 
-fn has_strays(shelf: [Label], count: Int, focus: Difference?, needs_trap: Bool) -> Bool {
+fn has_strays(shelf: [Label], count: Int, focus: Difference?, needs_misread_pair: Bool) -> Bool {
   found = corrections_for(shelf)
   found.size == count
-    and (not needs_trap or found.any(it => fell_into_trap(shelf, it)))
+    and (not needs_misread_pair
+      or found.any(it => is_misread_pair(shelf[it.place], shelf[it.other], it.difference.rule)))
     and (if focus is some(it) { suits_drill(shelf, it) } else { true })
 }
 
 fn suits_drill(shelf: [Label], focus: Difference) -> Bool {
-  claim if result and drill.is_on_digits(focus) { drill.keeps_trap(shelf, focus.segment) }
+  claim if result and drill.is_on_digits(focus) { drill.keeps_misread_pair(shelf, focus.segment) }
 
   breaks_only(shelf, focus)
-    and (not focus.rule.can_be_misread() or catches_misreader(shelf, focus.segment))
+    and (not focus.rule.can_be_misread() or finds_misread_pair_that_stays(shelf, focus.segment))
 }
 
 // If the two readings disagreed only about the strays, either would lead to the right flags.
-fn catches_misreader(shelf: [Label], segment: Segment) -> Bool {
-  claim result == disorder_laws.has_fixed_trap(shelf, segment)
+fn finds_misread_pair_that_stays(shelf: [Label], segment: Segment) -> Bool {
+  claim result == disorder_laws.has_misread_pair_that_stays(shelf, segment)
 
   for a in 0..shelf.size {
     for b in 0..shelf.size {
-      invariant every j in 0..b { not is_fixed_trap(shelf, a, j, segment) }
+      invariant every j in 0..b { not is_misread_pair_that_stays(shelf, a, j, segment) }
 
       (low, high) = (shelf[a].mark(segment), shelf[b].mark(segment))
       is_misread = reads_lower(:whole, low, high) and reads_lower(:decimal, high, low)
@@ -196,9 +203,4 @@ fn breaks_only(shelf: [Label], focus: Difference) -> Bool {
   }
 
   true
-}
-
-fn fell_into_trap(shelf: [Label], correction: Correction) -> Bool {
-  segment = correction.difference.segment
-  is_trap(shelf[correction.place].mark(segment), shelf[correction.other].mark(segment))
 }

@@ -57,12 +57,17 @@ proof fn some_neighbors_differ(shelf: [Label], focus: Difference?) {
   prove any other in shelf { differ_by(focus, shelf[0], other) }
 }
 
-pub spec fn has_its_trap(shelf: [Label], focus: Difference?) -> Bool {
-  if focus is some(it) and drill.is_on_digits(it) { drill.has_trap(shelf, it.segment) }
+pub spec fn has_misread_pair_if_on_digits(shelf: [Label], focus: Difference?) -> Bool {
+  if focus is some(it) and drill.is_on_digits(it) { drill.has_misread_pair(shelf, it.segment) }
 }
 
-// The wrong reading would swap some two books, other than `left` and `right`.
-pub spec fn has_other_trap(shelf: [Label], left: Label, right: Label, segment: Segment) -> Bool {
+// Some two books other than `left` and `right` are a misread pair.
+pub spec fn has_other_misread_pair(
+  shelf: [Label],
+  left: Label,
+  right: Label,
+  segment: Segment,
+) -> Bool {
   any a in shelf {
     any b in shelf {
       a != left
@@ -74,24 +79,24 @@ pub spec fn has_other_trap(shelf: [Label], left: Label, right: Label, segment: S
   }
 }
 
-// A trap is only two books, so it misses one of the first three pairs.
+// A misread pair is only two books, so it misses one of the first three pairs.
 pub spec fn place_to_swap(shelf: [Label], focus: Difference?) -> Int {
   if focus is some(it) and drill.is_on_digits(it) {
-    if has_other_trap(shelf, shelf[0], shelf[1], it.segment) { return 1 }
-    return if has_other_trap(shelf, shelf[2], shelf[3], it.segment) { 3 } else { 5 }
+    if has_other_misread_pair(shelf, shelf[0], shelf[1], it.segment) { return 1 }
+    return if has_other_misread_pair(shelf, shelf[2], shelf[3], it.segment) { 3 } else { 5 }
   }
 
   first_change(shelf, focus)
 }
 
 pub proof fn some_neighbors_can_swap(shelf: [Label], focus: Difference?) {
-  require shelf.size >= 6, is_varied(shelf), has_its_trap(shelf, focus)
+  require shelf.size >= 6, is_varied(shelf), has_misread_pair_if_on_digits(shelf, focus)
   require if focus is some(it) { is_drill(shelf, it) }
 
   spec at = place_to_swap(shelf, focus)
   claim 1 <= at < shelf.size and differ_by(focus, shelf[at - 1], shelf[at])
   claim if focus is some(it) and drill.is_on_digits(it) {
-    has_other_trap(shelf, shelf[at - 1], shelf[at], it.segment)
+    has_other_misread_pair(shelf, shelf[at - 1], shelf[at], it.segment)
   }
 
   if focus is some(it) and drill.is_on_digits(it) {
@@ -132,29 +137,34 @@ pub proof fn a_swap_makes_one_stray(shelf: [Label], at: Int, swapped: [Label]) {
   correction_laws.one_book_is_one_error(swapped, at, [])
 }
 
-// The wrong reading would swap two books that every best answer leaves alone.
-pub spec fn is_fixed_trap(shelf: [Label], a: Int, b: Int, segment: Segment) -> Bool {
+// These two are a misread pair, and every best answer leaves both alone.
+pub spec fn is_misread_pair_that_stays(shelf: [Label], a: Int, b: Int, segment: Segment) -> Bool {
   readings_disagree(shelf[a].mark(segment), shelf[b].mark(segment))
     and must_stay(shelf, a)
     and must_stay(shelf, b)
 }
 
-pub spec fn has_fixed_trap(shelf: [Label], segment: Segment) -> Bool {
+pub spec fn has_misread_pair_that_stays(shelf: [Label], segment: Segment) -> Bool {
   any a in 0..shelf.size {
-    any b in 0..shelf.size { is_fixed_trap(shelf, a, b, segment) }
+    any b in 0..shelf.size { is_misread_pair_that_stays(shelf, a, b, segment) }
   }
 }
 
 // If only `left` and `right` are the wrong way round, every other book has to stay.
-pub proof fn a_swap_spares_the_trap(shelf: [Label], left: Label, right: Label, segment: Segment) {
-  require has_other_trap(shelf, left, right, segment)
+pub proof fn a_swap_spares_the_misread_pair(
+  shelf: [Label],
+  left: Label,
+  right: Label,
+  segment: Segment,
+) {
+  require has_other_misread_pair(shelf, left, right, segment)
   require every j in 0..shelf.size {
     every i in 0..j {
       if files_before(shelf[j], shelf[i]) { shelf[j] == left and shelf[i] == right }
     }
   }
 
-  claim has_fixed_trap(shelf, segment)
+  claim has_misread_pair_that_stays(shelf, segment)
 
   prove every at in 0..shelf.size {
     shelf[at] == left or shelf[at] == right or must_stay(shelf, at)

@@ -38,11 +38,11 @@ spec fn decides_halves(labels: [Label], focus: Difference) -> Bool {
 }
 
 pub spec fn is_on_digits(focus: Difference) -> Bool {
-  focus.rule != :nothing_first and lookalikes.can_be_misread(focus.segment)
+  focus.rule != :nothing_first and lookalikes.has_misreadable_digits(focus.segment)
 }
 
-// Reading the segment's digits the wrong way would swap some two of the books.
-pub spec fn has_trap(labels: [Label], segment: Segment) -> Bool {
+// Misreading the segment's digits would swap some two of the books.
+pub spec fn has_misread_pair(labels: [Label], segment: Segment) -> Bool {
   any a in labels {
     any b in labels {
       lookalikes.readings_disagree(a.mark(segment), b.mark(segment))
@@ -51,13 +51,13 @@ pub spec fn has_trap(labels: [Label], segment: Segment) -> Bool {
 }
 
 // Whatever is flagged, the books that stay look out of order to someone who misreads the digits.
-pub spec fn keeps_trap(shelf: [Label], segment: Segment) -> Bool {
+pub spec fn keeps_misread_pair(shelf: [Label], segment: Segment) -> Bool {
   every flagged: [Int] {
-    has_trap_among(shelf, left_standing(shelf, corrections_for(shelf, flagged)), segment)
+    has_misread_pair_among(shelf, left_standing(shelf, corrections_for(shelf, flagged)), segment)
   }
 }
 
-pub spec fn has_trap_among(shelf: [Label], places: [Int], segment: Segment) -> Bool {
+pub spec fn has_misread_pair_among(shelf: [Label], places: [Int], segment: Segment) -> Bool {
   any a in places {
     any b in places {
       lookalikes.readings_disagree(shelf[a].mark(segment), shelf[b].mark(segment))
@@ -93,7 +93,7 @@ pub proof fn is_drill_in_any_order(labels: [Label], reordered: [Label], focus: D
 pub fn drill_labels(focus: Difference, size: ShelfSize, edit rng: Rng) -> List<Label> {
   claim result.size == size and is_drill(result, focus)
   claim every label in result { invent.is_believable(label) }
-  claim if is_on_digits(focus) { has_trap(result, focus.segment) }
+  claim if is_on_digits(focus) { has_misread_pair(result, focus.segment) }
   claim if focus.rule == :class_letters { has_lone_letter_and_pair(result) }
   claim if is_on_work_letters(focus) { has_mark_and_its_start(result, focus.segment) }
   claim never panics

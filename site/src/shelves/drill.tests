@@ -1,4 +1,5 @@
-import ../rules/filing { first_difference, is_trap, rule_for }
+import ../rules/filing { first_difference, rule_for }
+import ../rules/misreading { is_misread_pair_of_marks }
 
 fn ordinary_drill(segment: Segment, seed: Int) -> List<Label> {
   var rng = random.new(seed)
@@ -12,13 +13,13 @@ test "one segment decides between every two books of a drill" (segment: Segment,
   }
 }
 
-test "a drill on digits can't be passed by reading them the wrong way" (seed: Int) {
+test "a drill on digits can't be passed by misreading them" (seed: Int) {
   segment = each(
     Segment.class_number, :class_decimal, :first_digits, :second_digits, :volume, :issue, :part,
     :copy_number,
   )
   labels = ordinary_drill(segment, seed)
-  expect is_trap(labels[0].mark(segment), labels[1].mark(segment))
+  expect is_misread_pair_of_marks(labels[0].mark(segment), labels[1].mark(segment))
 }
 
 test "half the books lack the segment in a drill on nothing before something" (seed: Int) {

@@ -13,7 +13,7 @@ pub fn lookalikes(segment: Segment, edit rng: Rng) -> List<Text> {
   }
 
   claim result.size >= lookalike_count and every mark in result { segment.allows(mark) }
-  claim if can_be_misread(segment) { readings_disagree(result[0], result[1]) }
+  claim if has_misreadable_digits(segment) { readings_disagree(result[0], result[1]) }
   claim if segment.is_work_letters() { is_start_of(result[0], result[1]) }
   claim if segment == :class_letters {
     any mark in result { mark.size == 2 }
@@ -53,7 +53,7 @@ pub fn led_by_a_lone_letter(classes: [Text]) -> List<Text> {
 }
 
 // Every year has four digits, so both readings put years in the same order.
-pub spec fn can_be_misread(segment: Segment) -> Bool {
+pub spec fn has_misreadable_digits(segment: Segment) -> Bool {
   segment.reading != :letters and segment != :year
 }
 
@@ -76,7 +76,7 @@ spec fn are_distinct(marks: [Text]) -> Bool { marks.all_distinct(mark => mark) }
 fn candidates(segment: Segment, edit rng: Rng) -> List<Text> {
   claim every mark in result { mark != "" and segment.allows(mark) }
   claim result.size >= lookalike_count and are_distinct(result[result.size - lookalike_count..])
-  claim if can_be_misread(segment) { readings_disagree(result[0], result[1]) }
+  claim if has_misreadable_digits(segment) { readings_disagree(result[0], result[1]) }
   claim if segment.is_work_letters() { is_start_of(result[0], result[1]) }
   claim if segment == :class_letters {
     any mark in result { mark.size == 2 }
@@ -156,8 +156,8 @@ fn digit_strings(three_digits: [Text], longest: Int, edit rng: Rng) -> List<Text
   }
 
   rng.shuffle(edit strings)
-  trap: List<Text> = [few[2], few[0] + few[1]]
-  trap + strings
+  misread_pair: List<Text> = [few[2], few[0] + few[1]]
+  misread_pair + strings
 }
 
 // With no zeros, it can be read as either a whole number or a decimal.

@@ -1,7 +1,8 @@
 // Builds the labels for a shelf that tries many rules at once, to find which need practice.
 import random { Rng }
-import ../rules/filing { Rule, first_difference, is_trap, rule_for }
+import ../rules/filing { Rule, first_difference, rule_for }
 import ../rules/label { Label, Segment }
+import ../rules/misreading { is_misread_pair, is_misread_pair_of_marks }
 import ./drill { ShelfSize }
 import ./invent { Extras, full_label, keeps_to, pick, relative, without }
 import ./lookalikes { lookalikes }
@@ -33,7 +34,7 @@ pub fn mixed_labels(size: ShelfSize, edit rng: Rng) -> List<Label> {
     next = if is_twin {
       pick(labels, edit rng)
     } else {
-      telling_branch(labels, rules[at % rules.size], extras, edit rng)
+      branch_to_misread_pair(labels, rules[at % rules.size], extras, edit rng)
     }
 
     labels.push(next)
@@ -43,25 +44,20 @@ pub fn mixed_labels(size: ShelfSize, edit rng: Rng) -> List<Label> {
   labels
 }
 
-// A rule on digits should catch someone who misreads them. Some marks can't, such as volume 1,
-// which is first by either reading, so the branch is then drawn again.
-fn telling_branch(labels: [Label], rule: Rule, extras: Extras, edit rng: Rng) -> Label {
+// A branch on digits should make a misread pair with an earlier label. Some marks can't, such as
+// volume 1, which is first by either reading, so the branch is then drawn again.
+fn branch_to_misread_pair(labels: [Label], rule: Rule, extras: Extras, edit rng: Rng) -> Label {
   proved require can_branch(labels, extras)
   claim any earlier in labels { first_difference(earlier, result)?.rule == rule }
   claim keeps_to(result, extras)
 
   var child = branch(labels, rule, extras, edit rng)
   for _ in 0..most_redraws {
-    if not rule.can_be_misread() or labels.any(it => are_a_trap(it, child, rule)) { break }
+    if not rule.can_be_misread() or labels.any(it => is_misread_pair(it, child, rule)) { break }
     child = branch(labels, rule, extras, edit rng)
   }
 
   child
-}
-
-fn are_a_trap(a: Label, b: Label, rule: Rule) -> Bool {
-  difference = first_difference(a, b) else return false
-  difference.rule == rule and is_trap(a.mark(difference.segment), b.mark(difference.segment))
 }
 
 fn branch(labels: [Label], rule: Rule, extras: Extras, edit rng: Rng) -> Label {
@@ -98,7 +94,7 @@ pub fn segments_for(rule: Rule) -> List<Segment> {
 fn closest_rival(segment: Segment, mark: Str, rivals: [Text]) -> Text {
   found = match segment.reading {
     :letters => rivals.first_where(rival => rival[0] == mark[0])
-    else => rivals.first_where(rival => is_trap(mark, rival))
+    else => rivals.first_where(rival => is_misread_pair_of_marks(mark, rival))
   }
 
   found else rivals[0]

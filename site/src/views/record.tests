@@ -104,7 +104,7 @@ test "the record and the queue outlast Show the right order, a bad link and a re
   }
 }
 
-test "an inspector's tick needs a pair that stays, and that the wrong reading would swap" {
+test "an inspector's tick needs a pair that stays, and that a misreader would swap" {
   (labels, stray, tally) = each(
     ("Q1 v.10,Q1 v.1,Q1 v.2", "Q1 v.10", ""),
     ("Q1 v.2,Q1 v.10,Q1 v.1", "Q1 v.1", "+"),
