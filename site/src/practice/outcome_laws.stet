@@ -1,22 +1,9 @@
 // Who must never get a tick. Nothing here runs.
 import ../rules/filing { Rule, files_before, first_difference }
-import ../rules/label { Label }
+import ../rules/misreading_laws { is_misread_as_first }
 import ../rules/runs
 import ./outcomes { outcome_for }
 import ./round { Round }
-
-// The rule decides between these two, and someone who misreads its digits would put `a` first.
-// They go through a whole number digit by digit, and take a decimal for a whole number.
-pub spec fn is_misread_as_first(rule: Rule, a: Label, b: Label) -> Bool {
-  difference = first_difference(a, b) else return false
-  (mine, theirs) = (a.mark(difference.segment), b.mark(difference.segment))
-  difference.rule == rule and match rule {
-    :class_number | :volume => mine < theirs
-    :class_decimal | :cutter_digits =>
-      (parsed_int(mine), parsed_int(theirs)) is (some(low), some(high)) and low < high
-    else => false
-  }
-}
 
 // Misreading one rule's digits never ticks that rule. Whoever does so leaves no two books that look
 // the wrong way round to them, apart from any that they flag.

@@ -1,11 +1,10 @@
 // What a checked shelf shows about each rule.
 import json { Json }
 import ../rules/filing { Rule, files_before, first_difference }
-import ../rules/filing_laws
-import ../rules/label { Label, Reading }
-import ../rules/misreading { is_misread_pair_of_marks }
+import ../rules/label { Label }
+import ../rules/misreading { is_misread_pair }
+import ../rules/misreading_laws { misreader_swaps }
 import ../rules/reshelving { staying_places }
-import ./outcome_laws { is_misread_as_first }
 import ./round { Round }
 
 pub type Outcome = right | wrong
@@ -55,9 +54,7 @@ pub spec fn places_that_count(round: Round) -> [Int] {
 // The rule decides between some two of the books, and they're a misread pair.
 spec fn decides_misread_pair(shelf: [Label], places: [Int], rule: Rule) -> Bool {
   any a in places {
-    any b in places {
-      files_before(shelf[a], shelf[b]) and is_misread_as_first(rule, shelf[b], shelf[a])
-    }
+    any b in places { misreader_swaps(rule, shelf[a], shelf[b]) }
   }
 }
 
@@ -71,38 +68,17 @@ fn finds_misread_pair(round: Round, rule: Rule) -> Bool {
     :inspect => staying_places(shelf, round.corrections())
   }
 
-  places.any(a => places.any(b => is_trap_for(rule, shelf[a], shelf[b])))
-}
-
-fn is_trap_for(rule: Rule, a: Label, b: Label) -> Bool {
-  proved require rule.can_be_misread()
-  claim result == (files_before(a, b) and is_misread_as_first(rule, b, a))
-
-  difference = first_difference(a, b) else return false
-  if difference.rule != rule { return false }
-  (mine, theirs) = (a.mark(difference.segment), b.mark(difference.segment))
-  prove first_difference(b, a) == difference
-  prove difference.segment.allows(mine) and difference.segment.allows(theirs)
-  spec parts = filing.deciding_parts(mine, theirs)
-  prove files_before(a, b) == filing.reads_lower(difference.segment.reading, parts.0, parts.1)
-  proof if difference.segment.reading == :whole {
-    filing_laws.same_parts_decide_digit_by_digit(difference.segment, mine, theirs)
-    filing_laws.whole_numbers_go_by_value(parts.0, parts.1)
-  } else {
-    prove parts == (mine, theirs)
+  // The code's test of a pair agrees with the claim's.
+  prove every a in places {
+    every b in places {
+      is_misread_pair(shelf[a], shelf[b], rule)
+        == (misreader_swaps(rule, shelf[a], shelf[b]) or misreader_swaps(rule, shelf[b], shelf[a]))
+    }
+  } by {
+    misreading_laws.labels_are_judged_rightly(shelf[a], shelf[b], rule)
   }
 
-  prove difference.segment.reading
-    == (if rule is :class_number | :volume { Reading.whole } else { :decimal })
-  prove is_misread_as_first(rule, b, a)
-    == if difference.segment.reading == :whole {
-      parts.1 < parts.0
-    } else {
-      (parsed_int(theirs), parsed_int(mine)) is (some(low), some(high)) and low < high
-    }
-
-  prove parts.0 != parts.1
-  files_before(a, b) and is_misread_pair_of_marks(mine, theirs)
+  places.any(a => places.any(b => is_misread_pair(shelf[a], shelf[b], rule)))
 }
 
 // Whether the rule decides between some of the books, and all of those are the right way round.

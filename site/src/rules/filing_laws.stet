@@ -53,7 +53,7 @@ pub proof fn ranges_make_sense(book: Label, segment: Segment) {
   claim 1 <= start_of(mark) < end_of(mark) <= 9999
 }
 
-proof fn ranges_go_by_value(segment: Segment, a: Str, b: Str) {
+pub proof fn ranges_go_by_value(segment: Segment, a: Str, b: Str) {
   require segment.reading == :whole, segment.allows(a), segment.allows(b), a != b
 
   spec parts = deciding_parts(a, b)

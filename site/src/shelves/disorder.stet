@@ -1,10 +1,11 @@
 // Puts a shelf's labels out of order, either thoroughly or just a little.
 import random { Rng }
 import ../rules/corrections { Correction, corrections_for, must_stay }
-import ../rules/filing { Difference, files_before, first_difference, reads_lower }
+import ../rules/filing { Difference, files_before, first_difference }
 import ../rules/filing_laws
 import ../rules/label { Label, Segment }
-import ../rules/misreading { is_misread_pair }
+import ../rules/misreading { is_misread_pair, is_misread_pair_of_marks }
+import ../rules/misreading_laws
 import ../rules/sorting { sort }
 import ./disorder_laws { has_misread_pair_if_on_digits, is_misread_pair_that_stays, moved }
 import ./drill { is_drill }
@@ -170,17 +171,28 @@ fn suits_drill(shelf: [Label], focus: Difference) -> Bool {
     and (not focus.rule.can_be_misread() or finds_misread_pair_that_stays(shelf, focus.segment))
 }
 
-// If the two readings disagreed only about the strays, either would lead to the right flags.
+// If the two readings disagreed only about the strays, either would lead to the right flags. The
+// flags aren't known yet, so the pair has to stay in every best answer.
 fn finds_misread_pair_that_stays(shelf: [Label], segment: Segment) -> Bool {
+  proved require segment.reading != :letters
   claim result == disorder_laws.has_misread_pair_that_stays(shelf, segment)
 
   for a in 0..shelf.size {
-    for b in 0..shelf.size {
-      invariant every j in 0..b { not is_misread_pair_that_stays(shelf, a, j, segment) }
+    invariant every i in 0..a {
+      every j in 0..a { not is_misread_pair_that_stays(shelf, i, j, segment) }
+    }
 
-      (low, high) = (shelf[a].mark(segment), shelf[b].mark(segment))
-      is_misread = reads_lower(:whole, low, high) and reads_lower(:decimal, high, low)
-      if is_misread and must_stay(shelf, a) and must_stay(shelf, b) { return true }
+    for b in 0..a {
+      invariant every j in 0..b {
+        not is_misread_pair_that_stays(shelf, a, j, segment)
+          and not is_misread_pair_that_stays(shelf, j, a, segment)
+      }
+
+      (mine, theirs) = (shelf[a].mark(segment), shelf[b].mark(segment))
+      proof misreading_laws.marks_are_judged_rightly(segment, mine, theirs)
+      if is_misread_pair_of_marks(mine, theirs) and must_stay(shelf, a) and must_stay(shelf, b) {
+        return true
+      }
     }
   }
 

@@ -4,9 +4,9 @@ import ../rules/corrections { corrections_for, left_standing, must_stay }
 import ../rules/filing { Difference, files_before, first_difference }
 import ../rules/filing_laws
 import ../rules/label { Label, Segment }
+import ../rules/misreading_laws { readings_disagree }
 import ../rules/runs { is_run }
 import ./drill { is_drill }
-import ./lookalikes { readings_disagree }
 import ./variety { is_varied }
 
 // On a shelf that's in reverse order, only copies of one book can stay.

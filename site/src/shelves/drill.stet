@@ -3,6 +3,7 @@ import random { Rng }
 import ../rules/corrections { corrections_for, left_standing }
 import ../rules/filing { Difference, is_first_difference }
 import ../rules/label { Label, Segment }
+import ../rules/misreading_laws { has_misreadable_digits, readings_disagree }
 import ./invent { Extras, agree_up_to, full_label, relative, without }
 import ./lookalikes { lookalikes }
 
@@ -38,15 +39,13 @@ spec fn decides_halves(labels: [Label], focus: Difference) -> Bool {
 }
 
 pub spec fn is_on_digits(focus: Difference) -> Bool {
-  focus.rule != :nothing_first and lookalikes.has_misreadable_digits(focus.segment)
+  focus.rule != :nothing_first and has_misreadable_digits(focus.segment)
 }
 
 // Misreading the segment's digits would swap some two of the books.
 pub spec fn has_misread_pair(labels: [Label], segment: Segment) -> Bool {
   any a in labels {
-    any b in labels {
-      lookalikes.readings_disagree(a.mark(segment), b.mark(segment))
-    }
+    any b in labels { readings_disagree(a.mark(segment), b.mark(segment)) }
   }
 }
 
@@ -60,7 +59,7 @@ pub spec fn keeps_misread_pair(shelf: [Label], segment: Segment) -> Bool {
 pub spec fn has_misread_pair_among(shelf: [Label], places: [Int], segment: Segment) -> Bool {
   any a in places {
     any b in places {
-      lookalikes.readings_disagree(shelf[a].mark(segment), shelf[b].mark(segment))
+      readings_disagree(shelf[a].mark(segment), shelf[b].mark(segment))
     }
   }
 }

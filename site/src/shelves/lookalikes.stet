@@ -1,7 +1,7 @@
 // Invents marks that are easy to confuse with each other.
 import random { Rng }
-import ../rules/filing { reads_lower }
 import ../rules/label { Segment }
+import ../rules/misreading_laws { has_misreadable_digits, readings_disagree }
 import ./subjects { subjects }
 
 // The longest shelf needs this many different marks.
@@ -50,16 +50,6 @@ pub fn led_by_a_lone_letter(classes: [Text]) -> List<Text> {
   marks = leaders + classes.filter(mark => not leaders.has(mark))
   proof pigeonhole(classes, mark => mark, marks)
   marks
-}
-
-// Every year has four digits, so both readings put years in the same order.
-pub spec fn has_misreadable_digits(segment: Segment) -> Bool {
-  segment.reading != :letters and segment != :year
-}
-
-// As whole numbers `a` comes first, and as decimals `b` does.
-pub spec fn readings_disagree(a: [u8], b: [u8]) -> Bool {
-  reads_lower(:whole, a, b) and reads_lower(:decimal, b, a)
 }
 
 pub spec fn are_lone_letter_and_pair(lone: [u8], pair: [u8]) -> Bool {
@@ -157,6 +147,12 @@ fn digit_strings(three_digits: [Text], longest: Int, edit rng: Rng) -> List<Text
 
   rng.shuffle(edit strings)
   misread_pair: List<Text> = [few[2], few[0] + few[1]]
+
+  // Counting puts one digit before two.
+  prove every mark in misread_pair { mark.bytes.cut('-') == (mark.bytes, none) }
+  prove (parsed_int(misread_pair[0]), parsed_int(misread_pair[1])) is (some(low), some(high))
+    and low < 10 <= high
+
   misread_pair + strings
 }
 
