@@ -1,5 +1,5 @@
 import test_tabs { BrowserTab, css, open_blank_tab, open_tab, wait }
-import ./helpers { book_at, move_book, shelf }
+import ./helpers { book_at, move_book, open_copied_link, reordered, shelf }
 
 with test_tabs
 
@@ -9,8 +9,6 @@ test "the page opens on eight books, whose stickers spell their call numbers" {
   expect tab.texts(css(".sticker")).map(it => it.replace(" ", ""))
     == shelf(tab).map(it => it.replace(" ", ""))
 }
-
-fn reordered(books: [Text], places: [Int]) -> List<Text> { places.map(place => books[place]) }
 
 test "the keys move a book, and Escape puts it back" {
   tab = open_tab("/")
@@ -158,9 +156,7 @@ test "a label with every segment can be read on its spine and its card, and can 
   expect tab.texts(css(".corrections code")) == labels.reversed()
   expect not tab.overflows_horizontally(css(".corrections li"))
   expect not tab.overflows_horizontally(css("html"))
-  tab.click("Copy link")
-  link = tab.copied() else ""
-  expect shelf(open_tab("/?{link.cut('?').1 else ""}", browser: "friend")) == labels
+  expect shelf(open_copied_link(tab)) == labels
 }
 
 test "on a phone, a long range takes two lines of full-sized type, and can be shared" {
@@ -182,9 +178,7 @@ test "on a phone, a long range takes two lines of full-sized type, and can be sh
   expect not tab.overflows_horizontally(css("html"))
   tab.click("Show the right order")
   expect tab.texts(css(".deciding")) == ["v.1001-", "1012"]
-  tab.click("Copy link")
-  link = tab.copied() else ""
-  expect shelf(open_tab("/?{link.cut('?').1 else ""}", browser: "friend")) == labels
+  expect shelf(open_copied_link(tab)) == labels
 }
 
 test "the tallest and the widest stickers fit the narrowest phone" {

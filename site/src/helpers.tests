@@ -1,5 +1,5 @@
 // Ways for page tests to read the shelf and to work on it.
-import test_tabs { BrowserTab, css }
+import test_tabs { BrowserTab, css, open_tab }
 
 pub fn book_at(place: Int, part: Str) -> Text { css(".shelf > li:nth-child({place + 1}) {part}") }
 
@@ -9,9 +9,22 @@ pub fn shelf(tab: BrowserTab) -> List<Text> {
 
 pub fn move_book(tab: BrowserTab, from: Int, to: Int) {
   tab.press_in(book_at(from, "button"), "space")
+  carry_by_arrows(tab, from, to)
+  tab.press("space")
+}
+
+pub fn carry_by_arrows(tab: BrowserTab, from: Int, to: Int) {
   for _ in 0..(to - from).abs() {
     tab.press(if to > from { "right" } else { "left" })
   }
+}
 
-  tab.press("space")
+pub fn reordered(books: [Text], places: [Int]) -> List<Text> { places.map(place => books[place]) }
+
+// Presses Copy link, and opens that link in someone else's browser.
+pub fn open_copied_link(tab: BrowserTab) -> BrowserTab {
+  tab.click("Copy link")
+  link = tab.copied() else ""
+  expect link.starts_with("http")
+  open_tab("/?{link.cut('?').1 else ""}", browser: "friend")
 }

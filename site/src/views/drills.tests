@@ -14,10 +14,13 @@ fn after_two_mistakes() -> BrowserTab {
 
 fn marks_on_shelf(tab: BrowserTab) -> List<List<Text>> { shelf(tab).map(text => parse(text).marks) }
 
-// Sorts by the value of the first Cutter's digits, without the page's own rules.
-fn sort_by_cutter(tab: BrowserTab) {
+// Sorts a drill by the value of its digits, without the page's own rules.
+fn sort_by_value(tab: BrowserTab, segment: Segment) {
+  // Zeros bring a Cutter's digits to one length, which makes them count as whole numbers do.
+  width = if segment == :first_digits { 3 } else { 0 }
   for place in 0..8 {
-    values = marks_on_shelf(tab).map(marks => marks[4].pad_end(3, '0').to_int() else 0)
+    values =
+      marks_on_shelf(tab).map(marks => marks[Int(segment)].pad_end(width, '0').to_int() else 0)
     move_book(tab, values.find(values.sorted()[place]) else place, place)
   }
 }
@@ -30,10 +33,11 @@ test "a mistake leads to a drill on its segment, and a perfect drill clears it" 
   expect tab.texts(css(".focus"))
     == ["These labels agree up to the first Cutter digits. Rule 5: Cutter digits are decimals"]
   labels = marks_on_shelf(tab)
-  expect labels.all(marks => marks[..4] == labels[0][..4])
-  expect Set.of(labels.map(marks => marks[4])).size == 8
+  digits = Int(Segment.first_digits)
+  expect labels.all(marks => marks[..digits] == labels[0][..digits])
+  expect Set.of(labels.map(marks => marks[digits])).size == 8
 
-  sort_by_cutter(tab)
+  sort_by_value(tab, :first_digits)
   tab.click("Check the shelf")
   expect tab.is_visible("Every book is in its place")
   expect tab.texts(css(".queue button")) == ["missing year"]
@@ -109,14 +113,6 @@ test "a perfect inspection clears its drill, and keeps one that another tab queu
   expect other.texts(css(".queue button")) == ["class number", "first Cutter digits"]
 }
 
-// Sorts by the value of a whole number, without the page's own rules.
-fn sort_by_number(tab: BrowserTab, segment: Segment) {
-  for place in 0..8 {
-    values = marks_on_shelf(tab).map(marks => marks[Int(segment)].to_int() else 0)
-    move_book(tab, values.find(values.sorted()[place]) else place, place)
-  }
-}
-
 test "a mistake on copies is rule 7's, but only a drill on copies clears it" {
   set_time_limit(120s)
   tab = open_tab("/?shelf=Q1 .A1 c.10,Q1 .A1 c.2,Q1 .A1 c.3")
@@ -130,14 +126,14 @@ test "a mistake on copies is rule 7's, but only a drill on copies clears it" {
   tab.type("Book A", "Q1 v.2")
   tab.type("Book B", "Q1 v.10")
   tab.click("Drill this: volume")
-  sort_by_number(tab, :volume)
+  sort_by_value(tab, :volume)
   tab.click("Check the shelf")
   expect tab.is_visible("Every book is in its place")
     and tab.texts(css(".queue button")) == ["copy"]
 
   tab.click("Drill the copy")
   expect Set.of(shelf(tab).map(text => copy text.cut_text(" c.").0)).size == 1
-  sort_by_number(tab, :copy_number)
+  sort_by_value(tab, :copy_number)
   tab.click("Check the shelf")
   expect tab.is_visible("Every book is in its place") and tab.count(css(".queue")) == 0
 }

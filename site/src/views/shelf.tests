@@ -1,6 +1,6 @@
 import random
 import test_tabs { BrowserTab, css, open_blank_tab, open_tab, wait }
-import ../helpers { book_at, move_book, shelf }
+import ../helpers { book_at, carry_by_arrows, move_book, open_copied_link, reordered, shelf }
 
 with test_tabs
 
@@ -126,10 +126,7 @@ test "a needless flag costs the praise and the credit, but isn't an error" {
 }
 
 test "a link to an inspection opens as one" {
-  tab = open_tab(to_inspect)
-  tab.click("Copy link")
-  link = tab.copied() else ""
-  expect open_tab("/?{link.cut('?').1 else ""}").is_visible("Find the misplaced books")
+  expect open_copied_link(open_tab(to_inspect)).is_visible("Find the misplaced books")
 }
 
 test "a lone stray is either found or missed" {
@@ -146,9 +143,9 @@ test "a lone stray is either found or missed" {
 test "a book in the hand isn't carried over to a new shelf" {
   tab = open_tab("/")
   tab.click(book_at(2, "button"))
-  expect tab.count(css(".shelf [aria-pressed=true]")) == 1
+  expect books_in_hand(tab) == 1
   tab.click("New mixed shelf")
-  expect tab.count(css(".shelf [aria-pressed=true]")) == 0
+  expect books_in_hand(tab) == 0
 }
 
 // A click elsewhere puts a book down anyway, so it takes a key to deal in the middle of a drag.
@@ -345,7 +342,7 @@ test "two taps move a book straight after New mixed shelf, which scrolls a phone
   expect scrolled_by(tab) > 100.0
   (dealt, standing) = (shelf(tab), spots(tab))
   for place in [5, 1] { tap_at(tab, standing[place]) }
-  expect shelf(tab) == [0, 5, 1, 2, 3, 4, 6, 7].map(place => copy dealt[place])
+  expect shelf(tab) == reordered(dealt, [0, 5, 1, 2, 3, 4, 6, 7])
 }
 
 test "Space raises a book by as much on a scrolled page" {
@@ -395,10 +392,7 @@ test "wherever the page is scrolled, a book is drawn where it's held, and lands 
     }
 
     if grip == :keys {
-      for _ in 0..(to - from).abs() {
-        tab.press(if to > from { "right" } else { "left" })
-      }
-
+      carry_by_arrows(tab, from, to)
       tab.press("space")
     } else {
       if grip == :clicks { press_at(tab, end) }
@@ -453,9 +447,7 @@ test "whatever is in the hand, a shelf is marked as if it stood in the order on 
     if grip == :drag {
       tab.point_at(css("html"), standing[to].0, standing[to].1)
     } else {
-      for _ in 0..(to - from).abs() {
-        tab.press(if to > from { "right" } else { "left" })
-      }
+      carry_by_arrows(tab, from, to)
     }
 
     settle()

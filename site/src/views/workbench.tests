@@ -1,6 +1,6 @@
 import random
 import test_tabs { BrowserTab, css, open_blank_tab, open_tab, wait }
-import ../helpers { move_book, shelf }
+import ../helpers { move_book, open_copied_link, shelf }
 
 with test_tabs
 
@@ -8,10 +8,7 @@ test "a copied link gives the shelf as it was dealt" {
   tab = open_tab("/")
   dealt = shelf(tab)
   move_book(tab, 0, 3)
-  tab.click("Copy link")
-  link = tab.copied() else ""
-  expect link.starts_with("http")
-  expect shelf(open_tab("/?{link.cut('?').1 else ""}", browser: "friend")) == dealt
+  expect shelf(open_copied_link(tab)) == dealt
 }
 
 test "a reload doesn't bring back a linked shelf that's been left" {
