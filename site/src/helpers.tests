@@ -28,3 +28,6 @@ pub fn open_copied_link(tab: BrowserTab) -> BrowserTab {
   expect link.starts_with("http")
   open_tab("/?{link.cut('?').1 else ""}", browser: "friend")
 }
+
+// Books 1 and 6 are misplaced.
+pub const two_strays = "/?shelf=QA100,QA9,QA76 .P2 1999,QA76 .P9,QA76 .P95,QA76 .P73,QA76.5"

@@ -1,10 +1,8 @@
 import random
 import test_tabs { BrowserTab, css, open_blank_tab, open_tab }
-import ../helpers { book_at, move_book, shelf }
+import ../helpers { book_at, move_book, shelf, two_strays }
 
 with test_tabs
-
-const two_strays = "/?shelf=QA100,QA9,QA76 .P2 1999,QA76 .P9,QA76 .P95,QA76 .P73,QA76.5"
 
 test "each correction names its books, its segment and its rule" {
   tab = open_tab(two_strays)
@@ -56,36 +54,6 @@ test "a book that's still in the hand is checked where it's shown, unless Escape
   }
 }
 
-test "an arrow leads from each misplaced book to its gap" {
-  tab = open_tab(two_strays)
-  tab.resize(1280, 800)
-  tab.click("Check the shelf")
-  books = tab.bounding_boxes(css(".shelf > li"))
-  spans = tab.bounding_boxes(css(".arrows .shaft")).map(arrow => {
-    left = (arrow.x - books[0].x) / books[0].width
-    "{left.to_fixed(1)} to {(left + arrow.width / books[0].width).to_fixed(1)}"
-  })
-
-  expect spans == ["0.5 to 7.0", "3.0 to 5.5"]
-  expect tab.attribute(css(".arrows .head:last-child"), "d") == "M 300 58 l -7 -12 h 14 z"
-}
-
-// A head's box is the same whether or not it's cut off, but the pointer finds only what shows.
-test "an arrow to either end of the shelf shows the half of its head that's past the books" {
-  set_time_limit(120s)
-  (labels, gap) = each(("Q2,Q3,Q4,Q1", 0), ("Q4,Q1,Q2,Q3", 4), ("Q2,Q2,Q2,Q2,Q2,Q2,Q2,Q1", 0))
-  tab = open_tab("/?shelf={labels}")
-  tab.resize(each(673, 1280), 800)
-  tab.click("Check the shelf")
-  bookcase = tab.bounding_box(css(".bookcase"))
-  book = tab.bounding_boxes(css(".shelf > li"))[0]
-  head = tab.bounding_box(css(".arrows .head"))
-  expect (head.x + head.width / 2.0 - book.x - F64(gap) * book.width).abs() < 1.0
-  outer_corner = head.x + head.width * (if gap == 0 { 0.2 } else { 0.8 })
-  tab.point_at(css(".bookcase"), outer_corner - bookcase.x, head.y + 1.0 - bookcase.y)
-  expect tab.count(css(".head:hover")) == 1
-}
-
 test "the right order can be shown, without changing the marking" {
   tab = open_tab(two_strays)
   dealt = shelf(tab)
@@ -105,19 +73,6 @@ test "the right order can be shown, without changing the marking" {
   expect tab.count(css(".deciding")) == 0 and tab.is_visible("Check the shelf")
   tab.click("Check the shelf")
   expect not tab.is_checked("Show the right order")
-}
-
-test "a sticker shows where its deciding segment is missing" {
-  tab = open_tab("/?shelf=Q1.5 .A1,Q1.6 .A1,Q1 .B2")
-  tab.click("Check the shelf")
-  expect tab.texts(css(".misplaced .sticker > *")) == ["Q", "1", "none", ".B2"]
-}
-
-test "a single letter stays on its sticker's line, and the other extras get their own" {
-  tab = open_tab("/?shelf=Q1 .A1x B2 Ha 1920b c.2,Q1 .A1x B2 Ha 1920 no.3,Q1 .A1x B2 Ha 1920a")
-  tab.click("Check the shelf")
-  expect tab.texts(book_at(0, ".sticker > *")) == ["Q", "1", ".A1x", "B2", "Ha", "1920b", "c.2"]
-  expect tab.texts(css(".deciding")) == ["b"]
 }
 
 test "a shelf that's right shows what put each book after the one before" {
