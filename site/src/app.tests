@@ -53,15 +53,6 @@ test "the page fits a phone or a tablet, and no sticker is cut off" {
   }
 }
 
-test "a drill that's started from far down the page scrolls into view" {
-  tab = open_tab("/")
-  tab.resize(1280, 700)
-  tab.click("Drill rule 7")
-  wait(1s)
-  bookcase = tab.bounding_box(css(".bookcase"))
-  expect bookcase.y > 0.0 and bookcase.y + bookcase.height < 700.0
-}
-
 test "on a phone, two taps move a book to another row" {
   tab = open_blank_tab()
   tab.add_touch_screen()
@@ -75,25 +66,4 @@ test "on a phone, two taps move a book to another row" {
 test "random use never makes the page panic" {
   set_time_limit(120s)
   open_tab("/").run_random_steps(60)
-}
-
-test "a reload keeps half-done work" {
-  tab = open_tab("/?shelf=Q3,Q2,Q1")
-  move_book(tab, 0, 2)
-  tab.reload()
-  expect shelf(tab) == ["Q2", "Q1", "Q3"]
-}
-
-// If the page came back shorter, it would keep scrolling toward where it had been, and lose clicks.
-test "a reload at the foot of the page keeps the corrections, and counts them once" {
-  tab = open_tab("/?shelf=Q10,Q9")
-  tab.resize(1280, 800)
-  tab.click("Check the shelf")
-  tab.click(css(".compare h3"))
-  height = tab.bounding_box(css("main")).height
-  tab.reload()
-  expect tab.bounding_box(css("main")).height == height
-  expect tab.count(css(".corrections li")) == 1 and tab.count(css(".outcomes .wrong")) == 1
-  tab.click("New mixed shelf")
-  expect shelf(tab).size == 8
 }

@@ -1,6 +1,87 @@
 import random
 import test_tabs { BrowserTab, css, open_tab }
-import ./helpers
+import ./helpers { book_at, inspected, shelf, to_inspect }
+
+with test_tabs
+
+test "a reload keeps half-done work" {
+  tab = open_tab("/?shelf=Q3,Q2,Q1")
+  helpers.move_book(tab, 0, 2)
+  tab.reload()
+  expect shelf(tab) == ["Q2", "Q1", "Q3"]
+}
+
+// If the page came back shorter, it would keep scrolling toward where it had been, and lose clicks.
+test "a reload at the foot of the page keeps the corrections, and counts them once" {
+  tab = open_tab("/?shelf=Q10,Q9")
+  tab.resize(1280, 800)
+  tab.click("Check the shelf")
+  tab.click(css(".compare h3"))
+  height = tab.bounding_box(css("main")).height
+  tab.reload()
+  expect tab.bounding_box(css("main")).height == height
+  expect tab.count(css(".corrections li")) == 1 and tab.count(css(".outcomes .wrong")) == 1
+  tab.click("New mixed shelf")
+  expect shelf(tab).size == 8
+}
+
+test "half-done work is still there after a look at the other exercise" {
+  tab = open_tab("/?shelf=Q3,Q2,Q1")
+  helpers.move_book(tab, 0, 2)
+  tab.click("Inspect")
+  inspecting = shelf(tab)
+  expect inspecting.size == 12
+  tab.click(book_at(3, "button"))
+  tab.click("Inspect")
+  tab.click("Arrange")
+  expect shelf(tab) == ["Q2", "Q1", "Q3"]
+  tab.click("Inspect")
+  expect shelf(tab) == inspecting and tab.attribute(book_at(3, "button"), "aria-pressed") == "true"
+}
+
+test "half-done work under the other exercise outlasts a reload" {
+  tab = open_tab("/?shelf=Q3,Q2,Q1")
+  helpers.move_book(tab, 0, 2)
+  tab.click("Inspect")
+  tab.reload()
+  tab.click("Arrange")
+  expect shelf(tab) == ["Q2", "Q1", "Q3"]
+}
+
+test "a shelf that was put aside comes back only once" {
+  tab = open_tab(to_inspect)
+  tab.click(book_at(0, "button"))
+  for exercise in ["Arrange", "Inspect", "Arrange"] { tab.click(exercise) }
+  expect tab.texts(css("#heading")) == ["Put these books in order"] and shelf(tab).size == 8
+}
+
+test "a trainer's shelf, or a checked one, is still there after a look at the other exercise" {
+  tab = if each(false, true) { inspected([0]) } else { open_tab(to_inspect) }
+  before = tab.texts(css(".workbench"))
+  tab.click("Arrange")
+  tab.click("Inspect")
+  expect shelf(tab).size == 7 and tab.texts(css(".workbench")) == before
+}
+
+test "a shelf that's untouched or checked gives way to a drill that's begun meanwhile" {
+  tab = if each(false, true) { inspected([0]) } else { open_tab(to_inspect) }
+  tab.click("Arrange")
+  tab.click("Drill rule 7")
+  tab.click("Inspect")
+  expect tab.texts(css("#heading")) == ["Find the misplaced books"] and shelf(tab).size == 12
+}
+
+test "half-done work doesn't give way to such a drill" {
+  tab = open_tab(to_inspect)
+  tab.click(book_at(0, "button"))
+  for step in ["Arrange", "Drill rule 7"] { tab.click(step) }
+  helpers.move_book(tab, 0, 1)
+  arranged = shelf(tab)
+  tab.click("Inspect")
+  expect shelf(tab).size == 7 and tab.count(css(".slip")) == 1
+  for step in ["Drill rule 2", "Arrange"] { tab.click(step) }
+  expect shelf(tab) == arranged
+}
 
 type Step = work | check | switch | reload | link(Exercise) | plain_address | back | forward
 
@@ -28,7 +109,7 @@ fn expect_shelves_as_left(choices: [Step], count: Int, seed: Int) {
     recorded = tab.stored(:local, "progress")
     match step {
       :work if showing == :arrange => helpers.move_book(tab, 0, 1)
-      :work => tab.click(helpers.book_at(1, "button"))
+      :work => tab.click(book_at(1, "button"))
       :check => tab.click("Check the shelf")
       :switch => {
         showing = if showing == :arrange { :inspect } else { :arrange }
@@ -60,19 +141,18 @@ fn expect_shelves_as_left(choices: [Step], count: Int, seed: Int) {
   }
 }
 
-test "each exercise's shelf is as it was left, until another takes its place" with test_tabs {
+test "each exercise's shelf is as it was left, until another takes its place" {
   set_time_limit(120s)
   expect_shelves_as_left(steps, 25, each(0..4))
 }
 
 // A checked shelf has its own heading, so this also shows that it never comes back unchecked.
-test "every page in a tab's history has the tab's latest shelves, as they were left"
-    with test_tabs {
+test "every page in a tab's history has the tab's latest shelves, as they were left" {
   set_time_limit(120s)
   expect_shelves_as_left(steps + history_steps, 40, each(0..4))
 }
 
-test "after Back or Forward, a reload keeps the shelf that's on show" with test_tabs {
+test "after Back or Forward, a reload keeps the shelf that's on show" {
   set_time_limit(120s)
   (exercise, goes_forward) = (each(Exercise.all), each(false, true))
   tab = open_tab("/?exercise={exercise.name}&shelf=Q3,Q2,Q1")
@@ -88,7 +168,7 @@ test "after Back or Forward, a reload keeps the shelf that's on show" with test_
 
 fn crosses(tab: BrowserTab) -> Int { tab.count(css(".outcomes .wrong")) }
 
-test "Back doesn't let a checked shelf count again, though its link does" with test_tabs {
+test "Back doesn't let a checked shelf count again, though its link does" {
   tab = open_tab("/?shelf=Q10,Q9")
   tab.visit("/")
   tab.click("Check the shelf")
@@ -126,7 +206,7 @@ const other_steps: List<Text> = [
 ]
 
 // This covers what the claim in app.stet can't: keep_for_reload, and a stray call of check.
-test "nothing but a check or a yes to clearing changes the record or the queue" with test_tabs {
+test "nothing but a check or a yes to clearing changes the record or the queue" {
   set_time_limit(120s)
   tab = open_tab("/?shelf=Q1 v.10,Q1 v.2")
   tab.click("Check the shelf")
@@ -135,7 +215,7 @@ test "nothing but a check or a yes to clearing changes the record or the queue" 
   for step in other_steps {
     match step[..] {
       "work" if tab.is_visible("Put these books in order") => helpers.move_book(tab, 0, 1)
-      "work" => tab.click(helpers.book_at(1, "button"))
+      "work" => tab.click(book_at(1, "button"))
       "reload" => tab.reload()
       "decline" => {
         tab.click("Clear my record")

@@ -1,16 +1,10 @@
-import test_tabs { BrowserTab, css, open_tab }
-import ../helpers { book_at, move_book, shelf }
+import test_tabs { BrowserTab, css, open_tab, wait }
+import ../helpers { after_two_mistakes, book_at, move_book, shelf }
 import ../rules/corrections { corrections_for }
 import ../rules/label { Segment }
 import ../rules/parse { parse }
 
 with test_tabs
-
-fn after_two_mistakes() -> BrowserTab {
-  tab = open_tab("/?shelf=Q1 .B9,Q1 .B73,R1 1999,R1")
-  tab.click("Check the shelf")
-  tab
-}
 
 fn marks_on_shelf(tab: BrowserTab) -> List<List<Text>> { shelf(tab).map(text => parse(text).marks) }
 
@@ -65,15 +59,6 @@ test "a double click checks the shelf, and doesn't skip the corrections" {
   tab = open_tab("/?shelf=Q2,Q1")
   tab.double_click("Check the shelf")
   expect tab.is_visible("1 book needs moving") and shelf(tab) == ["Q2", "Q1"]
-}
-
-test "a saved drill that makes no sense is ignored" {
-  tab = after_two_mistakes()
-  saved = tab.stored(:local, "progress") else ""
-  expect saved.contains("first_digits")
-  tab.store(:local, "progress", saved.replace("first_digits", "volume"))
-  later = open_tab("/")
-  expect shelf(later).size == 8 and later.count(css(".focus")) == 0
 }
 
 test "a queued drill can be taken out of turn, and left for a mixed shelf" {
@@ -136,4 +121,34 @@ test "a mistake on copies is rule 7's, but only a drill on copies clears it" {
   sort_by_value(tab, :copy_number)
   tab.click("Check the shelf")
   expect tab.is_visible("Every book is in its place") and tab.count(css(".queue")) == 0
+}
+
+test "each rule's card starts a drill on that rule" {
+  tab = open_tab("/")
+  for number in 1..=9 {
+    tab.click("Drill rule {number}")
+    expect tab.has_text(css(".focus"), "Rule {number}:") and tab.is_focused(css("#heading"))
+  }
+}
+
+test "a rule that has several segments is drilled on each of them" {
+  set_time_limit(120s)
+  tab = open_tab("/")
+  var drills = Set<Text>()
+  for _ in 0..30 {
+    if drills.size == 2 { break }
+    tab.click("Drill rule 5")
+    drills.add(tab.texts(css(".focus"))[0])
+  }
+
+  expect drills.size == 2
+}
+
+test "a drill that's started from far down the page scrolls into view" {
+  tab = open_tab("/")
+  tab.resize(1280, 700)
+  tab.click("Drill rule 7")
+  wait(1s)
+  bookcase = tab.bounding_box(css(".bookcase"))
+  expect bookcase.y > 0.0 and bookcase.y + bookcase.height < 700.0
 }

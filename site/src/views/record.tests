@@ -1,15 +1,7 @@
-import test_tabs { BrowserTab, css, open_tab }
-import ../helpers { move_book, shelf }
+import test_tabs { css, open_tab }
+import ../helpers { move_book, shelf, tallies }
 
 with test_tabs
-
-// Returns each rule's record, as in "+-" for one right and one wrong.
-fn tallies(tab: BrowserTab) -> List<Text> {
-  List.filled_by(9, at => {
-    card = ".rules > li:nth-child({at + 1})"
-    "+".repeat(tab.count(css("{card} .right"))) + "-".repeat(tab.count(css("{card} .wrong")))
-  })
-}
 
 test "each rule keeps a record, to which two tabs both add" {
   tab = open_tab("/?shelf=Q10,Q9,R1 2001,R1 1999")
@@ -50,27 +42,6 @@ test "the record is cleared only after a yes" {
   tab.click("Clear")
   expect tallies(tab).join("") == "" and tab.count(css(".queue")) == 0
   expect tab.is_visible("Next shelf")
-}
-
-test "each rule's card starts a drill on that rule" {
-  tab = open_tab("/")
-  for number in 1..=9 {
-    tab.click("Drill rule {number}")
-    expect tab.has_text(css(".focus"), "Rule {number}:") and tab.is_focused(css("#heading"))
-  }
-}
-
-test "a rule that has several segments is drilled on each of them" {
-  set_time_limit(120s)
-  tab = open_tab("/")
-  var drills = Set<Text>()
-  for _ in 0..30 {
-    if drills.size == 2 { break }
-    tab.click("Drill rule 5")
-    drills.add(tab.texts(css(".focus"))[0])
-  }
-
-  expect drills.size == 2
 }
 
 test "volumes are ticked only if reading them digit by digit would have swapped two" {
@@ -122,31 +93,6 @@ test "that pair may be copies, though the stray is a volume" {
   for step in ["Flag Q1 v.4", "Check the shelf"] { tab.click(step) }
   expect tab.texts(css("#heading")) == ["You found the misplaced book"]
   expect tallies(tab) == ["", "", "", "", "", "", tally, "", ""]
-}
-
-// These are as the page saved them before there were extras.
-const old_progress = `{"to_drill":[{"segment":"volume","rule":"volume"}],"attempts":[{"rule":"volume","outcome":"wrong"}]}`
-const old_shelf = `{"exercise":"arrange","books":[{"id":0,"label":{"marks":["Q","1","","A","1","B","2","1999","10"]}},{"id":2,"label":{"marks":["Q","1","","A","1","","","",""]}},{"id":1,"label":{"marks":["Q","1","","A","1","B","2","1999","2"]}}],"flagged":[],"is_checked":false}`
-const old_inspection = `{"exercise":"inspect","focus":{"segment":"year","rule":"nothing_first"},"books":[{"id":0,"label":{"marks":["Q","1","5","","","","","1999",""]}},{"id":1,"label":{"marks":["Q","1","5","","","","","","3"]}}],"flagged":[1],"is_checked":false}`
-
-test "the record, the queue and the shelves that were saved before there were extras come back" {
-  tab = open_tab("/")
-  tab.store(:local, "progress", old_progress)
-  tab.store(:session, "shelf", old_shelf, is_heard: false)
-  tab.store(:session, "set_aside", old_inspection, is_heard: false)
-
-  // The second reload reads what this page saved in their place.
-  for _ in 0..2 {
-    tab.reload()
-    expect tallies(tab) == ["", "", "", "", "", "", "-", "", ""]
-    expect tab.texts(css(".queue button")) == ["volume"]
-    expect shelf(tab) == ["Q1 .A1 B2 1999 v.10", "Q1 .A1", "Q1 .A1 B2 1999 v.2"]
-    tab.click("Inspect")
-    expect shelf(tab) == ["Q1.5 1999", "Q1.5 v.3"]
-      and tab.has_text(css(".focus"), "up to the year.")
-    expect tab.attribute("Flag Q1.5 v.3", "aria-pressed") == "true"
-    tab.click("Arrange")
-  }
 }
 
 test "work letters are rule 9's, which has its own record" {

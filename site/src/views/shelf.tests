@@ -1,18 +1,8 @@
 import random
 import test_tabs { BrowserTab, css, open_blank_tab, open_tab, wait }
-import ../helpers { book_at, carry_by_arrows, move_book, open_copied_link, reordered, shelf }
+import ../helpers { book_at, carry_by_arrows, inspected, move_book, reordered, shelf, to_inspect }
 
 with test_tabs
-
-// Book 1 belongs fourth, and books 5 and 6 are swapped.
-const to_inspect = "/?exercise=inspect&shelf=Q40,Q5,Q6,Q7,R1 .B9,R1 .B73,S1"
-
-fn inspected(places: [Int]) -> BrowserTab {
-  tab = open_tab(to_inspect)
-  for place in places { tab.click(book_at(place, "button")) }
-  tab.click("Check the shelf")
-  tab
-}
 
 test "either of two swapped books may be flagged" {
   choice = each(4, 5)
@@ -45,64 +35,6 @@ test "a second tap takes a flag off" {
   expect tab.texts(css(".alert")) == ["You flagged book 7, but it can stay where it is."]
 }
 
-test "half-done work is still there after a look at the other exercise" {
-  tab = open_tab("/?shelf=Q3,Q2,Q1")
-  move_book(tab, 0, 2)
-  tab.click("Inspect")
-  inspecting = shelf(tab)
-  expect inspecting.size == 12
-  tab.click(book_at(3, "button"))
-  tab.click("Inspect")
-  tab.click("Arrange")
-  expect shelf(tab) == ["Q2", "Q1", "Q3"]
-  tab.click("Inspect")
-  expect shelf(tab) == inspecting and tab.attribute(book_at(3, "button"), "aria-pressed") == "true"
-}
-
-test "half-done work under the other exercise outlasts a reload" {
-  tab = open_tab("/?shelf=Q3,Q2,Q1")
-  move_book(tab, 0, 2)
-  tab.click("Inspect")
-  tab.reload()
-  tab.click("Arrange")
-  expect shelf(tab) == ["Q2", "Q1", "Q3"]
-}
-
-test "a shelf that was put aside comes back only once" {
-  tab = open_tab(to_inspect)
-  tab.click(book_at(0, "button"))
-  for exercise in ["Arrange", "Inspect", "Arrange"] { tab.click(exercise) }
-  expect tab.texts(css("#heading")) == ["Put these books in order"] and shelf(tab).size == 8
-}
-
-test "a trainer's shelf, or a checked one, is still there after a look at the other exercise" {
-  tab = if each(false, true) { inspected([0]) } else { open_tab(to_inspect) }
-  before = tab.texts(css(".workbench"))
-  tab.click("Arrange")
-  tab.click("Inspect")
-  expect shelf(tab).size == 7 and tab.texts(css(".workbench")) == before
-}
-
-test "a shelf that's untouched or checked gives way to a drill that's begun meanwhile" {
-  tab = if each(false, true) { inspected([0]) } else { open_tab(to_inspect) }
-  tab.click("Arrange")
-  tab.click("Drill rule 7")
-  tab.click("Inspect")
-  expect tab.texts(css("#heading")) == ["Find the misplaced books"] and shelf(tab).size == 12
-}
-
-test "half-done work doesn't give way to such a drill" {
-  tab = open_tab(to_inspect)
-  tab.click(book_at(0, "button"))
-  for step in ["Arrange", "Drill rule 7"] { tab.click(step) }
-  move_book(tab, 0, 1)
-  arranged = shelf(tab)
-  tab.click("Inspect")
-  expect shelf(tab).size == 7 and tab.count(css(".slip")) == 1
-  for step in ["Drill rule 2", "Arrange"] { tab.click(step) }
-  expect shelf(tab) == arranged
-}
-
 test "nothing gives the answer away before the shelf is checked" {
   tab = open_tab(to_inspect)
   for place in [0, 4] { tab.click(book_at(place, "button")) }
@@ -123,10 +55,6 @@ test "a needless flag costs the praise and the credit, but isn't an error" {
   expect tab.count(css("#heading.success")) == Int(is_careful)
   expect tab.count(css(".outcomes .right")) == 2 * Int(is_careful)
   expect tab.count(css(".outcomes .wrong, .queue")) == 0
-}
-
-test "a link to an inspection opens as one" {
-  expect open_copied_link(open_tab(to_inspect)).is_visible("Find the misplaced books")
 }
 
 test "a lone stray is either found or missed" {
@@ -180,17 +108,6 @@ test "a screen reader hears nothing more of a book whose shelf has gone" {
 }
 
 fn announcements(tab: BrowserTab) -> Text { tab.texts(css("[aria-live], [role=status]")).join(" ") }
-
-test "a saved shelf comes back with its flags, unless they make no sense" {
-  (flags, is_kept) = each(("[2]", true), ("[2,2]", false), ("[7]", false), ("[-1]", false))
-  tab = open_tab(to_inspect)
-  tab.click(book_at(2, "button"))
-  saved = tab.stored(:session, "shelf") else ""
-  expect saved.contains("[2]")
-  tab.store(:session, "shelf", saved.replace("[2]", flags))
-  tab.reload()
-  expect (shelf(tab).size, tab.count(css(".slip"))) == if is_kept { (7, 1) } else { (8, 0) }
-}
 
 fn with_needless_flag(place: Int) -> BrowserTab {
   tab = open_tab("/?shelf=QA76 .P125,QA76 .P2,QA76 .P98,QA9&exercise=inspect")

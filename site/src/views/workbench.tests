@@ -1,6 +1,6 @@
 import random
 import test_tabs { BrowserTab, css, open_blank_tab, open_tab, wait }
-import ../helpers { move_book, open_copied_link, shelf }
+import ../helpers { move_book, open_copied_link, shelf, to_inspect }
 
 with test_tabs
 
@@ -120,4 +120,8 @@ test "a warning can be dismissed on a phone, however long the text that it quote
   wait(1s)
   box = tab.bounding_box("Dismiss")
   expect 0.0 < box.x < 340.0 - box.width and 0.0 < box.y < 600.0 - box.height
+}
+
+test "a link to an inspection opens as one" {
+  expect open_copied_link(open_tab(to_inspect)).is_visible("Find the misplaced books")
 }
