@@ -11,12 +11,8 @@ import ./views/workbench { Workbench }
 const config = site.Config { base: "./" }
 
 // Only checking a shelf and Clear my record can change the record or the queue. The one other thing
-// that's saved is the shelves, for a reload.
-claim never uses Storage.set except [
-  session.check,
-  session.forget_progress,
-  session.keep_for_reload,
-]
+// that's saved is the tab's shelves.
+claim never uses Storage.set except [session.check, session.forget_progress, session.keep_shelves]
 
 // Clear my record acts only after a yes.
 claim before session.forget_progress() { dialog.confirm returned true }

@@ -12,7 +12,11 @@ import ./shelves/mixed { segments_for }
 live saved = storage.slot("progress", Progress())
 pub live progress = @saved.value
 
-live before_reload = storage.slot<Round?>(
+// Each exercise has its shelf, once it has been looked at.
+data Shelves { on_show: Round, set_aside: Round? }
+
+// The tab keeps both shelves for its next page, which a reload, a link, Back or Forward may bring.
+live kept_on_show = storage.slot<Round?>(
   "shelf",
   none,
   area: :session,
@@ -20,7 +24,7 @@ live before_reload = storage.slot<Round?>(
   on.outside_change: catch_up(),
 )
 
-live aside_before_reload = storage.slot<Round?>(
+live kept_aside = storage.slot<Round?>(
   "set_aside",
   none,
   area: :session,
@@ -28,44 +32,43 @@ live aside_before_reload = storage.slot<Round?>(
   on.outside_change: catch_up(),
 )
 
-pub var current: Round = (linked_round() catch _ { none })
-  else @before_reload.value
-  else new_round(:arrange, @progress.to_drill.first())
+var shelves = restored(
+  (linked_round() catch _ { none })
+    else @kept_on_show.value
+    else new_round(:arrange, @progress.to_drill.first())
+)
 
+pub live current = @shelves.on_show
 pub live corrections = @current.corrections()
-
-// The other exercise's shelf waits here. If a link changed the exercise, it's the one last on show.
-var set_aside = kept_besides(@current.exercise)
 
 // Once a shelf has been checked, it can be shown in the right order or as it was left.
 var wants_right_order = false
 pub live shows_right_order = @current.is_checked and (@wants_right_order or @corrections.is_empty())
 
-// Views start over when this changes, so that no half-made move carries over to a new shelf.
-pub var shelves_dealt = 0
+// This counts each time that a shelf is dealt, switched to or returned to. Views start over when it
+// changes, so that no half-made move carries over.
+pub var times_shown = 0
 
-task keep_for_reload {
-  restart on @current, @set_aside
+task keep_shelves {
+  restart on @shelves
 
-  @before_reload.set(@current)
-  @aside_before_reload.set(@set_aside)
+  @kept_on_show.set(@shelves.on_show)
+  @kept_aside.set(@shelves.set_aside)
 }
 
-fn kept_besides(exercise: Exercise) -> Round? {
-  [@before_reload.value, @aside_before_reload.value]
-    .filter_map(it => it)
-    .first_where(it => it.exercise != exercise)
+// Puts the other exercise's kept shelf beside this one. If a link has changed the exercise, that's
+// the shelf that was last on show.
+fn restored(take on_show: Round) -> Shelves {
+  kept = [@kept_on_show.value, @kept_aside.value].filter_map(it => it)
+  Shelves { set_aside: kept.first_where(it => it.exercise != on_show.exercise), on_show }
 }
 
 // Back and Forward can bring back this page as it was left, without loading it. By then another
-// page in the tab may have checked or replaced either shelf, so both are taken from what that one
-// kept.
+// page in the tab may have checked or replaced either shelf, so both are restored as at a load.
 fn catch_up() {
-  @before_reload.read_again()
-  @aside_before_reload.read_again()
-  latest = @before_reload.value else return
-  @set_aside = kept_besides(latest.exercise)
-  show(latest)
+  @kept_on_show.read_again()
+  @kept_aside.read_again()
+  if @kept_on_show.value is some(latest) { show(restored(latest)) }
 }
 
 // A link is taken out of the address once it's been used, or a reload would deal it again. One that
@@ -92,8 +95,12 @@ fn new_round(exercise: Exercise, focus: Difference?) -> Round {
 
 pub fn deal_shelf(focus: Difference?) {
   // A change of drill carries over to the other exercise, unless there's half-done work there.
-  if @set_aside is some(it) and it.focus != focus and not it.is_under_way() { @set_aside = none }
-  show(new_round(@current.exercise, focus))
+  gives_way = @shelves.set_aside is some(it) and it.focus != focus and not it.is_under_way()
+  show(Shelves {
+    on_show: new_round(@current.exercise, focus),
+    set_aside: if gives_way { none } else { @shelves.set_aside },
+  })
+
   Window.focus("heading")
   Window.scroll_to("heading")
 }
@@ -105,25 +112,24 @@ pub fn drill_rule(rule: Rule) {
 
 pub fn switch_to(exercise: Exercise) {
   if exercise == @current.exercise { return }
-  next = @set_aside.take() else new_round(exercise, @current.focus)
-  @set_aside = @current
-  show(next)
+  on_show = @shelves.set_aside else new_round(exercise, @current.focus)
+  show(Shelves { on_show, set_aside: @current })
 }
 
-fn show(take next: Round) {
-  @current = next
+fn show(take next: Shelves) {
+  @shelves = next
   @wants_right_order = false
-  @shelves_dealt += 1
+  @times_shown += 1
 }
 
-pub fn move_book(from: Int, to: Int) { @current.move_book(from, to) }
+pub fn move_book(from: Int, to: Int) { @shelves.on_show.move_book(from, to) }
 
-pub fn toggle_flag(place: Int) { @current.toggle_flag(place) }
+pub fn toggle_flag(place: Int) { @shelves.on_show.toggle_flag(place) }
 
 pub fn check() {
   if @current.is_checked { return }
-  @current.check()
-  checked = @current
+  @shelves.on_show.check()
+  checked = @shelves.on_show
   @saved.change(it => it.record(checked))
   Window.focus("heading")
 }

@@ -205,7 +205,7 @@ const other_steps: List<Text> = [
   "/",
 ]
 
-// This covers what the claim in app.stet can't: keep_for_reload, and a stray call of check.
+// This covers what the claim in app.stet can't: keep_shelves, and a stray call of check.
 test "nothing but a check or a yes to clearing changes the record or the queue" {
   set_time_limit(120s)
   tab = open_tab("/?shelf=Q1 v.10,Q1 v.2")

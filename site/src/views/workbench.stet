@@ -21,7 +21,7 @@ pub view Workbench() {
     } else if session.current.exercise == :inspect {
       <ShelfToInspect/>
     } else {
-      <ShelfToArrange key={session.shelves_dealt}/>
+      <ShelfToArrange key={session.times_shown}/>
     }
     <Buttons/>
     if session.current.is_checked { <Report/> }
