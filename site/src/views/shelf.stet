@@ -7,14 +7,18 @@ import ../session
 import ./arrows { Arrows }
 import ./spine { Spine, most_sticker_lines }
 
+// Check the shelf has to have this id, since a click on it puts the book in the hand down where
+// it's shown. A click anywhere else outside the bookcase puts the book back.
+pub const check_button_id = "check"
+
 pub view ShelfToArrange() {
   // Starting over puts a held book back, and leaves the focus and the scroll alone.
-  var times_let_go = 0
+  var times_put_back = 0
 
-  <Bookcase><MovableBooks key={@times_let_go} on.let_go={@times_let_go += 1}/></Bookcase>
+  <Bookcase><MovableBooks key={@times_put_back} on.put_back={@times_put_back += 1}/></Bookcase>
 }
 
-view MovableBooks(on.let_go) {
+view MovableBooks(on.put_back) {
   live board = sortable.board(
     [session.current.books],
     book => book.id,
@@ -29,8 +33,8 @@ view MovableBooks(on.let_go) {
 
   fn before_click(event: browser.PointerEvent) {
     move = @board.planned else return
-    if is_inside(event, "#check") { put_down(move) }
-    if not is_inside(event, ".bookcase") { on.let_go() }
+    if around(event, "button")?.id == check_button_id { put_down(move) }
+    if around(event, ".bookcase") is none { on.put_back() }
   }
 
   <sortable.Column class="shelf" label="Shelf" board={@board} index={0} on.mount={hear_clicks()}>
@@ -40,8 +44,9 @@ view MovableBooks(on.let_go) {
 
 fn put_down(move: sortable.Move<Int>) { session.move_book(move.from.index, move.to.index) }
 
-fn is_inside(event: Event, selector: Literal) -> Bool {
-  event.target?.as<Element>()?.closest(selector) is not none
+// Returns the nearest such element that the event happened in.
+fn around(event: Event, selector: Literal) -> Element? {
+  event.target?.as<Element>()?.closest(selector)
 }
 
 pub view ShelfToInspect() {

@@ -9,7 +9,7 @@ import ../session
 import ../shelves/links
 import ./drills { DrillQueue, NextButton }
 import ./report { Report }
-import ./shelf { MarkedShelf, ShelfInOrder, ShelfToArrange, ShelfToInspect }
+import ./shelf { MarkedShelf, ShelfInOrder, ShelfToArrange, ShelfToInspect, check_button_id }
 
 pub view Workbench() {
   <section class="workbench">
@@ -56,7 +56,7 @@ view Buttons() {
   <div class="row">
     // This stays in its place, so that a double click can't land on the next button.
     <button
-      id="check"
+      id={check_button_id}
       class.primary={not session.current.is_checked}
       disabled={session.current.is_checked}
       on.click={session.check()}
