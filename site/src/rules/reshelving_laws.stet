@@ -83,7 +83,7 @@ proof fn strays_end_in_order(shelf: [Label], found: [Correction], ends_at: [Int]
   if staying.first_where(it => (it < gap_a) != (it < gap_b)) is not none {
     // Each ends up on its own side of that book.
     ends_in_its_gap(shelf, found, ends_at, a)
-    ends_in_its_gap(shelf, found, ends_at, b)  // The other stray does too.
+    ends_in_its_gap(shelf, found, ends_at, b)
     filing_laws.can_be_sorted(shelf)
   }
 }

@@ -12,7 +12,7 @@ import ./drill { is_drill }
 import ./variety { is_varied }
 
 const fewest_in_a_jumble = 3
-pub const most_strays = 3
+const most_strays = 3
 
 // A book that had strayed any farther would be too easy to spot.
 const farthest_stray = 4
@@ -93,40 +93,19 @@ fn with_another_stray(
   edit rng: Rng,
 ) -> List<Label>? {
   claim if result is some(shelf) {
-    is_permutation(shelf, labels) and has_strays(shelf, count, focus, false)
+    is_permutation(shelf, labels) and has_strays(shelf, count, focus)
   }
 
   claim if count == 1 and is_ready_for_a_stray(labels, focus) { result is not none }
 
   var choices = shelves_one_move_away(labels)
   rng.shuffle(edit choices)
-
-  // One of the choices swaps two neighbors that the drill's rule decides between.
-  prove if is_ready_for_a_stray(labels, focus) {
-    any shelf in choices { has_strays(shelf, 1, focus, false) }
-  } by {
-    spec at = disorder_laws.place_to_swap(labels, focus)
-    disorder_laws.some_neighbors_can_swap(labels, focus)
-    if choices.first_where(it => it == moved(labels, at, at - 1)) is some(swapped) {
-      disorder_laws.a_swap_makes_one_stray(labels, at, swapped)
-
-      // Those two are the only pair that's the wrong way round.
-      prove if focus is some(it) { breaks_only(swapped, it) }
-      if focus is some(it) and drill.is_on_digits(it) {
-        disorder_laws.a_swap_spares_the_misread_pair(
-          swapped,
-          labels[at - 1],
-          labels[at],
-          it.segment,
-        )
-      }
-    }
-  }
+  proof if is_ready_for_a_stray(labels, focus) { a_first_stray_has_room(labels, choices, focus) }
 
   // Half the time, the book goes where a trainee who misread its digits would put it.
-  wants_misread_pair = rng.chance(0.5)
-  copy choices.first_where(it => has_strays(it, count, focus, wants_misread_pair))
-    else copy try choices.first_where(it => has_strays(it, count, focus, false))
+  is_misread = rng.chance(0.5)
+  copy choices.first_where(it => has_strays(it, count, focus, needs_misread_pair: is_misread))
+    else copy try choices.first_where(it => has_strays(it, count, focus))
 }
 
 fn shelves_one_move_away(labels: [Label]) -> List<List<Label>> {
@@ -156,7 +135,12 @@ fn shelves_one_move_away(labels: [Label]) -> List<List<Label>> {
   shelves
 }
 
-fn has_strays(shelf: [Label], count: Int, focus: Difference?, needs_misread_pair: Bool) -> Bool {
+fn has_strays(
+  shelf: [Label],
+  count: Int,
+  focus: Difference?,
+  needs_misread_pair: Bool = false,
+) -> Bool {
   found = corrections_for(shelf)
   found.size == count
     and (not needs_misread_pair
@@ -215,4 +199,25 @@ fn breaks_only(shelf: [Label], focus: Difference) -> Bool {
   }
 
   true
+}
+
+// One of the choices swaps two neighbors that the drill's rule decides between.
+proof fn a_first_stray_has_room(labels: [Label], choices: [List<Label>], focus: Difference?) {
+  require is_ready_for_a_stray(labels, focus)
+  require every at in 1..labels.size {
+    any shelf in choices { shelf == moved(labels, at, at - 1) }
+  }
+
+  claim any shelf in choices { has_strays(shelf, 1, focus) }
+
+  at = disorder_laws.place_to_swap(labels, focus)
+  disorder_laws.some_neighbors_can_swap(labels, focus)
+  swapped = choices.first_where(it => it == moved(labels, at, at - 1)) else return
+  disorder_laws.a_swap_makes_one_stray(labels, at, swapped)
+
+  // Those two are the only pair that's the wrong way round.
+  prove if focus is some(it) { breaks_only(swapped, it) }
+  if focus is some(it) and drill.is_on_digits(it) {
+    disorder_laws.a_swap_spares_the_misread_pair(swapped, labels[at - 1], labels[at], it.segment)
+  }
 }
