@@ -6,8 +6,8 @@ import ./practice/progress { Progress }
 import ./practice/round { Round }
 import ./rules/filing { Difference, Rule }
 import ./shelves/deal { Exercise, deal }
+import ./shelves/drill { segments_for }
 import ./shelves/links
-import ./shelves/mixed { segments_for }
 
 live saved = storage.slot("progress", Progress())
 pub live progress = @saved.value

@@ -76,7 +76,7 @@ test "no invented label has more than two extras" (focus: Difference?, seed: Int
 test "each of the 26 drills can be dealt in both exercises" {
   set_time_limit(120s)
   exercise = each(Exercise.arrange, :inspect)
-  drills = Rule.all.flat_map(rule => mixed.segments_for(rule)
+  drills = Rule.all.flat_map(rule => drill.segments_for(rule)
       .map(segment => Difference { segment, rule }))
     + [Difference { segment: :first_letter, rule: :nothing_first }]
   expect Set.of(drills).size == 26

@@ -1,13 +1,19 @@
 // Builds the labels for a shelf on which one segment and its rule decide the order.
 import random { Rng }
 import ../rules/corrections { corrections_for, left_standing }
-import ../rules/filing { Difference, is_first_difference }
+import ../rules/filing { Difference, Rule, is_first_difference, rule_for }
 import ../rules/label { Label, Segment }
 import ../rules/misreading_laws { has_misreadable_digits, readings_disagree }
 import ./invent { Extras, agree_up_to, full_label, relative, without }
 import ./lookalikes { lookalikes }
 
 pub type ShelfSize = Int where 8 <= it <= lookalikes.lookalike_count and it % 2 == 0
+
+// The segments at which a rule is drilled.
+pub fn segments_for(rule: Rule) -> List<Segment> {
+  if rule == :nothing_first { return invent.optional_segments }
+  Segment.all.filter(segment => rule_for(segment) == rule)
+}
 
 // The labels agree up to the segment, and the rule decides between every two of them. “Nothing
 // before something” can't, so there it decides between each book of one half and each of the other.

@@ -3,7 +3,7 @@ import random { Rng }
 import ../rules/filing { Rule, first_difference, rule_for }
 import ../rules/label { Label, Segment }
 import ../rules/misreading { is_misread_pair, is_misread_pair_of_marks }
-import ./drill { ShelfSize }
+import ./drill { ShelfSize, segments_for }
 import ./invent { Extras, full_label, keeps_to, pick, relative, without }
 import ./lookalikes { lookalikes }
 import ./variety { is_varied, tries }
@@ -83,12 +83,6 @@ spec fn can_branch(labels: [Label], extras: Extras) -> Bool {
     and invent.is_full(labels[0], extras)
     and (any extra in extras { rule_for(extra) == :work_letters })
     and every label in labels { keeps_to(label, extras) }
-}
-
-// The segments at which a rule is drilled.
-pub fn segments_for(rule: Rule) -> List<Segment> {
-  if rule == :nothing_first { return invent.optional_segments }
-  Segment.all.filter(segment => rule_for(segment) == rule)
 }
 
 fn closest_rival(segment: Segment, mark: Str, rivals: [Text]) -> Text {
