@@ -57,18 +57,20 @@ data LabelV1 { marks: List<Text> }
 
 pub LabelV1 is Json
 
-fn with_empty_extras(marks: [Text]) -> List<Text> {
-  require marks.size == 9
+// These are the segments that a LabelV1 has marks for, in its order.
+const v1_segments: List<Segment> = [
+  :class_letters, :class_number, :class_decimal, :first_letter, :first_digits, :second_letter,
+  :second_digits, :year, :volume,
+]
 
-  no_mark: List<Text> = [""]
-  marks[..5]
-    + no_mark
-    + marks[5..7]
-    + no_mark
-    + marks[7..8]
-    + no_mark
-    + marks[8..]
-    + List.filled(3, "")
+fn with_empty_extras(marks: [Text]) -> List<Text> {
+  require marks.size == v1_segments.size
+
+  Segment.all.map(segment => if v1_segments.find(segment) is some(at) {
+    copy marks[at]
+  } else {
+    ""
+  })
 }
 
 pub fn Label.mark(self, segment: Segment) -> Str { @marks[Int(segment)] }
