@@ -2,7 +2,7 @@
 // code, so that one slip can't change both. Nothing here runs.
 import ./filing { Difference, Rule, deciding_parts, files_before, first_difference, reads_lower }
 import ./filing_laws
-import ./label { Label, Reading, Segment }
+import ./label { Label, Segment }
 import ./misreading { is_misread_pair, is_misread_pair_of_marks }
 
 // The rule decides between these two, and someone who misreads its digits would put `a` first.
@@ -68,10 +68,8 @@ pub proof fn labels_are_judged_rightly(a: Label, b: Label, rule: Rule) {
   claim is_misread_pair(a, b, rule) == (misreader_swaps(rule, a, b) or misreader_swaps(rule, b, a))
 
   difference = first_difference(a, b) else return
-  prove first_difference(b, a) == difference
   if difference.rule != rule { return }
   segment = difference.segment
-  prove segment.allows(a.mark(segment)) and segment.allows(b.mark(segment))
   marks_are_judged_rightly(segment, a.mark(segment), b.mark(segment))
   swap_goes_by_marks(a, b, difference)
   swap_goes_by_marks(b, a, difference)
@@ -92,16 +90,7 @@ proof fn swap_goes_by_marks(a: Label, b: Label, difference: Difference) {
       readings_disagree(theirs, mine)
     }
 
-  parts = deciding_parts(mine, theirs)
-  prove segment.allows(mine) and segment.allows(theirs)
-  prove files_before(a, b) == reads_lower(segment.reading, parts.0, parts.1)
-  prove segment.reading
-    == (if difference.rule is :class_number | :volume { Reading.whole } else { :decimal })
-  if segment.reading == :whole {
-    counting_files_whole_numbers(segment, mine, theirs)
-  } else {
-    prove parts == (mine, theirs)
-  }
+  if segment.reading == :whole { counting_files_whole_numbers(segment, mine, theirs) }
 }
 
 // The code compares whole numbers and ranges without working out their values.

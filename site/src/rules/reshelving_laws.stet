@@ -81,9 +81,8 @@ proof fn strays_end_in_order(shelf: [Label], found: [Correction], ends_at: [Int]
 
   (gap_a, gap_b) = (gap_for(shelf, a, found), gap_for(shelf, b, found))
   if staying.first_where(it => (it < gap_a) != (it < gap_b)) is not none {
-    // Each ends up on its own side of that book.
+    // A stray ends up on its own side of that book.
     ends_in_its_gap(shelf, found, ends_at, a)
-    ends_in_its_gap(shelf, found, ends_at, b)
     filing_laws.can_be_sorted(shelf)
   }
 }

@@ -5,7 +5,6 @@ import ../rules/filing { Difference, files_before, first_difference }
 import ../rules/filing_laws
 import ../rules/label { Label, Segment }
 import ../rules/misreading_laws { readings_disagree }
-import ../rules/runs { is_run }
 import ./drill { is_drill }
 import ./variety { is_varied }
 
