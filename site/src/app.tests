@@ -10,6 +10,21 @@ test "the page opens on eight books, whose stickers spell their call numbers" {
     == shelf(tab).map(it => it.replace(" ", ""))
 }
 
+test "the example in README.md runs as it's shown" {
+  tab = open_tab("/?shelf=QA100,QA9,QA76.9,QA76.73")
+  for step in ["Move QA100", "Move QA76.73"] { tab.click(step) }
+  expect shelf(tab) == ["QA9", "QA76.9", "QA76.73", "QA100"]
+  tab.click("Check the shelf")
+  expect tab.texts(css("#heading, .report :is(h3, .reason, .citation)")) == [
+    "1 book needs moving",
+    "Book 3 belongs between books 1 and 2",
+    "They first differ at the class decimal. As decimals, .73 is less than .90. It doesn’t matter that 73 is more than 9.",
+    "Rule 3: After the point, it’s a decimal",
+  ]
+  tab.click("Drill the class decimal")
+  expect shelf(tab).size == 8 and tab.has_text(css(".focus"), "agree up to the class decimal")
+}
+
 test "the page fits a phone or a tablet, and no sticker is cut off" {
   set_time_limit(120s)
   tab = open_tab("/")
