@@ -58,6 +58,7 @@ spec fn decides_misread_pair(shelf: [Label], places: [Int], rule: Rule) -> Bool 
   }
 }
 
+// The flags are known by now, so unlike the dealer this goes by the one answer that was marked.
 fn finds_misread_pair(round: Round, rule: Rule) -> Bool {
   proved require rule.can_be_misread()
   claim result == decides_misread_pair(round.labels(), places_that_count(round), rule)
