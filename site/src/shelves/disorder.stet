@@ -4,7 +4,7 @@ import ../rules/corrections { Correction, corrections_for, must_stay }
 import ../rules/filing { Difference, files_before, first_difference }
 import ../rules/filing_laws
 import ../rules/label { Label, Segment }
-import ../rules/misreading { is_misread_pair, is_misread_pair_of_marks }
+import ../rules/misreading { is_misread_pair_of_marks }
 import ../rules/misreading_laws
 import ../rules/sorting { sort }
 import ./disorder_laws { has_misread_pair_if_on_digits, is_misread_pair_that_stays, moved }
@@ -143,8 +143,10 @@ fn has_strays(
 ) -> Bool {
   found = corrections_for(shelf)
   found.size == count
-    and (not needs_misread_pair
-      or found.any(it => is_misread_pair(shelf[it.place], shelf[it.other], it.difference.rule)))
+    and (not needs_misread_pair or found.any(it => {
+      segment = it.difference.segment
+      is_misread_pair_of_marks(shelf[it.place].mark(segment), shelf[it.other].mark(segment))
+    }))
     and (if focus is some(it) { suits_drill(shelf, it) } else { true })
 }
 
@@ -163,10 +165,13 @@ fn finds_misread_pair_that_stays(shelf: [Label], segment: Segment) -> Bool {
 
   for a in 0..shelf.size {
     invariant every i in 0..a {
-      every j in 0..a { not is_misread_pair_that_stays(shelf, i, j, segment) }
+      every j in 0..shelf.size {
+        not is_misread_pair_that_stays(shelf, i, j, segment)
+          and not is_misread_pair_that_stays(shelf, j, i, segment)
+      }
     }
 
-    for b in 0..a {
+    for b in a + 1..shelf.size {
       invariant every j in 0..b {
         not is_misread_pair_that_stays(shelf, a, j, segment)
           and not is_misread_pair_that_stays(shelf, j, a, segment)
@@ -174,9 +179,9 @@ fn finds_misread_pair_that_stays(shelf: [Label], segment: Segment) -> Bool {
 
       (mine, theirs) = (shelf[a].mark(segment), shelf[b].mark(segment))
       proof misreading_laws.marks_are_judged_rightly(segment, mine, theirs)
-      if is_misread_pair_of_marks(mine, theirs) and must_stay(shelf, a) and must_stay(shelf, b) {
-        return true
-      }
+      if not is_misread_pair_of_marks(mine, theirs) { continue }
+      if not must_stay(shelf, a) { break }
+      if must_stay(shelf, b) { return true }
     }
   }
 
