@@ -69,16 +69,6 @@ fn finds_misread_pair(round: Round, rule: Rule) -> Bool {
     :inspect => staying_places(shelf, round.corrections())
   }
 
-  // The code's test of a pair agrees with the claim's.
-  prove every a in places {
-    every b in places {
-      is_misread_pair(shelf[a], shelf[b], rule)
-        == (misreader_swaps(rule, shelf[a], shelf[b]) or misreader_swaps(rule, shelf[b], shelf[a]))
-    }
-  } by {
-    misreading_laws.labels_are_judged_rightly(shelf[a], shelf[b], rule)
-  }
-
   places.any(a => places.any(b => is_misread_pair(shelf[a], shelf[b], rule)))
 }
 

@@ -3,11 +3,17 @@
 // marks, that a misreader would swap.
 import ./filing { Rule, deciding_parts, first_difference, reads_lower }
 import ./label { Label }
+import ./misreading_laws { misreader_swaps }
 
 // Whether the rule decides between these two, and misreading its digits would swap them. Either
 // may be given first.
 pub fn is_misread_pair(a: Label, b: Label, rule: Rule) -> Bool {
+  claim if rule.can_be_misread() {
+    result == (misreader_swaps(rule, a, b) or misreader_swaps(rule, b, a))
+  }
+
   difference = first_difference(a, b) else return false
+  proof misreading_laws.labels_are_judged_by_their_marks(a, b, difference)
   difference.rule == rule
     and is_misread_pair_of_marks(a.mark(difference.segment), b.mark(difference.segment))
 }

@@ -3,7 +3,7 @@
 import ./filing { Difference, Rule, deciding_parts, files_before, first_difference, reads_lower }
 import ./filing_laws
 import ./label { Label, Segment }
-import ./misreading { is_misread_pair, is_misread_pair_of_marks }
+import ./misreading { is_misread_pair_of_marks }
 
 // The rule decides between these two, and someone who misreads its digits would put `a` first.
 // They go through a whole number digit by digit, and take a decimal for a whole number.
@@ -62,14 +62,19 @@ pub proof fn marks_are_judged_rightly(segment: Segment, a: Str, b: Str) {
   }
 }
 
-// The same goes for labels.
-pub proof fn labels_are_judged_rightly(a: Label, b: Label, rule: Rule) {
-  require rule.can_be_misread()
-  claim is_misread_pair(a, b, rule) == (misreader_swaps(rule, a, b) or misreader_swaps(rule, b, a))
+// Two labels are a misread pair just if the marks where they first differ are one.
+pub proof fn labels_are_judged_by_their_marks(a: Label, b: Label, difference: Difference) {
+  require first_difference(a, b) == difference
 
-  difference = first_difference(a, b) else return
-  if difference.rule != rule { return }
-  segment = difference.segment
+  spec segment = difference.segment
+  spec rule = difference.rule
+  claim first_difference(b, a) == difference
+  claim if rule.can_be_misread() {
+    is_misread_pair_of_marks(a.mark(segment), b.mark(segment))
+      == (misreader_swaps(rule, a, b) or misreader_swaps(rule, b, a))
+  }
+
+  if not rule.can_be_misread() { return }
   marks_are_judged_rightly(segment, a.mark(segment), b.mark(segment))
   swap_goes_by_marks(a, b, difference)
   swap_goes_by_marks(b, a, difference)
